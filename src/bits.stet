@@ -1,0 +1,78 @@
+// A row of bits, packed 64 to a word with the earliest bit lowest.
+
+// There's always a spare word of zeros at the end, so that `window` can load two words anywhere
+// without a branch. Every bit past `size` is zero.
+pub type Bits { words: List<u64> = [0, 0], pub readonly size: Size = 0 }
+  where words.size == size / 64 + 2
+
+pub fn Bits.new() -> Bits { Bits {} }
+
+pub fn Bits.is_one(self, at: Size) -> Bool {
+  require at < @size
+
+  (@words[at / 64] >> (at % 64)) & 1 == 1
+}
+
+// Returns the 64 bits that begin at `at`, with zeros for those past the end.
+pub inline fn Bits.window(self, at: Size) -> u64 {
+  require at <= @size
+
+  shift = at % 64
+  (@words[at / 64] >> shift) | (@words[at / 64 + 1] <<% 1 <<% (63 - shift))
+}
+
+// Adds the lowest `count` bits of `word`.
+pub fn Bits.add(edit self, word: u64, count: Size) {
+  require count < 64, word >> count == 0
+
+  shift = @size % 64
+  @words[@size / 64] |= word <<% shift
+  if shift + count >= 64 {
+    @words[@size / 64 + 1] = word >> 1 >> (63 - shift)
+    @words.push(0)
+  }
+
+  @size += count
+}
+
+// Adds the bits of `other` from `start` up to `end`.
+pub fn Bits.add_range(edit self, other: Bits, start: Size, end: Size) {
+  require start <= end <= other.size
+
+  for at in start..end by 63 {
+    count = min(end - at, 63)
+    @add(other.window(at) & ((u64(1) << count) - 1), count)
+  }
+}
+
+pub fn Bits.flip(edit self, at: Size) {
+  require at < @size
+
+  @words[at / 64] ^= u64(1) << (at % 64)
+}
+
+pub data NotABit { offset: Size }
+
+// Reads zeros and ones, and skips any white space between them.
+pub fn parse(digits: [u8]) -> Bits {
+  var bits = Bits.new()
+  for offset, digit in digits {
+    if digit is '0' | '1' {
+      bits.add(u64(digit - '0'), 1)
+    } else if not digit.is_space() {
+      fail NotABit { offset }
+    }
+  }
+
+  bits
+}
+
+// Returns the bits from `start` up to `end` as zeros and ones.
+pub fn Bits.digits(self, start: Size = 0, end: Size? = none) -> Text {
+  var text = ""
+  for at in start..(end else @size) {
+    text.push(if @is_one(at) { '1' } else { '0' })
+  }
+
+  text
+}
