@@ -1,0 +1,100 @@
+// The Fibonacci code that the tape is written in.
+//
+// A letter's rank in the alphabet is written as a sum of Fibonacci numbers (1, 2, 3, 5, 8…) that
+// has no two neighbors, with a bit for each and the smallest first. One more 1 follows. So T, of
+// rank 3, is 0011, and A, of rank 1 + 3, is 1011. Two ones in a row appear only at a code's end.
+import ./bits { Bits }
+
+// These take up every code of up to nine bits. The digits have long codes that are mostly zeros,
+// which is how a player can tell stock prices from words without reading them.
+pub const alphabet = ` ETAINSHORCFDLMPGKB.UWYVXJQZ,'?!:0123456789;-+/$%&()="`
+
+// What a code reads as if it's too long to be a letter's.
+pub const blot: u8 = '#'
+
+// What each bit of a code is worth, apart from the closing 1.
+pub const weights = [1, 2, 3, 5, 8, 13, 21, 34]
+
+pub const max_code_size = 9
+
+// Each byte's code with its first bit lowest, or 0 if the byte isn't in the alphabet.
+const codes: [u16; 256] = code_table()
+
+// The letter for each code.
+const letters: [u8; 512] = letter_table()
+
+fn code_of_rank(rank: Int) -> u16 {
+  var word = u16(0), left = rank
+  for place, weight in reverse weights {
+    if weight <= left {
+      word |= u16(1) << place
+      left -= weight
+    }
+  }
+
+  word | (u16(1) << word.bit_width())
+}
+
+fn code_table() -> [u16; 256] {
+  var by_letter = [u16(0); 256]
+  for index, letter in alphabet.bytes { by_letter[letter] = code_of_rank(index + 1) }
+  by_letter
+}
+
+fn letter_table() -> [u8; 512] {
+  var by_code = [blot; 512]
+  for letter in alphabet.bytes { by_code[codes[letter]] = letter }
+  by_code
+}
+
+pub data NotInAlphabet { offset: Size }
+
+pub fn encode(text: [u8]) -> Bits {
+  var tape = Bits.new()
+  for offset, letter in text {
+    word = u64(codes[letter])
+    if word == 0 { fail NotInAlphabet { offset } }
+    tape.add(word, word.bit_width())
+  }
+
+  tape
+}
+
+// The bits from `start` up to `end`, and the letter that they read as.
+pub data Symbol { start: Size, end: Size, letter: u8 }
+
+// Reads from `start` through the next two ones in a row. Returns none if the tape ends first.
+pub inline fn symbol_at(tape: Bits, start: Size) -> Symbol? {
+  var at = start
+  while at < tape.size {
+    window = tape.window(at)
+    pairs = window & (window >> 1)
+    if pairs != 0 {
+      end = at + pairs.trailing_zeros() + 2
+      size = end - start
+      letter = if size <= max_code_size {
+        letters[Int(window & ((u64(1) << size) - 1))]
+      } else {
+        blot
+      }
+
+      return Symbol { start, end, letter }
+    }
+
+    // Windows overlap by a bit, since a pair may lie across their edge.
+    at += 63
+  }
+
+  none
+}
+
+// Reads every whole symbol from `start` on, in one pass that keeps only its position.
+pub fn decode(tape: Bits, start: Size = 0) -> List<u8> {
+  var text = List<u8>(), at = start
+  while symbol_at(tape, at) is some(symbol) {
+    text.push(symbol.letter)
+    at = symbol.end
+  }
+
+  text
+}
