@@ -7,6 +7,8 @@ pub type Bits { words: List<u64> = [0, 0], pub readonly size: Size = 0 }
 
 pub fn Bits.new() -> Bits { Bits {} }
 
+pub fn zeros(size: Size) -> Bits { Bits { words: List.filled(size / 64 + 2, u64(0)), size } }
+
 pub fn Bits.is_one(self, at: Size) -> Bool {
   require at < @size
 
@@ -19,6 +21,19 @@ pub inline fn Bits.window(self, at: Size) -> u64 {
 
   shift = at % 64
   (@words[at / 64] >> shift) | (@words[at / 64 + 1] <<% 1 <<% (63 - shift))
+}
+
+// Whether any bit from `start` up to `end` is a one.
+pub inline fn Bits.has_one(self, start: Size, end: Size) -> Bool {
+  require start <= end <= @size
+
+  var at = start
+  while end - at >= 64 {
+    if @window(at) != 0 { return true }
+    at += 64
+  }
+
+  @window(at) & ((u64(1) << (end - at)) - 1) != 0
 }
 
 // Adds the lowest `count` bits of `word`.
@@ -36,13 +51,21 @@ pub fn Bits.add(edit self, word: u64, count: Size) {
 }
 
 // Adds the bits of `other` from `start` up to `end`.
-pub fn Bits.add_range(edit self, other: Bits, start: Size, end: Size) {
+fn Bits.add_range(edit self, other: Bits, start: Size, end: Size) {
   require start <= end <= other.size
 
   for at in start..end by 63 {
     count = min(end - at, 63)
     @add(other.window(at) & ((u64(1) << count) - 1), count)
   }
+}
+
+// Returns all but the bits from `start` up to `end`.
+pub fn Bits.without(self, start: Size, end: Size) -> Bits {
+  var rest = Bits.new()
+  rest.add_range(self, 0, start)
+  rest.add_range(self, end, @size)
+  rest
 }
 
 pub fn Bits.flip(edit self, at: Size) {

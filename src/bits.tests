@@ -35,3 +35,18 @@ test "a flip changes one bit" {
   bits.flip(at)
   expect bits.digits() == "0".repeat(at) + "1" + "0".repeat(129 - at)
 }
+
+test "a range can be cut out" (pattern: List<Bool>, a: u8, b: u8) {
+  digits = long_digits(pattern)
+  (start, end) = (min(a % 201, b % 201), max(a % 201, b % 201))
+  expect parse(digits).without(start, end) == parse(digits[..start] + digits[end..])
+}
+
+test "a lone one is found in just the ranges that hold it" {
+  at = each(0, 63, 64, 127, 128, 149)
+  var bits = zeros(150)
+  bits.flip(at)
+  for start in 0..=150 {
+    for end in start..=150 { expect bits.has_one(start, end) == (start <= at < end) }
+  }
+}
