@@ -1,0 +1,153 @@
+// Invents a case: the suspects, the culprit and the damaged scraps that hold the clues.
+import arrays
+import random { Rng }
+import ./bits
+import ./clues { Clue, Suspect }
+import ./code
+import ./scrap { Scrap }
+
+pub const suspect_count = 8
+pub const scrap_count = 4
+
+// A suspect's position in the line-up.
+pub type Seat = Int where 0 <= it < suspect_count
+
+const names: List<Text> = [
+  "Miss Abara", "Col. Bristow", "Dr. Castellan", "Lady Dunmore", "Mr. Eastlake", "Mme. Fontaine",
+  "Judge Greaves", "Mrs. Halloran", "Prof. Ito", "Capt. Jessop", "Count Kovacs", "Sister Lucia",
+  "Sen. Marlowe", "Nurse Novak", "Chef Ortega", "Rev. Pym",
+]
+
+const loot: List<Text> = [
+  "the Star of Hoboken",
+  "a trunk of railroad bonds",
+  "the mayor's gold teeth",
+  "the only key to the vault",
+  "a prize racing pigeon",
+  "the closing bell",
+  "a Vermeer, probably",
+]
+
+const places: List<Text> = [
+  "the Hotel Meridian",
+  "the Cotton Exchange",
+  "the Bankers' Ball",
+  "the night train to Albany",
+  "the Zeppelin Club",
+  "a yacht off Pier 9",
+]
+
+const stocks: List<Text> = ["GM", "GE", "X", "RCA", "PA", "WU", "BO", "NY", "UP", "Z"]
+
+pub type Mystery {
+  pub readonly number: Size,
+  pub readonly crime: Text,
+  pub readonly suspects: [Suspect; suspect_count],
+  pub readonly culprit: Seat,
+  pub readonly scraps: [Scrap; scrap_count],
+}
+
+// The clues that a player finds by reading every scrap from its first bit.
+pub fn surviving_clues(scraps: [Scrap]) -> List<Clue> {
+  scraps.flat_map(piece => clues.found_in(piece.read_from(0)))
+}
+
+// The same number always deals the same case. The damage falls at random, so most drafts can't be
+// solved, or are solved too easily, and they're thrown away.
+pub fn deal(number: Size) -> Mystery {
+  claim every seat in 0..suspect_count {
+    result.suspects[seat].fits_all(surviving_clues(result.scraps)) == (seat == result.culprit)
+  }
+
+  var rng = random.new(number)
+  crime = "Somebody took {pick(edit rng, loot)} from {pick(edit rng, places)}."
+
+  // The culprit is drawn only once, so that throwing drafts away can't favor a seat.
+  culprit: Seat = rng.below(suspect_count)
+  loop {
+    suspects = draft_suspects(edit rng)
+    scraps = draft_scraps(edit rng, suspects[culprit])
+    evidence = surviving_clues(scraps)
+    if singles_out(evidence, suspects, culprit) and not is_too_easy(evidence, suspects, culprit) {
+      return Mystery { number, crime, suspects, culprit, scraps }
+    }
+  }
+}
+
+fn singles_out(evidence: [Clue], suspects: [Suspect; suspect_count], culprit: Seat) -> Bool {
+  for seat, suspect in suspects {
+    if suspect.fits_all(evidence) != (seat == culprit) { return false }
+  }
+
+  true
+}
+
+// A good case takes at least three clues.
+fn is_too_easy(evidence: [Clue], suspects: [Suspect; suspect_count], culprit: Seat) -> Bool {
+  evidence.any(a => evidence.any(b => singles_out([a, b], suspects, culprit)))
+}
+
+fn pick(edit rng: Rng, texts: [Text]) -> Text { texts[rng.below(texts.size)] }
+
+// No two suspects have the same name, or all the same traits.
+fn draft_suspects(edit rng: Rng) -> [Suspect; suspect_count] {
+  chosen = rng.sample(names, suspect_count).sorted_by(name => name.cut(' ').1 else name[..])
+  profiles = rng.sample(List.filled_by(81, i => i), suspect_count)
+  arrays.filled_by(seat => {
+    n = profiles[seat]
+    Suspect { name: chosen[seat], choices: [n % 3, n / 3 % 3, n / 9 % 3, n / 27] }
+  })
+}
+
+// Each scrap has two true clues, and two of the scraps have a smudge right on a clue's key word.
+fn draft_scraps(edit rng: Rng, culprit: Suspect) -> [Scrap; scrap_count] {
+  told = rng.sample(clues.all_clues.filter(clue => culprit.fits(clue)), 2 * scrap_count)
+  var is_blurred = [true, true, false, false]
+  rng.shuffle(edit is_blurred)
+  arrays.filled_by(i => draft_scrap(edit rng, told[2 * i], told[2 * i + 1], is_blurred[i]))
+}
+
+fn draft_scrap(edit rng: Rng, first: Clue, second: Clue, blurs_first: Bool) -> Scrap {
+  var items: List<Text> = [report(first), report(second), quote(edit rng), quote(edit rng)]
+  rng.shuffle(edit items)
+  items.push(quote(edit rng))
+
+  var piece = Scrap.new(items.join(" ")) catch _ { panic("clues and prices are in the alphabet") }
+  if blurs_first { blur_word(edit rng, edit piece, first) }
+  damage(edit rng, edit piece)
+  piece
+}
+
+fn report(clue: Clue) -> Text { "THIEF {clue.statement()}" }
+
+// A stock's price and its change, such as "GM 214-3".
+fn quote(edit rng: Rng) -> Text {
+  stock = pick(edit rng, stocks)
+  price = rng.between(10, 499)
+  "{stock} {price}{if rng.chance(0.8) { "-" } else { "+" }}{rng.between(1, 9)}"
+}
+
+fn tape_of(text: Str) -> bits.Bits {
+  code.encode(text) catch _ { panic("clues and prices are in the alphabet") }
+}
+
+// Smudges a clue's key word so that it reads as any of its trait's words, perhaps the true one.
+fn blur_word(edit rng: Rng, edit piece: Scrap, clue: Clue) {
+  statement = clue.statement()
+  offset = piece.written.find_bytes(statement) else panic("the clue is on this scrap")
+  word = tape_of(clue.word())
+  word_end = tape_of(piece.written[..offset + statement.size - 1]).size
+  forged = tape_of(clue.kind.words[rng.below(3)])
+  piece.smudge(word_end - word.size, word.size, word.window(0) ^ forged.window(0))
+}
+
+// Adds a smudge and a tear anywhere, and leaves both ends ragged.
+fn damage(edit rng: Rng, edit piece: Scrap) {
+  width = rng.between(5, 12)
+  piece.smudge(rng.below(piece.tape.size - width), width, u64(rng.between(1, (1 << width) - 1)))
+
+  piece.tear(0, rng.between(1, 8))
+  piece.tear(rng.between(20, piece.tape.size - 60), rng.between(4, 24))
+  lost = rng.between(1, 8)
+  piece.tear(piece.tape.size - lost, lost)
+}
