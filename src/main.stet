@@ -4,8 +4,10 @@
 import cli
 import io
 import system
+import ./audit
 import ./bits
 import ./code
+import ./mystery
 
 // Torn Ticker Tape Mystery, a detective game in Fibonacci codes.
 data Options { command: Command }
@@ -13,10 +15,15 @@ data Options { command: Command }
 type Command =
   | punch(text: Text)  // write TEXT as zeros and ones
   | read(Read)         // read zeros and ones from standard input
+  | check(Check)       // deal cases, and test the reader on every bit of their scraps
 
 data Read {
   from: Size = 0,  // drop the reader on this bit, counting from 0
   steps: Bool,     // show each symbol on a line of its own
+}
+
+data Check {
+  scraps: Size = 10_000,  // check at least this many scraps
 }
 
 Options is cli.Cli { command as "COMMAND" }
@@ -61,10 +68,28 @@ fn print_steps(tape: bits.Bits, from: Size) {
   }
 }
 
+fn check(options: Check) -> u8 {
+  var tally = audit.Tally {}
+  case_count = options.scraps.ceil_div(mystery.scrap_count)
+  for number in 1..=case_count {
+    tally.check_case(mystery.deal(number)) catch fault {
+      return io.report(1, "ticker: case {number}: {fault}")
+    }
+  }
+
+  Console.print("Cases dealt and solved: {case_count.with_commas()}")
+  Console.print("Scraps checked:         {tally.scraps.with_commas()}")
+  Console.print("Bits dropped on:        {tally.drops.with_commas()}")
+  Console.print("Symbols read:           {tally.symbols.with_commas()}")
+  Console.print("After every undamaged 011, the reader stayed in step until the next damage.")
+  0
+}
+
 fn main() -> u8 {
   options = cli.read<Options>("ticker") catch e { return cli.report(e) }
   match options.command {
     :punch(text) => punch(text)
     :read(chosen) => read(chosen)
+    :check(chosen) => check(chosen)
   }
 }

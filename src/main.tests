@@ -34,3 +34,11 @@ test "bad input is refused" with scenarios {
     expect run_command("read --from -1", input: "1011").exit_code == 2
   })
 }
+
+test "check deals whole cases" with scenarios {
+  with_tool(() => {
+    checked = run_command("check --scraps 5")
+    expect checked.exit_code == 0
+    expect checked.stdout.starts_with("Cases dealt and solved: 2\nScraps checked:         8\n")
+  })
+}

@@ -1,0 +1,42 @@
+data Stain { start: u16, count: u8, flips: u64 }
+data Rip { gap: u8, lost: u8 }
+
+// This has damage that the dealer never makes: smudges that overlap, tears that touch, long runs of
+// spaces, and nothing left at all.
+test "from any bit, the reader is sure of just what it owes, whatever the damage" (
+  picks: List<u8>,
+  stains: List<Stain>,
+  rips: List<Rip>,
+) {
+  text = picks.first_items(40).map(pick => code.alphabet[pick % code.alphabet.size]).utf8_lossy()
+  var piece = Scrap.new("{text}   THIEF HAD A CAKE.")
+  for stain in stains.first_items(4) {
+    start = Int(stain.start) % piece.tape.size
+    count = min(Int(stain.count) % 64, piece.tape.size - start)
+    piece.smudge(start, count, stain.flips & ((u64(1) << count) - 1))
+  }
+
+  var at = 0
+  for rip in rips.first_items(4) {
+    at = min(at + rip.gap, piece.tape.size)
+    piece.tear(at, min(Int(rip.lost) + 1, piece.tape.size - at))
+  }
+
+  var tally = Tally {}
+  tally.check_scrap(piece)
+  expect tally.drops == piece.tape.size
+}
+
+test "a promise runs from an undamaged 011 to the next damage" {
+  var piece = Scrap.new("THE CAT SAT")
+  piece.smudge(code.encode("THE CA").size, 1, 1)
+  expect promises(piece).map(promise => promise.symbol.letter) == "HE CA SAT".bytes
+}
+
+test "the audit notices a wrong letter, a missing one and one too many" {
+  piece = Scrap.new("THE CAT")
+  var tally = Tally {}
+  for other in ["THE RAT", "THE CAT SAT", "THE CA"] {
+    expect tally.check_drops(piece, promises(Scrap.new(other))) fails :out_of_step(0)
+  }
+}
