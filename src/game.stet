@@ -1,0 +1,87 @@
+// One investigation: where the reader is, what it has printed, and whom the player has named.
+import ./clues { Clue }
+import ./mystery { Mystery, Seat, scrap_count, suspect_count }
+import ./scrap { Reader, Reading, Scrap }
+
+const full_score = 1000
+pub const letter_cost = 3
+const lowest_win = 100
+
+pub type ScrapIndex = Int where 0 <= it < scrap_count
+
+pub type Game {
+  pub readonly dealt: Mystery,
+  pub readonly selected: ScrapIndex = 0,
+  // The reader on the selected scrap, and what it has printed since it was dropped there.
+  pub readonly reader: Reader = Reader.new(0),
+  pub readonly run: List<Reading> = [],
+  // The best that has been read of each scrap, in order and without overlaps.
+  pub readonly notes: [List<Reading>; scrap_count] = [[], [], [], []],
+  pub readonly letters_read: Size = 0,
+  pub readonly is_crossed_off: [Bool; suspect_count] = [false; suspect_count],
+  pub readonly accused: Seat? = none,
+}
+
+pub fn Game.new(number: Size) -> Game { Game { dealt: mystery.deal(number) } }
+
+pub fn Game.piece(self) -> read Scrap { @dealt.scraps[@selected] }
+
+// Lifts the reader and drops it on a bit, or on the nearest end if that's off the scrap.
+pub fn Game.drop_reader(edit self, index: ScrapIndex, bit: Int) {
+  @selected = index
+  @reader = Reader.new(bit.clamp(0, @piece().tape.size - 1))
+  @run.clear()
+}
+
+// Reads one symbol and charges for it. Returns false if there's none left, or the case is closed.
+pub fn Game.step(edit self) -> Bool {
+  if @accused is not none { return false }
+  reading = @reader.next(@dealt.scraps[@selected]) else return false
+  @run.push(reading)
+  @letters_read += 1
+  note(edit @notes[@selected], reading)
+  true
+}
+
+pub fn overlap(a: Reading, b: Reading) -> Bool {
+  a.symbol.start < b.symbol.end and b.symbol.start < a.symbol.end
+}
+
+// A new reading replaces those that it overlaps, but a doubtful one never replaces a sure one.
+fn note(edit notes: List<Reading>, reading: Reading) {
+  if notes.any(known => known.trust is :sure and overlap(known, reading)) { return }
+  notes.retain(known => not overlap(known, reading))
+  notes.insert(notes.partition_point(known => known.symbol.start < reading.symbol.start), reading)
+}
+
+// The clues that the player has read in sure letters.
+pub fn Game.notebook(self) -> List<Clue> { @notes.flat_map(readings => clues.found_in(readings)) }
+
+pub fn Game.cross_off(edit self, seat: Seat) { @is_crossed_off[seat] = not @is_crossed_off[seat] }
+
+// Only the first accusation counts.
+pub fn Game.accuse(edit self, seat: Seat) {
+  claim @is_won() == if old @accused is none { seat == old @dealt.culprit } else { old @is_won() }
+
+  if @accused is none { @accused = seat }
+}
+
+pub fn Game.is_won(self) -> Bool { @accused == some(@dealt.culprit) }
+
+// What naming the culprit is worth now.
+pub fn Game.reward(self) -> Int { max(full_score - letter_cost * @letters_read, lowest_win) }
+
+pub fn Game.score(self) -> Int {
+  // However long it took, the right name earns something, and a wrong one earns nothing.
+  claim if @accused == some(@dealt.culprit) { 100 <= result <= 1000 } else { result == 0 }
+
+  if @is_won() { @reward() } else { 0 }
+}
+
+pub table rank(score: Int) -> Str {
+  ..=0      => "Back on Traffic Duty"
+  1..=399   => "Patrolman"
+  400..=549 => "Gumshoe"
+  550..=699 => "Inspector"
+  else      => "Legend of Wall Street"
+}
