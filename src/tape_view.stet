@@ -1,0 +1,127 @@
+// Draws tape: a close-up of the bits under the reader, and a one-line overview of a whole scrap.
+// Damage and doubt each have a shape as well as a color, so the game can be played without color.
+import extra/tui { Frame, Style }
+import ./code
+import ./scrap { Reading, Scrap, Trust }
+
+const paper: tui.Color = :numbered(230)
+const stain: tui.Color = :numbered(173)
+
+pub const smudge_style = Style { color: stain }
+pub const tear_style = Style { color: :red, bold: true }
+
+pub table trust_style(trust: Trust) -> Style {
+  :sure    => Style { color: :green, bold: true }
+  :adrift  => Style { color: :yellow }
+  :damaged => Style { color: :red }
+}
+
+// Only a sure letter is a capital.
+pub fn letter_of(reading: Reading) -> Char {
+  Char(
+    if reading.trust is :sure { reading.symbol.letter } else { reading.symbol.letter.lower_ascii() }
+  )
+}
+
+// In the close-up, each bit and each tear takes a column.
+fn column_of(piece: Scrap, bit: Size) -> Int { bit + piece.tears.count(tear => tear.at <= bit) }
+
+// Fills five rows, with the tape moved along so that `head` is in the middle.
+pub fn draw_close_up(edit frame: Frame, piece: Scrap, head: Size, readings: [Reading]) {
+  middle = frame.columns / 2
+  left = middle - column_of(piece, head)
+  frame.put(middle, 0, "▼", Style { color: :cyan, bold: true })
+  frame.put(middle + 2, 0, "bit {head}", Style { dim: true })
+
+  for bit in 0..piece.tape.size {
+    draw_bit(edit frame, left + column_of(piece, bit), piece, bit)
+  }
+
+  for tear in piece.tears {
+    for row, edge in [">", "<", ">"] {
+      frame.put(left + column_of(piece, tear.at) - 1, 1 + row, edge, tear_style)
+    }
+  }
+
+  for reading in readings {
+    first = left + column_of(piece, reading.symbol.start)
+    last = left + column_of(piece, reading.symbol.end - 1)
+    style = trust_style(reading.trust)
+    frame.put(first, 4, "╰{"─".repeat(last - first - 1)}╯", Style { color: style.color, dim: true })
+    if reading.symbol.letter != ' ' {
+      frame.put((first + last) / 2, 4, "{letter_of(reading)}", style)
+    }
+  }
+}
+
+fn draw_bit(edit frame: Frame, column: Int, piece: Scrap, bit: Size) {
+  is_smudged = piece.is_smudged(bit)
+  background = if is_smudged { stain } else { paper }
+  frame.put(column, 1, if is_smudged { "▒" } else { "▄" }, Style { color: background })
+  frame.put(column, 3, if is_smudged { "▒" } else { "▀" }, Style { color: background })
+  if piece.tape.is_one(bit) {
+    frame.put(column, 2, "1", Style { color: :numbered(16), background, bold: true })
+  } else {
+    frame.put(column, 2, "0", Style { color: :numbered(242), background })
+  }
+}
+
+// One column of an overview, and the bits that it stands for. A tear stands for none.
+pub data Cell { start: Size, end: Size, mark: Char, style: Style }
+
+// About as long as a code, so that an overview keeps its width as it's read.
+const bits_per_cell = 6
+
+// The closer together the pairs of ones are, the taller the bar. So words stand up, and prices lie
+// flat.
+table bar(code_size: Int) -> Char {
+  ..=4  => '▆'
+  5..=6 => '▅'
+  7..=8 => '▃'
+  else  => '▁'
+}
+
+// Shows the letters that have been read, and the texture of the rest.
+pub fn overview(piece: Scrap, notes: [Reading]) -> List<Cell> {
+  var cells = List<Cell>(), at = 0, next_note = 0, next_tear = 0
+  texture = piece.read_from(0)
+  loop {
+    while piece.tears.get(next_tear) is some(tear) and tear.at <= at {
+      cells.push(Cell { start: at, end: at, mark: '|', style: tear_style })
+      next_tear += 1
+    }
+
+    if at == piece.tape.size { return cells }
+
+    cell = if notes.get(next_note) is some(noted) and noted.symbol.start == at {
+      next_note += 1
+      Cell {
+        start: at,
+        end: noted.symbol.end,
+        mark: letter_of(noted),
+        style: trust_style(noted.trust),
+      }
+    } else {
+      unread_end = notes.get(next_note)?.symbol.start else piece.tape.size
+      unread_cell(piece, texture, at, min(at + bits_per_cell, unread_end))
+    }
+
+    cells.push(cell)
+    at = cell.end
+  }
+}
+
+fn unread_cell(piece: Scrap, texture: [Reading], start: Size, end: Size) -> Cell {
+  for bit in start..end {
+    if piece.is_smudged(bit) { return Cell { start, end, mark: '▒', style: smudge_style } }
+  }
+
+  covering = texture.first_where(reading => reading.symbol.end > (start + end) / 2)
+  size = if covering is some(found) {
+    found.symbol.end - found.symbol.start
+  } else {
+    code.max_code_size
+  }
+
+  Cell { start, end, mark: bar(size), style: Style { dim: true } }
+}
