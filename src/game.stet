@@ -43,14 +43,10 @@ pub fn Game.step(edit self) -> Bool {
   true
 }
 
-pub fn overlap(a: Reading, b: Reading) -> Bool {
-  a.symbol.start < b.symbol.end and b.symbol.start < a.symbol.end
-}
-
 // A new reading replaces those that it overlaps, but a doubtful one never replaces a sure one.
 fn note(edit notes: List<Reading>, reading: Reading) {
-  if notes.any(known => known.trust is :sure and overlap(known, reading)) { return }
-  notes.retain(known => not overlap(known, reading))
+  if notes.any(known => known.trust is :sure and known.overlaps(reading)) { return }
+  notes.retain(known => not known.overlaps(reading))
   notes.insert(notes.partition_point(known => known.symbol.start < reading.symbol.start), reading)
 }
 

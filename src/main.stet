@@ -3,19 +3,28 @@
 // The command line: a game, and the tape machine that it's played on.
 import cli
 import io
+import screen_io { ScreenIo }
 import system
+import terminal
+import extra/term_ui as ui
 import ./audit
 import ./bits
 import ./code
 import ./mystery
+import ./view { App }
 
 // Torn Ticker Tape Mystery, a detective game in Fibonacci codes.
-data Options { command: Command }
+data Options { command: Command? }
 
 type Command =
+  | play(Play)         // play the game, which is the default
   | punch(text: Text)  // write TEXT as zeros and ones
   | read(Read)         // read zeros and ones from standard input
   | check(Check)       // deal cases, and test the reader on every bit of their scraps
+
+data Play {
+  case: u32?,  // deal this case, and not a random one
+}
 
 data Read {
   from: Size = 0,  // drop the reader on this bit, counting from 0
@@ -27,7 +36,29 @@ data Check {
 }
 
 Options is cli.Cli { command as "COMMAND" }
+Play is cli.Cli { case as "--case N" }
 Read is cli.Cli { from as "--from BIT" }
+
+// How long the game has to put the terminal back after a signal such as SIGTERM.
+const time_to_stop = 5s
+
+fn play(options: Play) -> u8 {
+  var app = App.new(options.case else (1 + Random.below(999_999)))
+  (ending, received) = terminal.full_screen(time_to_stop, screen => with ScreenIo = screen.io() {
+    ui.run(edit app, (edit draft, edit provider) => with ui.View = edit provider {
+      view.show(edit draft)
+    })
+  }) catch e {
+    return io.report(1, "ticker: can't use the terminal: {e}")
+  }
+
+  // If a signal stopped the game, it exits by that signal once main has returned.
+  if received is some(signal) { Signals.exit_with_signal(signal) }
+  match ending {
+    :quit => 0
+    :interrupted => 130  // as a shell reports Ctrl-C
+  }
+}
 
 fn punch(text: Str) -> u8 {
   tape = code.encode(text) catch e {
@@ -87,7 +118,8 @@ fn check(options: Check) -> u8 {
 
 fn main() -> u8 {
   options = cli.read<Options>("ticker") catch e { return cli.report(e) }
-  match options.command {
+  match options.command else :play(Play { case: none }) {
+    :play(chosen) => play(chosen)
     :punch(text) => punch(text)
     :read(chosen) => read(chosen)
     :check(chosen) => check(chosen)

@@ -59,6 +59,10 @@ pub type Trust =
 
 pub data Reading { symbol: Symbol, trust: Trust }
 
+pub fn Reading.overlaps(self, other: Reading) -> Bool {
+  @symbol.start < other.symbol.end and other.symbol.start < @symbol.end
+}
+
 // A reader is in step once it has passed an undamaged 011, and until it meets damage.
 pub type Reader { pub readonly at: Size, pub readonly is_in_step: Bool = false }
 

@@ -1,0 +1,95 @@
+// What the screen shows, and what each key does.
+import extra/term_ui as ui
+import extra/tui { Frame, Key, Style }
+import ./desk
+import ./game { Game }
+import ./mystery { Seat, scrap_count }
+
+// How long the running reader takes over a symbol.
+const symbol_time = 250ms
+
+// How many bits the reader is carried by a long move.
+const stride = 20
+
+type Mode = paused | running | accusing
+
+pub type App { game: Game, mode: Mode = :paused }
+
+pub fn App.new(case_number: Size) -> App { App { game: Game.new(case_number) } }
+
+// This runs again after every key or timer, so it changes the state only inside a handler.
+pub fn show(edit app: App) {
+  ui.canvas((edit frame) => draw(edit frame, app))
+  if app.mode is :running and ui.every("reader", symbol_time) and not app.game.step() {
+    app.mode = :paused
+  }
+
+  if ui.is_pressed(:char('q')) { ui.quit() }
+  ui.on_event(event => match event {
+    :key(key, :plain) => app.press(key)
+    :key(:left, :shift) => app.press(:page_up)
+    :key(:right, :shift) => app.press(:page_down)
+    else => false
+  })
+}
+
+fn draw(edit frame: Frame, app: App) {
+  if frame.columns < desk.columns or frame.rows < desk.rows {
+    frame.put(0, 0, "Make the window at least {desk.columns} by {desk.rows}.", Style {})
+    return
+  }
+
+  desk.draw(edit frame, app.game)
+  frame.put(1, desk.rows - 1, help(app.mode), Style { color: :cyan, bold: app.mode is :accusing })
+}
+
+table help(mode: Mode) -> Str {
+  :paused   => "←→ [] ↑↓ move  Space read  Enter step  1-8 cross off  a accuse  q quit"
+  :running  => "Space stop  ←→ [] ↑↓ move  1-8 cross off  a accuse  q quit"
+  :accusing => "Who did it? Press their number, or Esc to think again. You get one try."
+}
+
+fn seat_for(key: Key) -> Seat? {
+  :char(typed) = key else return none
+  Seat.of(Int(typed) - Int('1'))
+}
+
+// Returns whether the key means anything in this mode.
+fn App.press(edit self, key: Key) -> Bool {
+  match @mode {
+    :paused | :running => return @press_at_desk(key)
+    :accusing => {
+      if seat_for(key) is some(seat) { @game.accuse(seat) }
+      @mode = :paused
+    }
+  }
+
+  true
+}
+
+fn App.press_at_desk(edit self, key: Key) -> Bool {
+  match key {
+    :left => @move_reader(0, -1)
+    :right => @move_reader(0, 1)
+    :page_up | :char('[') => @move_reader(0, -stride)
+    :page_down | :char(']') => @move_reader(0, stride)
+    :home => @move_reader(0, -@game.reader.at)
+    :up => @move_reader(-1, 0)
+    :down => @move_reader(1, 0)
+    :char(' ') => @mode = if @mode is :paused and @game.step() { :running } else { :paused }
+    :enter => {
+      _ = @game.step()
+      @mode = :paused
+    }
+    :char('a') => @mode = :accusing
+    else => @game.cross_off(seat_for(key) else return false)
+  }
+
+  true
+}
+
+fn App.move_reader(edit self, scraps_down: Int, bits_along: Int) {
+  index = (@game.selected + scraps_down).floor_mod(scrap_count)
+  @game.drop_reader(index, @game.reader.at + bits_along)
+  @mode = :paused
+}

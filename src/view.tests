@@ -1,0 +1,71 @@
+// A Session runs the view with no terminal.
+type Player { app: App, session: ui.Session }
+
+fn Player.new() -> Player {
+  Player { app: App.new(1929), session: ui.Session.new((80, 24)) }
+}
+
+fn Player.screen(edit self) -> Text {
+  @session.render((edit provider) => with ui.View = edit provider { show(edit @app) }).text()
+}
+
+// Types the keys, and returns the screen.
+fn Player.press(edit self, keys: Str) -> Text {
+  @session.send_keys(keys)
+  @screen()
+}
+
+fn Player.wait(edit self, symbols: Size) {
+  for _ in 0..symbols {
+    @session.advance(symbol_time)
+    _ = @screen()
+  }
+}
+
+test "the keys carry the reader to any bit of any scrap" {
+  var player = Player.new()
+  expect player.press("]]\x1b[C\x1b[C\x1b[D[").contains("▼ bit 21")
+  expect player.press("\x1b[1;2C\x1b[A").contains("▼ bit 41") and player.app.game.selected == 3
+  expect player.press("\x1b[B\x1b[H").contains("▼ bit 0") and player.app.game.selected == 0
+  expect player.app.game.letters_read == 0
+}
+
+test "Space runs the reader a symbol at a time, and stops it" {
+  var player = Player.new()
+  expect player.press(" ").contains("1 letter read")
+  player.wait(4)
+  expect player.press(" ").contains("5 letters read")
+  player.wait(4)
+  expect player.press("\r").contains("6 letters read")
+}
+
+test "the reader stops at the end of a scrap, and its clues are in the notebook" {
+  var player = Player.new()
+  for _ in 0..scrap_count {
+    _ = player.press("\x1b[B\x1b[H ")
+    player.wait(80)
+    expect player.screen().contains("The scrap ends here.") and player.app.mode is :paused
+  }
+
+  notebook = player.screen().lines()[15..23].map(line => copy line).join("\n")
+  for clue in mystery.surviving_clues(player.app.game.dealt.scraps) {
+    expect notebook.contains(clue.statement())
+  }
+}
+
+test "a number crosses a suspect off, and accuses them only after a" {
+  var player = Player.new()
+  _ = player.press("39")
+  expect player.app.game.is_crossed_off == [false, false, true, false, false, false, false, false]
+  expect player.press("a").contains("Who did it?")
+  _ = player.press("x3")
+  expect player.app.game.accused is none and not player.app.game.is_crossed_off[2]
+  _ = player.press("a8")
+  expect player.app.game.accused == 7
+}
+
+test "a small window is asked to grow" {
+  var player = Player.new()
+  player.session.resize((60, 20))
+  expect player.screen().contains("at least 80 by 24")
+}
