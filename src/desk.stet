@@ -46,9 +46,7 @@ pub fn draw(edit frame: Frame, game: Game) {
 // What the reader has just printed goes over the older notes, even where those are better.
 fn draw_close_up(edit frame: Frame, game: Game) {
   older = game.notes[game.selected].filter(noted => not game.run.any(new => noted.overlaps(new)))
-  var close_up = Frame.new((frame.columns, 5))
-  tape_view.draw_close_up(edit close_up, game.piece(), game.reader.at, older + game.run)
-  frame.put_frame(0, close_up_row, close_up)
+  tape_view.draw_close_up(edit frame, close_up_row, game.piece(), game.reader.at, older + game.run)
 }
 
 fn draw_status(edit frame: Frame, game: Game) {

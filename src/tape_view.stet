@@ -26,20 +26,23 @@ pub fn letter_of(reading: Reading) -> Char {
 // In the close-up, each bit and each tear takes a column.
 fn column_of(piece: Scrap, bit: Size) -> Int { bit + piece.tears.count(tear => tear.at <= bit) }
 
-// Fills five rows, with the tape moved along so that `head` is in the middle.
-pub fn draw_close_up(edit frame: Frame, piece: Scrap, head: Size, readings: [Reading]) {
+// Takes five rows, with the tape moved along so that `head` is in the middle.
+pub fn draw_close_up(edit frame: Frame, top: Int, piece: Scrap, head: Size, readings: [Reading]) {
   middle = frame.columns / 2
-  left = middle - column_of(piece, head)
-  frame.put(middle, 0, "▼", Style { color: :cyan, bold: true })
-  frame.put(middle + 2, 0, "bit {head}", Style { dim: true })
+  frame.put(middle, top, "▼", Style { color: :cyan, bold: true })
+  frame.put(middle + 2, top, "bit {head}", Style { dim: true })
+  draw_tape(edit frame, middle - column_of(piece, head), top + 1, piece, readings)
+}
 
+// Takes three rows for the tape, and one for the letters under it.
+pub fn draw_tape(edit frame: Frame, left: Int, top: Int, piece: Scrap, readings: [Reading]) {
   for bit in 0..piece.tape.size {
-    draw_bit(edit frame, left + column_of(piece, bit), piece, bit)
+    draw_bit(edit frame, left + column_of(piece, bit), top, piece, bit)
   }
 
   for tear in piece.tears {
     for row, edge in [">", "<", ">"] {
-      frame.put(left + column_of(piece, tear.at) - 1, 1 + row, edge, tear_style)
+      frame.put(left + column_of(piece, tear.at) - 1, top + row, edge, tear_style)
     }
   }
 
@@ -47,22 +50,22 @@ pub fn draw_close_up(edit frame: Frame, piece: Scrap, head: Size, readings: [Rea
     first = left + column_of(piece, reading.symbol.start)
     last = left + column_of(piece, reading.symbol.end - 1)
     style = trust_style(reading.trust)
-    frame.put(first, 4, "╰{"─".repeat(last - first - 1)}╯", Style { color: style.color, dim: true })
+    frame.put(first, top + 3, "╰{"─".repeat(last - first - 1)}╯", Style { color: style.color })
     if reading.symbol.letter != ' ' {
-      frame.put((first + last) / 2, 4, "{letter_of(reading)}", style)
+      frame.put((first + last) / 2, top + 3, "{letter_of(reading)}", style)
     }
   }
 }
 
-fn draw_bit(edit frame: Frame, column: Int, piece: Scrap, bit: Size) {
+fn draw_bit(edit frame: Frame, column: Int, top: Int, piece: Scrap, bit: Size) {
   is_smudged = piece.is_smudged(bit)
   background = if is_smudged { stain } else { paper }
-  frame.put(column, 1, if is_smudged { "▒" } else { "▄" }, Style { color: background })
-  frame.put(column, 3, if is_smudged { "▒" } else { "▀" }, Style { color: background })
+  frame.put(column, top, if is_smudged { "▒" } else { "▄" }, Style { color: background })
+  frame.put(column, top + 2, if is_smudged { "▒" } else { "▀" }, Style { color: background })
   if piece.tape.is_one(bit) {
-    frame.put(column, 2, "1", Style { color: :numbered(16), background, bold: true })
+    frame.put(column, top + 1, "1", Style { color: :numbered(16), background, bold: true })
   } else {
-    frame.put(column, 2, "0", Style { color: :numbered(242), background })
+    frame.put(column, top + 1, "0", Style { color: :numbered(242), background })
   }
 }
 

@@ -12,7 +12,7 @@ fn marks(cells: [Cell]) -> Text { cells.map(cell => "{cell.mark}").join("") }
 
 test "the close-up shows the bits, the damage and each symbol under its code" {
   var frame = Frame.new((40, 5))
-  draw_close_up(edit frame, sample(), 20, sample().read_from(0)[..8])
+  draw_close_up(edit frame, 0, sample(), 20, sample().read_from(0)[..8])
   expect frame.text().lines().map(line => copy line.trim_end()) == [
     "                    ▼ bit 20",
     "▄▄▄▄▄▄▄▒▒▄▄▄▄▄▄▄▄▄▄▄▄▄▄>▄▄▄▄▄▄▄▄▄▄▄▄▄▄▄▄",

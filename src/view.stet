@@ -4,6 +4,7 @@ import extra/tui { Frame, Key, Style }
 import ./desk
 import ./game { Game }
 import ./mystery { Seat, scrap_count }
+import ./pages
 
 // How long the running reader takes over a symbol.
 const symbol_time = 250ms
@@ -11,9 +12,9 @@ const symbol_time = 250ms
 // How many bits the reader is carried by a long move.
 const stride = 20
 
-type Mode = paused | running | accusing
+type Mode = briefing | paused | running | accusing | verdict(Seat)
 
-pub type App { game: Game, mode: Mode = :paused }
+pub type App { game: Game, mode: Mode = :briefing }
 
 pub fn App.new(case_number: Size) -> App { App { game: Game.new(case_number) } }
 
@@ -39,14 +40,21 @@ fn draw(edit frame: Frame, app: App) {
     return
   }
 
-  desk.draw(edit frame, app.game)
+  match app.mode {
+    :briefing => pages.draw_briefing(edit frame, app.game.dealt)
+    :paused | :running | :accusing => desk.draw(edit frame, app.game)
+    :verdict(accused) => pages.draw_verdict(edit frame, app.game, accused)
+  }
+
   frame.put(1, desk.rows - 1, help(app.mode), Style { color: :cyan, bold: app.mode is :accusing })
 }
 
 table help(mode: Mode) -> Str {
-  :paused   => "←→ [] ↑↓ move  Space read  Enter step  1-8 cross off  a accuse  q quit"
-  :running  => "Space stop  ←→ [] ↑↓ move  1-8 cross off  a accuse  q quit"
-  :accusing => "Who did it? Press their number, or Esc to think again. You get one try."
+  :briefing   => "Enter go to the desk  q quit"
+  :paused     => "←→[]↑↓ move  Space read  Enter step  1-8 cross off  a accuse  ? help  q quit"
+  :running    => "←→[]↑↓ move  Space stop  Enter step  1-8 cross off  a accuse  ? help  q quit"
+  :accusing   => "Who did it? Press their number, or Esc to think again. You get one guess."
+  :verdict(_) => "n next case  q quit"
 }
 
 fn seat_for(key: Key) -> Seat? {
@@ -57,10 +65,16 @@ fn seat_for(key: Key) -> Seat? {
 // Returns whether the key means anything in this mode.
 fn App.press(edit self, key: Key) -> Bool {
   match @mode {
+    :briefing => @mode = :paused
     :paused | :running => return @press_at_desk(key)
-    :accusing => {
-      if seat_for(key) is some(seat) { @game.accuse(seat) }
+    :accusing => if seat_for(key) is some(seat) {
+      @game.accuse(seat)
+      @mode = :verdict(seat)
+    } else {
       @mode = :paused
+    }
+    :verdict(_) => if key is :char('n') {
+      self = App { game: Game.new(@game.dealt.number + 1), mode: :paused }
     }
   }
 
@@ -81,6 +95,7 @@ fn App.press_at_desk(edit self, key: Key) -> Bool {
       _ = @game.step()
       @mode = :paused
     }
+    :char('?') => @mode = :briefing
     :char('a') => @mode = :accusing
     else => @game.cross_off(seat_for(key) else return false)
   }

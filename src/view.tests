@@ -2,7 +2,7 @@
 type Player { app: App, session: ui.Session }
 
 fn Player.new() -> Player {
-  Player { app: App.new(1929), session: ui.Session.new((80, 24)) }
+  Player { app: App { game: Game.new(1929), mode: :paused }, session: ui.Session.new((80, 24)) }
 }
 
 fn Player.screen(edit self) -> Text {
@@ -68,4 +68,23 @@ test "a small window is asked to grow" {
   var player = Player.new()
   player.session.resize((60, 20))
   expect player.screen().contains("at least 80 by 24")
+}
+
+test "a game opens on the briefing, and ? brings it back" {
+  var player = Player { app: App.new(1929), session: ui.Session.new((80, 24)) }
+  expect player.screen().contains("October 1929.") and player.screen().contains("╰─r──╯╰A─╯╰T─╯")
+  expect player.press("\r").contains("0 letters read")
+  expect player.press("?").contains("October 1929.")
+}
+
+test "the number beside the culprit's name wins, and every other loses" {
+  var player = Player.new()
+  number = each(1..=8)
+  culprit = player.app.game.dealt.suspects[player.app.game.dealt.culprit].name
+  is_right = player.screen().contains(" {number} {culprit}")
+  verdict = player.press("\ra{number}")
+  expect verdict.contains(if is_right { "{culprit} goes quietly" } else { "It was {culprit}" })
+  expect verdict.contains("You read 1 letter and earned ${if is_right { 997 } else { 0 }}.")
+  expect player.press("a1 ") == verdict
+  expect player.press("n").contains("Case 1930") and player.app.game.letters_read == 0
 }

@@ -1,0 +1,105 @@
+// The screens that come before and after the desk: the briefing and the verdict.
+import extra/tui { Frame, Style }
+import ./clues { Clue }
+import ./game { Game, rank }
+import ./mystery { Mystery, Seat }
+import ./scrap { Scrap }
+import ./tape_view
+
+const faint = Style { dim: true }
+const strong = Style { bold: true }
+
+const story = """
+  An informer wired what he saw over the stock ticker, in among the prices.
+  The thief got to the tape first, and four scraps are all that's left.
+
+  Every letter's code ends in 11. Drop the reader anywhere, and it may print
+  nonsense, but once it has passed a clean 011 it's in step until it meets
+  a smudge or a tear. Here it was dropped inside the first letter:
+  """
+
+pub fn draw_briefing(edit frame: Frame, dealt: Mystery) {
+  frame.put(1, 0, "TORN TICKER TAPE MYSTERY", strong)
+  frame.put(1, 2, "October 1929. {dealt.crime}", Style { italic: true })
+  for row, line in story.lines() { frame.put(1, 3 + row, line, Style {}) }
+
+  piece = example()
+  tape_view.draw_tape(edit frame, 1, 10, piece, piece.read_from(1))
+
+  draw_legend(edit frame, 15)
+  cost =
+    "Every letter that you read takes ${game.letter_cost} off the reward, and you get one guess."
+  frame.put(1, 21, cost, strong)
+}
+
+// It said CAT, until a smudge flipped two bits.
+fn example() -> Scrap {
+  var piece = Scrap.new("SHE KEPT A CAT.") catch _ { panic("the example is in the alphabet") }
+  piece.smudge(piece.tape.size - 20, 2, 0b11)
+  piece
+}
+
+fn draw_legend(edit frame: Frame, top: Int) {
+  entries = [
+    (
+      "THIEF",
+      tape_view.trust_style(:sure),
+      "Capitals are certain. A whole clue in them goes in your notebook.",
+    ),
+    (
+      "thief",
+      tape_view.trust_style(:adrift),
+      "Small letters may be lies. That rat above was really a cat.",
+    ),
+    ("▒▒▒▒▒", tape_view.smudge_style, "A smudge, where bits may have flipped."),
+    ("  |  ", tape_view.tear_style, "A tear, where bits are gone."),
+    ("▆▅▆▁▁", faint, "Tape that you haven't read. Words stand tall, and prices lie flat."),
+  ]
+
+  for row, (sample, style, meaning) in entries {
+    frame.put(1, top + row, sample, style)
+    frame.put(8, top + row, meaning, Style {})
+  }
+}
+
+pub fn draw_verdict(edit frame: Frame, game: Game, accused: Seat) {
+  dealt = game.dealt
+  culprit = dealt.suspects[dealt.culprit]
+  suspect = dealt.suspects[accused]
+  evidence = mystery.surviving_clues(dealt.scraps)
+  if game.is_won() {
+    frame.put(1, 0, "CASE {dealt.number} CLOSED", Style { color: :green, bold: true })
+    frame.put(1, 2, "{culprit.name} goes quietly. \"I tore that tape up myself!\"", Style {})
+  } else {
+    alibi = evidence.first_where(clue => not suspect.fits(clue)) else panic("a clue clears them")
+    frame.put(1, 0, "CASE {dealt.number} BUNGLED", Style { color: :red, bold: true })
+    frame.put(1, 2, "{suspect.name} walks free, because the thief {alibi.statement()}", Style {})
+    frame.put(1, 3, "It was {culprit.name}, who is halfway to Havana.", Style {})
+  }
+
+  letters = game.letters_read.with_noun("letter", "letters")
+  frame.put(
+    1,
+    5,
+    "You read {letters} and earned ${game.score()}. Rank: {rank(game.score())}.",
+    strong,
+  )
+
+  frame.put(1, 7, "What each scrap said, and what was left of it", Style { underline: true })
+  for index, piece in dealt.scraps {
+    frame.put(2, 8 + 3 * index, piece.written, Style {})
+    for column, cell in tape_view.overview(piece, piece.read_from(0)) {
+      frame.put(1 + column, 9 + 3 * index, "{cell.mark}", cell.style)
+    }
+  }
+
+  draw_evidence(edit frame, 20, evidence)
+}
+
+fn draw_evidence(edit frame: Frame, top: Int, evidence: [Clue]) {
+  frame.put(1, top, "Survived:", Style {})
+  for index, clue in evidence {
+    style = tape_view.trust_style(:sure)
+    frame.put(12 + 17 * (index % 4), top + index / 4, clue.statement(), style)
+  }
+}
