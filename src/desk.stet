@@ -2,7 +2,7 @@
 import extra/tui { Frame, Style }
 import ./clues { Trait }
 import ./code
-import ./game { Game }
+import ./game { Game, ScrapIndex }
 import ./scrap { Reading, Scrap, Trust }
 import ./tape_view
 
@@ -41,6 +41,21 @@ pub fn draw(edit frame: Frame, game: Game) {
       tape_view.trust_style(:sure),
     )
   }
+}
+
+// Returns the scrap and the bit that are drawn at this place on a screen that's `width` wide.
+pub fn spot_at(game: Game, width: Size, column: Int, row: Int) -> (ScrapIndex, Size)? {
+  if close_up_row <= row < status_row {
+    return (
+      game.selected,
+      try tape_view.bit_beside(game.piece(), game.reader.at, column - width / 2),
+    )
+  }
+
+  index = try ScrapIndex.of(row - scraps_row)
+  cells = tape_view.overview(game.dealt.scraps[index], game.notes[index])
+  cell = try cells.get(column - scraps_column)
+  (index, cell.start)
 }
 
 // What the reader has just printed goes over the older notes, even where those are better.

@@ -42,3 +42,10 @@ test "check deals whole cases" with scenarios {
     expect checked.stdout.starts_with("Cases dealt and solved: 2\nScraps checked:         8\n")
   })
 }
+
+test "the game says so if there's no terminal" with scenarios {
+  with_tool(() => {
+    played = run_command(each("", "play --case 7"))
+    expect played.exit_code == 1 and played.stderr.contains("can't use the terminal")
+  })
+}

@@ -30,6 +30,12 @@ pub fn draw_briefing(edit frame: Frame, dealt: Mystery) {
   cost =
     "Every letter that you read takes ${game.letter_cost} off the reward, and you get one guess."
   frame.put(1, 21, cost, strong)
+  frame.put(
+    1,
+    22,
+    "← → move the reader a bit, [ ] further, and ↑ ↓ to another scrap. Or click.",
+    Style {},
+  )
 }
 
 // It said CAT, until a smudge flipped two bits.

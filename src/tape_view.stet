@@ -34,6 +34,16 @@ pub fn draw_close_up(edit frame: Frame, top: Int, piece: Scrap, head: Size, read
   draw_tape(edit frame, middle - column_of(piece, head), top + 1, piece, readings)
 }
 
+// Returns the bit that's drawn this many columns to the right of `head` in the close-up.
+pub fn bit_beside(piece: Scrap, head: Size, columns: Int) -> Size? {
+  wanted = column_of(piece, head) + columns
+  for bit in 0..piece.tape.size {
+    if column_of(piece, bit) == wanted { return bit }
+  }
+
+  none
+}
+
 // Takes three rows for the tape, and one for the letters under it.
 pub fn draw_tape(edit frame: Frame, left: Int, top: Int, piece: Scrap, readings: [Reading]) {
   for bit in 0..piece.tape.size {

@@ -20,18 +20,15 @@ pub fn App.new(case_number: Size) -> App { App { game: Game.new(case_number) } }
 
 // This runs again after every key or timer, so it changes the state only inside a handler.
 pub fn show(edit app: App) {
-  ui.canvas((edit frame) => draw(edit frame, app))
+  if ui.is_pressed(:char('q')) { ui.quit() }
+  ui.with_size((width, _) => {
+    ui.canvas((edit frame) => draw(edit frame, app))
+    ui.on_event(event => app.handle(event, width))
+  })
+
   if app.mode is :running and ui.every("reader", symbol_time) and not app.game.step() {
     app.mode = :paused
   }
-
-  if ui.is_pressed(:char('q')) { ui.quit() }
-  ui.on_event(event => match event {
-    :key(key, :plain) => app.press(key)
-    :key(:left, :shift) => app.press(:page_up)
-    :key(:right, :shift) => app.press(:page_down)
-    else => false
-  })
 }
 
 fn draw(edit frame: Frame, app: App) {
@@ -62,7 +59,22 @@ fn seat_for(key: Key) -> Seat? {
   Seat.of(Int(typed) - Int('1'))
 }
 
-// Returns whether the key means anything in this mode.
+// Returns whether the event was taken.
+fn App.handle(edit self, event: tui.Event, width: Size) -> Bool {
+  match event {
+    :key(key, :plain) => @press(key)
+    :key(:left, :shift) => @press(:page_up)
+    :key(:right, :shift) => @press(:page_down)
+    :mouse(click) if click.act is :press(:left) and @mode is :paused | :running => {
+      (index, bit) = desk.spot_at(@game, width, click.column, click.row) else return false
+      @game.drop_reader(index, bit)
+      @mode = :paused
+      true
+    }
+    else => false
+  }
+}
+
 fn App.press(edit self, key: Key) -> Bool {
   match @mode {
     :briefing => @mode = :paused

@@ -88,3 +88,48 @@ test "the number beside the culprit's name wins, and every other loses" {
   expect player.press("a1 ") == verdict
   expect player.press("n").contains("Case 1930") and player.app.game.letters_read == 0
 }
+
+fn Player.click(edit self, column: Int, row: Int) -> Text {
+  @session.send_event(:mouse(tui.MouseEvent { act: :press(:left), column, row, mods: :plain }))
+  @screen()
+}
+
+test "a click drops the reader on a scrap's overview, or on a bit in the close-up" {
+  var player = Player.new()
+
+  // The ragged end is in column 3, and each cell after it is six bits.
+  expect player.click(6, 11).contains("▼ bit 12") and player.app.game.selected == 2
+  expect player.click(37, 4).contains("▼ bit 9")
+
+  // There's no tape at these.
+  for (column, row) in [(0, 4), (0, 10), (79, 10), (10, 16)] {
+    expect player.click(column, row).contains("▼ bit 9") and player.app.game.selected == 2
+  }
+}
+
+test "q quits from every screen" {
+  var player = Player.new()
+  _ = player.press(each("", " ", "?", "a", "a1") + "q")
+  expect player.session.has_quit()
+}
+
+type Input = key(u8) | click(u8, u8) | wait
+
+test "no keys or clicks break the screen" (inputs: List<Input>) {
+  keys = [
+    "\x1b[A", "\x1b[B", "\x1b[C", "\x1b[D", "[", "]", "]]]]]]]]]", " ", "\r", "?", "a", "1", "n",
+  ]
+  var player = Player.new()
+  for input in inputs.first_items(25) {
+    screen = match input {
+      :key(pick) => player.press(keys[pick % keys.size])
+      :click(column, row) => player.click(column % 80, row % 24)
+      :wait => {
+        player.wait(2)
+        player.screen()
+      }
+    }
+
+    expect screen.contains("q quit") or screen.contains("Who did it?")
+  }
+}
