@@ -4,6 +4,7 @@
 // has no two neighbors, with a bit for each and the smallest first. One more 1 follows. So T, of
 // rank 3, is 0011, and A, of rank 1 + 3, is 1011. Two ones in a row appear only at a code's end.
 import ./bits { Bits }
+import ./code_rules { joined, split }
 
 // These take up every code of up to nine bits. The digits have long codes that are mostly zeros,
 // which is how a player can tell stock prices from words without reading them.
@@ -47,9 +48,25 @@ fn letter_table() -> [u8; 512] {
   by_code
 }
 
+// What a code means, worked out without the tables above.
+spec fn letter_for(code: [Bool]) -> u8 {
+  alphabet.get(rank_of(code.first_items(code.size - 1), 1, 2) - 1) else blot
+}
+
+spec fn rank_of(digits: [Bool], weight: Int, next_weight: Int) -> Int {
+  digit = digits.first() else return 0
+  (if digit { weight } else { 0 }) + rank_of(digits[1..], next_weight, weight + next_weight)
+}
+
 pub data NotInAlphabet { offset: Size }
 
 pub fn encode(text: [u8]) -> Bits {
+  tested claim if succeeds {
+    codes_written = split([], result.list_from(0))
+    joined(codes_written) == result.list_from(0)
+      and codes_written.map(code => letter_for(code)) == text
+  }
+
   var tape = Bits.new()
   for offset, letter in text {
     word = u64(codes[letter])
@@ -65,6 +82,10 @@ pub data Symbol { start: Size, end: Size, letter: u8 }
 
 // Reads from `start` through the next two ones in a row. Returns none if the tape ends first.
 pub inline fn symbol_at(tape: Bits, start: Size) -> Symbol? {
+  claim if result is some(symbol) {
+    symbol.start == start and start + 2 <= symbol.end <= tape.size
+  }
+
   var at = start
   while at < tape.size {
     window = tape.window(at)
@@ -90,6 +111,10 @@ pub inline fn symbol_at(tape: Bits, start: Size) -> Symbol? {
 
 // Reads every whole symbol from `start` on, in one pass that keeps only its position.
 pub fn decode(tape: Bits, start: Size = 0) -> List<u8> {
+  claim never panics
+  claim terminates
+  tested claim result == split([], tape.list_from(start)).map(code => letter_for(code))
+
   var text = List<u8>(), at = start
   while symbol_at(tape, at) is some(symbol) {
     text.push(symbol.letter)

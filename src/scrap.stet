@@ -65,6 +65,7 @@ pub fn Reading.overlaps(self, other: Reading) -> Bool {
 
 // A reader is in step once it has passed an undamaged 011, and until it meets damage.
 pub type Reader { pub readonly at: Size, pub readonly is_in_step: Bool = false }
+  claim if @is_in_step { @at >= 3 }
 
 // Drops a reader on a bit.
 pub fn Reader.new(at: Size) -> Reader { Reader { at } }
@@ -89,7 +90,15 @@ pub inline fn Reader.next(edit self, scrap: Scrap) -> Reading? {
 
 // Drops a reader on `start`, and lets it run to the end.
 pub fn Scrap.read_from(self, start: Size) -> List<Reading> {
+  claim never panics
+  claim terminates
+
   var readings = List<Reading>(), reader = Reader.new(start)
-  while reader.next(self) is some(reading) { readings.push(reading) }
+  while reader.next(self) is some(reading) {
+    decreases @tape.size - reader.at
+
+    readings.push(reading)
+  }
+
   readings
 }
