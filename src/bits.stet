@@ -44,8 +44,6 @@ proof fn window_ends_in_zeros(low: u64, high: u64, shift: Int, left: Int) {
 
   claim if left < 64 <= shift + left and high >> (shift + left - 64) == 0 {
     ((low >> shift) | (high <<% 1 <<% (63 - shift))) >> left == 0
-  } by {
-    cases shift
   }
 }
 
@@ -111,9 +109,7 @@ proof fn flip_stays_below(word: u64, at: Int, end: Int) {
 proof fn stays_below(last: u64, word: u64, shift: Int, count: Int) {
   require 0 <= shift < 64, 0 <= count < 64, last >> shift == 0, word >> count == 0
 
-  claim if shift + count < 64 { (last | (word <<% shift)) >> (shift + count) == 0 } by {
-    cases shift
-  }
+  claim if shift + count < 64 { (last | (word <<% shift)) >> (shift + count) == 0 }
 }
 
 pub data NotABit { offset: Size }
