@@ -1,5 +1,4 @@
 // Invents a case: the suspects, the culprit and the damaged scraps that hold the clues.
-import arrays
 import random { Rng }
 import ./bits
 import ./clues { Clue, Suspect }
@@ -11,6 +10,9 @@ pub const scrap_count = 4
 
 // A suspect's position in the line-up.
 pub type Seat = Int where 0 <= it < suspect_count
+
+type LineUp = List<Suspect> where it.size == suspect_count
+type Scraps = List<Scrap> where it.size == scrap_count
 
 const names: List<Text> = [
   "Miss Abara", "Col. Bristow", "Dr. Castellan", "Lady Dunmore", "Mr. Eastlake", "Mme. Fontaine",
@@ -42,9 +44,9 @@ const stocks: List<Text> = ["GM", "GE", "X", "RCA", "PA", "WU", "BO", "NY", "UP"
 pub type Mystery {
   pub readonly number: Size,
   pub readonly crime: Text,
-  pub readonly suspects: [Suspect; suspect_count],
+  pub readonly suspects: LineUp,
   pub readonly culprit: Seat,
-  pub readonly scraps: [Scrap; scrap_count],
+  pub readonly scraps: Scraps,
 }
 
 // The clues that a player finds by reading every scrap from its first bit.
@@ -74,7 +76,7 @@ pub fn deal(number: Size) -> Mystery {
   }
 }
 
-fn singles_out(evidence: [Clue], suspects: [Suspect; suspect_count], culprit: Seat) -> Bool {
+fn singles_out(evidence: [Clue], suspects: LineUp, culprit: Seat) -> Bool {
   for seat, suspect in suspects {
     if suspect.fits_all(evidence) != (seat == culprit) { return false }
   }
@@ -83,28 +85,31 @@ fn singles_out(evidence: [Clue], suspects: [Suspect; suspect_count], culprit: Se
 }
 
 // A good case takes at least three clues.
-fn is_too_easy(evidence: [Clue], suspects: [Suspect; suspect_count], culprit: Seat) -> Bool {
+fn is_too_easy(evidence: [Clue], suspects: LineUp, culprit: Seat) -> Bool {
   evidence.any(a => evidence.any(b => singles_out([a, b], suspects, culprit)))
 }
 
 fn pick(edit rng: Rng, texts: [Text]) -> Text { texts[rng.below(texts.size)] }
 
 // No two suspects have the same name, or all the same traits.
-fn draft_suspects(edit rng: Rng) -> [Suspect; suspect_count] {
+fn draft_suspects(edit rng: Rng) -> LineUp {
   chosen = rng.sample(names, suspect_count).sorted_by(name => name.cut(' ').1 else name[..])
   profiles = rng.sample(List.filled_by(81, i => i), suspect_count)
-  arrays.filled_by(seat => {
+  List.filled_by(suspect_count, seat => {
     n = profiles[seat]
     Suspect { name: chosen[seat], choices: [n % 3, n / 3 % 3, n / 9 % 3, n / 27] }
   })
 }
 
 // Each scrap has two true clues, and two of the scraps have a smudge right on a clue's key word.
-fn draft_scraps(edit rng: Rng, culprit: Suspect) -> [Scrap; scrap_count] {
+fn draft_scraps(edit rng: Rng, culprit: Suspect) -> Scraps {
   told = rng.sample(clues.all_clues.filter(clue => culprit.fits(clue)), 2 * scrap_count)
   var is_blurred = [true, true, false, false]
   rng.shuffle(edit is_blurred)
-  arrays.filled_by(i => draft_scrap(edit rng, told[2 * i], told[2 * i + 1], is_blurred[i]))
+  List.filled_by(
+    scrap_count,
+    i => draft_scrap(edit rng, told[2 * i], told[2 * i + 1], is_blurred[i]),
+  )
 }
 
 fn draft_scrap(edit rng: Rng, first: Clue, second: Clue, blurs_first: Bool) -> Scrap {

@@ -32,7 +32,7 @@ pub fn Scrap.smudge(edit self, start: Size, count: Size, flips: u64) {
 // Tears out `lost` bits and joins the two ends. Tears are made from left to right, so that the
 // earlier ones stay where they are.
 pub fn Scrap.tear(edit self, at: Size, lost: Size) {
-  require at + lost <= @tape.size, @tears.all(earlier => earlier.at <= at)
+  require at + lost <= @tape.size, @tears.is_empty() or @tears[@tears.size - 1].at <= at
 
   self = Scrap {
     written: @written,
