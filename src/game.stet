@@ -74,10 +74,11 @@ pub fn Game.score(self) -> Int {
   if @is_won() { @reward() } else { 0 }
 }
 
+// Reading every scrap takes about 235 letters. Reading only the clues that matter takes about 60.
 pub table rank(score: Int) -> Str {
   ..=0      => "Back on Traffic Duty"
-  1..=399   => "Patrolman"
-  400..=549 => "Gumshoe"
-  550..=699 => "Inspector"
+  1..=449   => "Patrolman"
+  450..=699 => "Gumshoe"
+  700..=819 => "Inspector"
   else      => "Legend of Wall Street"
 }

@@ -64,6 +64,6 @@ test "an accusation closes the case" {
 }
 
 test "ranks" {
-  expect [0, 100, 400, 550, 700].map(score => copy rank(score))
+  expect [0, 449, 450, 700, 820].map(score => copy rank(score))
     == ["Back on Traffic Duty", "Patrolman", "Gumshoe", "Inspector", "Legend of Wall Street"]
 }

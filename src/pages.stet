@@ -20,7 +20,8 @@ const story = """
 
 pub fn draw_briefing(edit frame: Frame, dealt: Mystery) {
   frame.put(1, 0, "TORN TICKER TAPE MYSTERY", strong)
-  frame.put(1, 2, "October 1929. {dealt.crime}", Style { italic: true })
+  frame.put(28, 0, "New York, October 1929", faint)
+  frame.put(1, 2, dealt.crime, Style { italic: true })
   for row, line in story.lines() { frame.put(1, 3 + row, line, Style {}) }
 
   piece = example()
@@ -57,7 +58,11 @@ fn draw_legend(edit frame: Frame, top: Int) {
       tape_view.trust_style(:adrift),
       "Small letters may be lies. That rat above was really a cat.",
     ),
-    ("▒▒▒▒▒", tape_view.smudge_style, "A smudge, where bits may have flipped."),
+    (
+      "▒▒▒▒▒",
+      tape_view.smudge_style,
+      "A smudge, where bits may have flipped. # is a code that's no letter.",
+    ),
     ("  |  ", tape_view.tear_style, "A tear, where bits are gone."),
     ("▆▅▆▁▁", faint, "Tape that you haven't read. Words stand tall, and prices lie flat."),
   ]

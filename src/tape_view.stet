@@ -75,7 +75,7 @@ fn draw_bit(edit frame: Frame, column: Int, top: Int, piece: Scrap, bit: Size) {
   if piece.tape.is_one(bit) {
     frame.put(column, top + 1, "1", Style { color: :numbered(16), background, bold: true })
   } else {
-    frame.put(column, top + 1, "0", Style { color: :numbered(242), background })
+    frame.put(column, top + 1, "0", Style { color: :numbered(239), background })
   }
 }
 

@@ -72,9 +72,9 @@ test "a small window is asked to grow" {
 
 test "a game opens on the briefing, and ? brings it back" {
   var player = Player { app: App.new(1929), session: ui.Session.new((80, 24)) }
-  expect player.screen().contains("October 1929.") and player.screen().contains("╰─r──╯╰A─╯╰T─╯")
+  expect player.screen().contains("October 1929") and player.screen().contains("╰─r──╯╰A─╯╰T─╯")
   expect player.press("\r").contains("0 letters read")
-  expect player.press("?").contains("October 1929.")
+  expect player.press("?").contains("October 1929")
 }
 
 test "the number beside the culprit's name wins, and every other loses" {
@@ -132,4 +132,10 @@ test "no keys or clicks break the screen" (inputs: List<Input>) {
 
     expect screen.contains("q quit") or screen.contains("Who did it?")
   }
+}
+
+test "the whole crime fits on the briefing and on the desk" (number: u16) {
+  var player = Player { app: App.new(number), session: ui.Session.new((80, 24)) }
+  crime = player.app.game.dealt.crime
+  expect player.screen().contains(crime) and player.press("\r").contains(crime)
 }
