@@ -10,3 +10,15 @@
 4. Every case I'm dealt can be solved: the clues that survive fit the culprit, and nobody else.
 5. I win if I name the culprit, and only then.
 6. No tape, however damaged, crashes the reader or makes it hang.
+
+## Other rules
+- A case takes at least three clues: no two of those that survive are enough.
+- Every clue was true when it was written. A smudge on a clue's key word may leave it alone or turn it into another of the same kind, so the word says nothing either way.
+- A letter is certain only after the reader has passed a clean 011 in this drop. So the first letter of a drop is always doubtful, even if it's right, and so is the one after a smudge or a tear that touches a code's last three bits.
+- A clue goes in the notebook when all of it, from its verb to its full stop, has been read in certain letters. That may take several drops, and the word THIEF needn't be among them.
+- Reading is never refused. Reading a letter again costs again, and the reward never falls below $100.
+- A lucky guess counts as a win.
+- A code of more than nine bits is no letter, and reads as `#`. Bits at the end that don't finish a code read as nothing.
+- `punch` refuses small letters and doesn't change them to capitals, since the tape has to give back exactly what was written.
+- `read` skips white space. It refuses any other character, or a `--from` past the end, with exit code 1.
+- `check` deals cases from number 1 on, and rounds `--scraps` up to whole cases.
