@@ -1,3 +1,5 @@
+import crc
+
 // Works as a player would, from the words on the screen, and calls none of the dealer's logic.
 fn could_be_guilty(suspect: Suspect, scraps: [Scrap]) -> Bool {
   for piece in scraps {
@@ -32,6 +34,45 @@ test "the clues that survive leave only the culprit, and it takes three of them"
 test "a number always deals the same case, and the next deals another" {
   expect deal(1929) == deal(1929)
   expect deal(1929).scraps != deal(1930).scraps
+}
+
+// Players pass case numbers around, so the next two tests hold the cases as they were first dealt.
+test "case 7 is the one that it has always been" {
+  dealt = deal(7)
+  expect dealt.number == 7
+  expect dealt.crime == "Somebody took a prize racing pigeon from the Cotton Exchange."
+  expect dealt.suspects[dealt.culprit] == Suspect { name: "Count Kovacs", choices: [0, 1, 1, 1] }
+  expect dealt.scraps.map(piece => code.decode(piece.tape).utf8_lossy()) == [
+    " HIEF WORE PINK.  LAD NO CAKE. RCA 4A #-6 Z 421-6 BO 393-",
+    "EA 193-4 BO 19-#EF DRANK NO WINE. THIEF WORE NO SILK. NY 3#",
+    "RA 4Z-6 THIEF WORE NO MINK. BO 65-6 THIEF DRANK NO RUM. X 403-",
+    "HIEF KEPT A HEN. THIEF KEPT NO HEN. X 69-8 X 26, RE 250T",
+  ]
+}
+
+// All that a player can see of a case.
+fn described(dealt: Mystery) -> Text {
+  var text = "{dealt.number} {dealt.crime} {dealt.culprit}\n"
+  for suspect in dealt.suspects {
+    text.add(suspect.name)
+    for kind in clues.Trait.all { text.add(" {suspect.word(kind)}") }
+  }
+
+  for piece in dealt.scraps {
+    text.add("\n{piece.written}\n{piece.tape.digits()}\n")
+    for at in 0..piece.tape.size {
+      text.push(if piece.is_smudged(at) { '*' } else { '.' })
+    }
+
+    for tear in piece.tears { text.add(" {tear.at}") }
+  }
+
+  text
+}
+
+test "other numbers deal what they always have, up to the largest that --case takes" {
+  numbers = List.filled_by(30, number => number) + [1929, 999_999, 0xffff_ffff]
+  expect crc.crc32(0, numbers.map(number => described(deal(number))).join("\n")) == 522_077_144
 }
 
 test "the suspects can be told apart, and any seat can be guilty" {
