@@ -93,3 +93,35 @@ test "a player who believes smudged words is often lied to" {
 
   expect misleading >= 5
 }
+
+test "a smudged key word reads as each of its trait's words equally often, whatever was true" {
+  clue = each(clues.all_clues)
+  var rng = random.new(1), times_read = Map<Text, Int>()
+  for _ in 0..150 {
+    var piece = Scrap.new("GE 7 {report(clue)} X 4")
+    blur_word(edit rng, edit piece, clue)
+    times_read.increment(code.decode(piece.tape).utf8_lossy())
+
+    // The stain covers the word and no more, so its shape doesn't show which bits flipped.
+    word_end = piece.tape.size - tape_of(". X 4").size
+    word_start = word_end - tape_of(clue.word()).size
+    expect is_smudged_only(piece, word_start, word_end)
+  }
+
+  expect times_read.size == 3
+  for choice in 0..3 {
+    expect 35 <= (times_read.get("GE 7 {report(Clue { ..clue, choice })} X 4") else 0) <= 65
+  }
+}
+
+fn is_smudged_only(piece: Scrap, start: Size, end: Size) -> Bool {
+  every at in 0..piece.tape.size { piece.is_smudged(at) == (start <= at < end) }
+}
+
+test "every clue that was written is true, even those that didn't survive" (number: u32) {
+  dealt = deal(number)
+  written = dealt.scraps.map(piece => piece.written).join(" ")
+  told = clues.all_clues.filter(clue => written.contains(clue.statement()))
+  expect told.size == 8 and written.count("THIEF") == 8
+  expect dealt.suspects[dealt.culprit].fits_all(told)
+}
