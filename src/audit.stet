@@ -1,7 +1,8 @@
 // Checks the reader against what was really written, by dropping it on every bit of a scrap.
 import ./bits { Bits }
+import ./clues { Suspect }
 import ./code { Symbol }
-import ./mystery { Mystery }
+import ./mystery { Mystery, Seat }
 import ./scrap { Reader, Scrap }
 
 pub data Tally { scraps: Size = 0, drops: Size = 0, symbols: Size = 0 }
@@ -98,12 +99,21 @@ pub fn Tally.check_scrap(edit self, piece: Scrap) {
   @scraps += 1
 }
 
-pub fn Tally.check_case(edit self, dealt: Mystery) {
-  for piece in dealt.scraps { @check_scrap(piece) }
-
-  evidence = mystery.surviving_clues(dealt.scraps)
-  if dealt.suspects.filter(suspect => suspect.fits_all(evidence))
-      != [dealt.suspects[dealt.culprit]] {
+fn check_solution(suspects: [Suspect], culprit: Seat, scraps: [Scrap]) {
+  evidence = mystery.surviving_clues(scraps)
+  if suspects.filter(suspect => suspect.fits_all(evidence)) != [suspects[culprit]] {
     fail Fault.unsolvable
   }
+}
+
+pub fn Tally.check_case(edit self, dealt: Mystery) {
+  // No dealt case has a fault, so a test can't show that a check was left out.
+  claim if succeeds {
+    check_solution returned _
+      and every piece in dealt.scraps { Tally.check_drops(_, piece, _) returned _ }
+  }
+
+  for piece in dealt.scraps { @check_scrap(piece) }
+
+  check_solution(dealt.suspects, dealt.culprit, dealt.scraps)
 }

@@ -40,3 +40,24 @@ test "the audit notices a wrong letter, a missing one and one too many" {
     expect tally.check_drops(piece, promises(Scrap.new(other))) fails :out_of_step(0)
   }
 }
+
+test "a case is checked from every bit of every scrap, to the end" (number: u16) {
+  dealt = mystery.deal(number)
+  var tally = Tally {}, expected = Tally { scraps: 4 }
+  tally.check_case(dealt)
+  for piece in dealt.scraps {
+    for drop in 0..piece.tape.size {
+      expected.drops += 1
+      expected.symbols += code.decode(piece.tape, drop).size
+    }
+  }
+
+  expect tally == expected
+}
+
+test "the audit notices clues that point at somebody else, or at several people" {
+  dealt = mystery.deal(7)
+  expect check_solution(dealt.suspects, dealt.culprit, dealt.scraps) succeeds
+  expect check_solution(dealt.suspects, (dealt.culprit + 1) % 8, dealt.scraps) fails :unsolvable
+  expect check_solution(dealt.suspects, dealt.culprit, dealt.scraps[..1]) fails :unsolvable
+}

@@ -37,9 +37,14 @@ test "bad input is refused" with scenarios {
 
 test "check deals whole cases" with scenarios {
   with_tool(() => {
-    checked = run_command("check --scraps 5")
-    expect checked.exit_code == 0
-    expect checked.stdout.starts_with("Cases dealt and solved: 2\nScraps checked:         8\n")
+    report = """
+      Cases dealt and solved: 2
+      Scraps checked:         8
+      Bits dropped on:        2,671
+      Symbols read:           78,174
+      After every undamaged 011, the reader stayed in step until the next damage.
+      """
+    expect run_command("check --scraps 5") == CommandResult { stdout: "{report}\n" }
   })
 }
 

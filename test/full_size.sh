@@ -6,6 +6,10 @@ set -eu
 timeout 60 "$PROGRAM" check > report
 grep -q 'Scraps checked: *10,000$' report
 
+# These totals change if a scrap is skipped, or if a number deals another case than it did.
+grep -q 'Bits dropped on: *3,325,398$' report
+grep -q 'Symbols read: *94,429,529$' report
+
 # A million lines of tape, with one space left at the end of each.
 yes "$("$PROGRAM" punch 'THIEF HAD A CAKE. ')" | head -n 1000000 | "$PROGRAM" read > text
 yes 'THIEF HAD A CAKE. ' | head -n 1000000 | tr -d '\n' > expected
