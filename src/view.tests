@@ -1,8 +1,8 @@
 // A Session runs the view with no terminal.
 type Player { app: App, session: ui.Session }
 
-fn Player.new() -> Player {
-  Player { app: App { game: Game.new(1929), mode: :paused }, session: ui.Session.new((80, 24)) }
+fn Player.new(number: Size = 1929) -> Player {
+  Player { app: App { game: Game.new(number), mode: :paused }, session: ui.Session.new((80, 24)) }
 }
 
 fn Player.screen(edit self) -> Text {
@@ -138,4 +138,74 @@ test "the whole crime fits on the briefing and on the desk" (number: u16) {
   var player = Player { app: App.new(number), session: ui.Session.new((80, 24)) }
   crime = player.app.game.dealt.crime
   expect player.screen().contains(crime) and player.press("\r").contains(crime)
+}
+
+// This skips the keys, since drawing the desk after each letter is slow.
+fn Player.read_everything(edit self) {
+  for index in 0..scrap_count {
+    @app.game.drop_reader(index, 0)
+    while @app.game.step() {}
+  }
+}
+
+// A suspect as the desk lists them. `traits` has the word under each heading, such as KEPT.
+data Listed { key: Text, name: Text, traits: Map<Text, Text> }
+
+fn columns_of(line: Str, start: Size, end: Size) -> Text {
+  line.pad_end(80).char_list()[start..end].map(char => "{char}").join("").trim()
+}
+
+fn line_up_on(desk_screen: Str) -> List<Listed> {
+  lines = desk_screen.lines()
+  lines[15..23].map(line => Listed {
+    key: columns_of(line, 0, 2),
+    name: columns_of(line, 3, 18),
+    traits: Map.of(
+      [21, 29, 37, 45],
+      at => (columns_of(lines[14], at, at + 8), columns_of(line, at, at + 8)),
+    ),
+  })
+}
+
+fn notebook_on(desk_screen: Str) -> List<Text> {
+  desk_screen.lines()[15..23].map(line => columns_of(line, 56, 80)).filter(clue => clue != "")
+}
+
+// Goes by the words alone, and calls none of the game's logic.
+fn Listed.is_cleared_by(self, clue: Str) -> Bool {
+  word = @traits.get(clue.cut(' ').0) else panic("{clue} doesn't begin with a heading")
+  clue.ends_with(" {word}.") == clue.contains(" NO ")
+}
+
+test "the notebook and the line-up on the screen leave one suspect, whose number wins" (
+  number: u32,
+) {
+  var player = Player.new(number)
+  player.read_everything()
+  screen = player.screen()
+  notebook = notebook_on(screen)
+  left = line_up_on(screen).filter(listed => not notebook.any(clue => listed.is_cleared_by(clue)))
+  expect left.size == 1
+
+  verdict = player.press("a{left[0].key}")
+  expect verdict.contains("CASE {number} CLOSED")
+    and verdict.contains("{left[0].name} goes quietly")
+}
+
+test "whoever is wrongly accused is cleared by a clue that I could have read" (number: u32) {
+  var reader = Player.new(number)
+  reader.read_everything()
+  desk_screen = reader.screen()
+  notebook = notebook_on(desk_screen)
+  for listed in line_up_on(desk_screen) {
+    var player = Player { app: reader.app, session: ui.Session.new((80, 24)) }
+    lines = player.press("a{listed.key}").lines().map(line => copy line.trim())
+    expect lines[20..22].join(" ").words().list().join(" ") == "Survived: {notebook.join(" ")}"
+
+    alibis = notebook.filter(clue => listed.is_cleared_by(clue))
+    if not alibis.is_empty() {
+      expect lines[0] == "CASE {number} BUNGLED"
+      expect alibis.any(alibi => lines[2] == "{listed.name} walks free, because the thief {alibi}")
+    }
+  }
 }
