@@ -1,0 +1,70 @@
+// Whether the bits from `start` up to `end` look undamaged to the player.
+fn looks_clean(piece: Scrap, start: Size, end: Size) -> Bool {
+  every at in start..end {
+    not piece.is_smudged(at) and (at == start or not piece.is_torn_before(at))
+  }
+}
+
+// Rule 2, worked out from the tape: whether there's a 011 after `drop`, with no damage from there
+// up to `end`.
+fn has_clean_011(piece: Scrap, drop: Size, end: Size) -> Bool {
+  for zero in reverse drop..end - 2 {
+    if piece.tape.digits(zero, zero + 3) == "011" { return looks_clean(piece, zero, end) }
+  }
+
+  false
+}
+
+fn status_of(game: Game) -> Text {
+  var frame = Frame.new((columns, status_row + 1))
+  draw_status(edit frame, game)
+  frame.text().lines()[status_row].trim()
+}
+
+test "the status line says In step only of a letter that follows a clean 011" (
+  number: u16,
+  index: ScrapIndex,
+  drop: u8,
+) {
+  var game = Game.new(number)
+  game.drop_reader(index, drop)
+  piece = game.dealt.scraps[index]
+  var start = game.reader.at, was_in_step = false
+  while game.step() and code.symbol_at(piece.tape, game.reader.at) is not none {
+    end = game.reader.at
+    is_in_step = has_clean_011(piece, drop, end)
+    doubt = if looks_clean(piece, start, end) { "Doubtful" } else { "Damaged" }
+    expected = if was_in_step and looks_clean(piece, start - 1, end) {
+      "In step."
+    } else if is_in_step {
+      "{doubt}, but 011 puts it in step."
+    } else {
+      "{doubt}. Looking for 011."
+    }
+
+    expect status_of(game).ends_with("  {expected}")
+    (start, was_in_step) = (end, is_in_step)
+  }
+}
+
+fn capitals(text: [u8]) -> List<u8> { text.filter(byte => byte is 'A'..='Z') }
+
+test "the capitals on a scrap's line are its sure letters" (
+  number: u16,
+  index: ScrapIndex,
+  drops: List<u8>,
+) {
+  var game = Game.new(number), sure = Map<Int, u8>()
+  for drop in drops.first_items(6) {
+    game.drop_reader(index, drop)
+    for _ in 0..15 { _ = game.step() }
+    for reading in game.run {
+      if reading.trust is :sure { sure[reading.symbol.start] = reading.symbol.letter }
+    }
+  }
+
+  var frame = Frame.new((columns, rows))
+  draw(edit frame, game)
+  expected = sure.keys().sorted().filter_map(start => copy sure.get(start))
+  expect capitals(frame.text().lines()[scraps_row + index]) == capitals(expected)
+}
