@@ -87,7 +87,7 @@ fn working(piece: Scrap, reading: Reading) -> Text {
   }
 
   sum = if terms.size > 1 { "{terms.map(term => "{term}").join("+")} = " } else { "" }
-  letter = if reading.symbol.letter == ' ' { "space" } else { "{Char(reading.symbol.letter)}" }
+  letter = if reading.symbol.letter == ' ' { "space" } else { "{tape_view.letter_of(reading)}" }
   "{piece.tape.digits(start, end)} = {sum}{terms.sum()} → {letter}"
 }
 

@@ -68,3 +68,19 @@ test "the capitals on a scrap's line are its sure letters" (
   expected = sure.keys().sorted().filter_map(start => copy sure.get(start))
   expect capitals(frame.text().lines()[scraps_row + index]) == capitals(expected)
 }
+
+test "the status line adds a code up, and prints a capital only if it's sure" {
+  var piece = Scrap.new("THE CAT 7")
+  piece.smudge(code.encode("THE ").size + 1, 2, 0b11)
+  expect piece.read_from(0).map(reading => working(piece, reading)) == [
+    "0011 = 3 → t",
+    "000011 = 8 → H",
+    "011 = 2 → E",
+    "11 = 1 → space",
+    "010011 = 2+8 = 10 → r",
+    "1011 = 1+3 = 4 → A",
+    "0011 = 3 → T",
+    "11 = 1 → space",
+    "010100011 = 2+5+34 = 41 → 7",
+  ]
+}

@@ -18,6 +18,10 @@ pub table trust_style(trust: Trust) -> Style {
 
 // Only a sure letter is a capital.
 pub fn letter_of(reading: Reading) -> Char {
+  claim if result is 'A'..='Z' {
+    reading.trust is :sure and result == Char(reading.symbol.letter)
+  }
+
   Char(
     if reading.trust is :sure { reading.symbol.letter } else { reading.symbol.letter.lower_ascii() }
   )
