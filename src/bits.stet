@@ -9,28 +9,62 @@ pub type Bits { words: List<u64> = [0, 0], pub readonly size: Size = 0 }
 
 pub fn Bits.new() -> Bits { Bits {} }
 
-pub fn zeros(size: Size) -> Bits { Bits { words: List.filled(size / 64 + 2, u64(0)), size } }
+pub fn zeros(size: Size) -> Bits {
+  claim result.size == size and every at in 0..size { not result.bit(at) }
+
+  Bits { words: List.filled(size / 64 + 2, u64(0)), size }
+}
+
+// Whether there's a one at `at`. Claims use this, since it has an answer off the ends too.
+pub spec fn Bits.bit(self, at: Int) -> Bool {
+  0 <= at < @size and has_bit(@words[at / 64], at % 64)
+}
 
 pub fn Bits.is_one(self, at: Size) -> Bool {
   require at < @size
 
+  claim result == @bit(at)
+
   (@words[at / 64] >> (at % 64)) & 1 == 1
 }
 
-// The bits from `start` on.
-pub spec fn Bits.list_from(self, start: Size) -> [Bool] {
-  range_list(start, max(start, @size)).map(at => @is_one(at))
+// The bits from `start` up to `end`.
+pub spec fn Bits.list(self, start: Int, end: Int) -> [Bool] {
+  claim result.size == max(end - start, 0)
+  claim every i in 0..result.size { result[i] == @bit(start + i) }
+
+  range_list(start, end).map(at => @bit(at))
 }
+
+pub spec fn Bits.list_from(self, start: Int) -> [Bool] { @list(start, @size) }
 
 // Returns the 64 bits that begin at `at`, with zeros for those past the end.
 pub inline fn Bits.window(self, at: Size) -> u64 {
   require at <= @size
 
   claim if @size - at < 64 { result >> (@size - at) == 0 }
+  claim every k in 0..64 { has_bit(result, k) == @bit(at + k) }
 
+  proof window_joins_words(@words[at / 64], @words[at / 64 + 1], at % 64)
+  proof high_bits_are_zero(@words[@size / 64], @size % 64)
   proof window_ends_in_zeros(@words[at / 64], @words[at / 64 + 1], at % 64, @size - at)
   shift = at % 64
   (@words[at / 64] >> shift) | (@words[at / 64 + 1] <<% 1 <<% (63 - shift))
+}
+
+proof fn window_joins_words(low: u64, high: u64, shift: Int) {
+  require 0 <= shift < 64
+
+  claim every k in 0..64 {
+    has_bit((low >> shift) | (high <<% 1 <<% (63 - shift)), k)
+      == if shift + k < 64 { has_bit(low, shift + k) } else { has_bit(high, shift + k - 64) }
+  }
+}
+
+proof fn high_bits_are_zero(word: u64, count: Int) {
+  require 0 <= count < 64, word >> count == 0
+
+  claim every k in count..64 { not has_bit(word, k) }
 }
 
 proof fn window_ends_in_zeros(low: u64, high: u64, shift: Int, left: Int) {
@@ -51,6 +85,8 @@ proof fn window_ends_in_zeros(low: u64, high: u64, shift: Int, left: Int) {
 pub inline fn Bits.has_one(self, start: Size, end: Size) -> Bool {
   require start <= end <= @size
 
+  claim result == any at in start..end { @bit(at) }
+
   var at = start
   while end - at >= 64 {
     if @window(at) != 0 { return true }
@@ -63,6 +99,11 @@ pub inline fn Bits.has_one(self, start: Size, end: Size) -> Bool {
 // Adds the lowest `count` bits of `word`.
 pub fn Bits.add(edit self, word: u64, count: Size) {
   require count < 64, word >> count == 0
+
+  claim @size == old @size + count
+  claim every at in 0..@size {
+    @bit(at) == if at < old @size { (old self).bit(at) } else { has_bit(word, at - old @size) }
+  }
 
   shift = @size % 64
   proof stays_below(@words[@size / 64], word, shift, count)
@@ -79,6 +120,11 @@ pub fn Bits.add(edit self, word: u64, count: Size) {
 fn Bits.add_range(edit self, other: Bits, start: Size, end: Size) {
   require start <= end <= other.size
 
+  claim @size == old @size + end - start
+  claim every at in 0..@size {
+    @bit(at) == if at < old @size { (old self).bit(at) } else { other.bit(start + at - old @size) }
+  }
+
   for at in start..end by 63 {
     count = min(end - at, 63)
     @add(other.window(at) & ((u64(1) << count) - 1), count)
@@ -87,6 +133,11 @@ fn Bits.add_range(edit self, other: Bits, start: Size, end: Size) {
 
 // Returns all but the bits from `start` up to `end`.
 pub fn Bits.without(self, start: Size, end: Size) -> Bits {
+  claim result.size == @size - (end - start)
+  claim every at in 0..result.size {
+    result.bit(at) == @bit(if at < start { at } else { at + end - start })
+  }
+
   var rest = Bits.new()
   rest.add_range(self, 0, start)
   rest.add_range(self, end, @size)
@@ -95,6 +146,9 @@ pub fn Bits.without(self, start: Size, end: Size) -> Bits {
 
 pub fn Bits.flip(edit self, at: Size) {
   require at < @size
+
+  claim @size == old @size
+  claim every other in 0..@size { @bit(other) == ((old self).bit(other) != (other == at)) }
 
   proof flip_stays_below(@words[at / 64], at % 64, @size % 64)
   @words[at / 64] ^= u64(1) << (at % 64)
@@ -112,12 +166,21 @@ proof fn stays_below(last: u64, word: u64, shift: Int, count: Int) {
   claim if shift + count < 64 { (last | (word <<% shift)) >> (shift + count) == 0 }
 }
 
+spec fn spelled_by(digits: [u8]) -> [Bool] {
+  digits.filter(digit => not digit.is_space()).map(digit => digit == '1')
+}
+
 pub data NotABit { offset: Size }
 
 // Reads zeros and ones, and skips any white space between them.
 pub fn parse(digits: [u8]) -> Bits {
+  claim succeeds == digits.all(digit => digit is '0' | '1' or digit.is_space())
+  claim if succeeds { result.list_from(0) == spelled_by(digits) }
+
   var bits = Bits.new()
   for offset, digit in digits {
+    invariant bits.list_from(0) == spelled_by(digits[..offset])
+
     if digit is '0' | '1' {
       bits.add(u64(digit - '0'), 1)
     } else if not digit.is_space() {
@@ -130,6 +193,8 @@ pub fn parse(digits: [u8]) -> Bits {
 
 // Returns the bits from `start` up to `end` as zeros and ones.
 pub fn Bits.digits(self, start: Size = 0, end: Size? = none) -> Text {
+  claim result.bytes == @list(start, end else @size).map(bit => if bit { u8('1') } else { '0' })
+
   var text = ""
   for at in start..(end else @size) {
     text.push(if @is_one(at) { '1' } else { '0' })
