@@ -3,8 +3,10 @@
 // A letter's rank in the alphabet is written as a sum of Fibonacci numbers (1, 2, 3, 5, 8…) that
 // has no two neighbors, with a bit for each and the smallest first. One more 1 follows. So T, of
 // rank 3, is 0011, and A, of rank 1 + 3, is 1011. Two ones in a row appear only at a code's end.
+part proofs/code
+
 import ./bits { Bits }
-import ./code_rules { joined, split }
+import ./code_rules { is_code, joined, split }
 
 // These take up every code of up to nine bits. The digits have long codes that are mostly zeros,
 // which is how a player can tell stock prices from words without reading them.
@@ -49,14 +51,17 @@ fn letter_table() -> [u8; 512] {
 }
 
 // What a code means, worked out without the tables above.
-spec fn letter_for(code: [Bool]) -> u8 {
-  alphabet.get(rank_of(code.first_items(code.size - 1), 1, 2) - 1) else blot
+pub spec fn letter_for(code: [Bool]) -> u8 {
+  alphabet.get(rank_of(code.first_items(max(code.size - 1, 0)), 1, 2) - 1) else blot
 }
 
 spec fn rank_of(digits: [Bool], weight: Int, next_weight: Int) -> Int {
   digit = digits.first() else return 0
   (if digit { weight } else { 0 }) + rank_of(digits[1..], next_weight, weight + next_weight)
 }
+
+// What the plain reader makes of some bits.
+pub spec fn plain_text(tape: [Bool]) -> [u8] { split([], tape).map(code => letter_for(code)) }
 
 pub data NotInAlphabet { offset: Size }
 
@@ -80,22 +85,40 @@ pub fn encode(text: [u8]) -> Bits {
 // The bits from `start` up to `end`, and the letter that they read as.
 pub data Symbol { start: Size, end: Size, letter: u8 }
 
+pub spec fn has_pair(tape: Bits, at: Int) -> Bool { tape.bit(at) and tape.bit(at + 1) }
+
 // Reads from `start` through the next two ones in a row. Returns none if the tape ends first.
 pub inline fn symbol_at(tape: Bits, start: Size) -> Symbol? {
   claim if result is some(symbol) {
     symbol.start == start and start + 2 <= symbol.end <= tape.size
   }
 
+  // It stops at the first two ones, and only gives up if there are none.
+  claim if result is some(symbol) {
+    has_pair(tape, symbol.end - 2) and every at in start..symbol.end - 2 { not has_pair(tape, at) }
+  } else {
+    every at in start..tape.size { not has_pair(tape, at) }
+  }
+
+  claim if result is some(symbol) { symbol.letter == letter_for(tape.list(start, symbol.end)) }
+
   var at = start
   while at < tape.size {
+    invariant every earlier in start..at { not has_pair(tape, earlier) }
+    invariant at == start or at >= start + 63
+
     window = tape.window(at)
     pairs = window & (window >> 1)
+    proof pairs_in_window(tape, at, window)
     if pairs != 0 {
       end = at + pairs.trailing_zeros() + 2
       size = end - start
+      prove is_code(tape.list(start, end))
       letter = if size <= max_code_size {
+        proof table_has_short_code(tape.list(start, end), window)
         letters[Int(window & ((u64(1) << size) - 1))]
       } else {
+        proof long_code_is_blot(tape.list(start, end))
         blot
       }
 
@@ -113,13 +136,17 @@ pub inline fn symbol_at(tape: Bits, start: Size) -> Symbol? {
 pub fn decode(tape: Bits, start: Size = 0) -> List<u8> {
   claim never panics
   claim terminates
-  tested claim result == split([], tape.list_from(start)).map(code => letter_for(code))
+  claim result == plain_text(tape.list_from(start))
 
   var text = List<u8>(), at = start
   while symbol_at(tape, at) is some(symbol) {
+    invariant text + plain_text(tape.list_from(at)) == plain_text(tape.list_from(start))
+
+    proof plain_reader_takes_symbol(tape, at, symbol.end)
     text.push(symbol.letter)
     at = symbol.end
   }
 
+  proof code_rules.no_pair_is_no_code([], tape.list_from(at))
   text
 }

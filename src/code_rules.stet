@@ -34,12 +34,20 @@ pub proof fn clean_tape_reads_back(codes: [[Bool]], after: [Bool]) {
   }
 }
 
-proof fn code_is_cut_at_its_end(begun: [Bool], rest: [Bool], after: [Bool]) {
+pub proof fn code_is_cut_at_its_end(begun: [Bool], rest: [Bool], after: [Bool]) {
   require is_code(begun + rest), rest.size > 0
 
   claim split(begun, rest + after) == [begun + rest] + split([], after)
 
   if rest.size > 1 { code_is_cut_at_its_end(begun + [rest[0]], rest[1..], after) }
+}
+
+pub proof fn no_pair_is_no_code(begun: [Bool], rest: [Bool]) {
+  require every i in 1..begun.size + rest.size { not ((begun + rest)[i - 1] and (begun + rest)[i]) }
+
+  claim split(begun, rest) == []
+
+  if rest.first() is some(bit) { no_pair_is_no_code(begun + [bit], rest[1..]) }
 }
 
 // Whatever the reader has seen, it's at the end of a code after 011. So it reads on exactly as a

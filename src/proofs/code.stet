@@ -1,0 +1,65 @@
+// Lemmas that tie the word-at-a-time reader and its tables to the plain reader.
+part of code
+
+proof fn pairs_in_window(tape: Bits, at: Int, window: u64) {
+  require every k in 0..64 { has_bit(window, k) == tape.bit(at + k) }
+
+  spec pairs = window & (window >> 1)
+  claim every p in at..at + min(pairs.trailing_zeros(), 63) { not has_pair(tape, p) }
+  claim if pairs != 0 { has_pair(tape, at + pairs.trailing_zeros()) }
+
+  pairs_in_word(window)
+  prove every p in at..at + min(pairs.trailing_zeros(), 63) {
+    not (has_bit(window, p - at) and has_bit(window, p - at + 1))
+  }
+}
+
+proof fn pairs_in_word(word: u64) {
+  spec first = (word & (word >> 1)).trailing_zeros()
+  claim every k in 0..63 {
+    if k < first { not (has_bit(word, k) and has_bit(word, k + 1)) }
+  }
+
+  claim if word & (word >> 1) != 0 {
+    first < 63 and has_bit(word, first) and has_bit(word, first + 1)
+  }
+}
+
+proof fn table_has_short_code(code: [Bool], word: u64) {
+  require is_code(code), code.size <= max_code_size
+  require every k in 0..code.size { code[k] == has_bit(word, k) }
+
+  claim letters[Int(word & ((u64(1) << code.size) - 1))] == letter_for(code) by { cases code.size }
+}
+
+proof fn long_code_is_blot(code: [Bool]) {
+  require is_code(code), code.size > max_code_size
+
+  claim letter_for(code) == blot
+
+  spec digits = code[..code.size - 1]
+  rank_is_at_least_last_weight(digits[8..], 55, 89)
+  prove rank_of(digits, 1, 2) >= rank_of(digits[8..], 55, 89) by { unfold rank_of(digits, 1, 2) 8 }
+}
+
+proof fn rank_is_at_least_last_weight(digits: [Bool], weight: Int, next_weight: Int) {
+  require digits.last() == some(true), 0 < weight <= next_weight
+
+  claim rank_of(digits, weight, next_weight) >= weight
+
+  if digits.size > 1 {
+    rank_is_at_least_last_weight(digits[1..], next_weight, weight + next_weight)
+  }
+}
+
+proof fn plain_reader_takes_symbol(tape: Bits, start: Int, end: Int) {
+  require 0 <= start, start + 2 <= end <= tape.size
+  require has_pair(tape, end - 2), every at in start..end - 2 { not has_pair(tape, at) }
+
+  claim plain_text(tape.list_from(start))
+    == [letter_for(tape.list(start, end))] + plain_text(tape.list_from(end))
+
+  prove tape.list_from(start) == tape.list(start, end) + tape.list_from(end)
+
+  code_rules.code_is_cut_at_its_end([], tape.list(start, end), tape.list_from(end))
+}
