@@ -63,10 +63,34 @@ spec fn rank_of(digits: [Bool], weight: Int, next_weight: Int) -> Int {
 // What the plain reader makes of some bits.
 pub spec fn plain_text(tape: [Bool]) -> [u8] { split([], tape).map(code => letter_for(code)) }
 
+pub spec fn is_in_alphabet(text: [u8]) -> Bool {
+  every letter in text { alphabet.bytes.has(letter) }
+}
+
+// This reads the writer's table, so `letter_has_its_code` checks it against `letter_for`.
+spec fn code_for(letter: u8) -> [Bool] {
+  word = u64(codes[letter])
+  range_list(0, word.bit_width()).map(k => has_bit(word, k))
+}
+
+// The clean tape for a text.
+pub spec fn punched(text: [u8]) -> [Bool] { joined(text.map(letter => code_for(letter))) }
+
+// Rule 1, for the real writer and the real reader.
+pub proof fn text_reads_back(text: [u8]) {
+  require is_in_alphabet(text)
+
+  claim decode(encode(text)) == text
+
+  punched_text_splits(text)
+}
+
 pub data NotInAlphabet { offset: Size }
 
 pub fn encode(text: [u8]) -> Bits {
-  tested claim if succeeds {
+  claim succeeds == is_in_alphabet(text)
+  claim if succeeds { result.list_from(0) == punched(text) }
+  claim if succeeds {
     codes_written = split([], result.list_from(0))
     joined(codes_written) == result.list_from(0)
       and codes_written.map(code => letter_for(code)) == text
@@ -74,11 +98,18 @@ pub fn encode(text: [u8]) -> Bits {
 
   var tape = Bits.new()
   for offset, letter in text {
+    invariant is_in_alphabet(text[..offset]) and tape.list_from(0) == punched(text[..offset])
+
+    proof letter_has_its_code(letter)
+    proof punched_one_more(text, offset)
     word = u64(codes[letter])
     if word == 0 { fail NotInAlphabet { offset } }
+    spec before = tape.list_from(0)
     tape.add(word, word.bit_width())
+    prove tape.list_from(0) == before + code_for(letter)
   }
 
+  proof punched_text_splits(text)
   tape
 }
 

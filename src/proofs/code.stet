@@ -63,3 +63,59 @@ proof fn plain_reader_takes_symbol(tape: Bits, start: Int, end: Int) {
 
   code_rules.code_is_cut_at_its_end([], tape.list(start, end), tape.list_from(end))
 }
+
+proof fn letter_has_its_code(letter: u8) {
+  claim (codes[letter] != 0) == alphabet.bytes.has(letter)
+  claim if codes[letter] != 0 {
+    is_code(code_for(letter)) and letter_for(code_for(letter)) == letter
+  }
+
+  word = u64(codes[letter])
+  tables_agree(letter)
+  if word != 0 {
+    pairs_in_word(word)
+    prove is_code(code_for(letter))
+    table_has_short_code(code_for(letter), word)
+  }
+}
+
+proof fn tables_agree(letter: u8) {
+  spec word = u64(codes[letter])
+  claim (word != 0) == alphabet.bytes.has(letter) by { cases letter }
+  claim if word != 0 {
+    word < 512
+      and letters[Int(word)] == letter
+      and (word & (word >> 1)).trailing_zeros() == word.bit_width() - 2
+  } by {
+    cases letter
+  }
+}
+
+proof fn joined_one_more(first: [[Bool]], last: [Bool]) {
+  claim joined(first + [last]) == joined(first) + last
+
+  if first.size > 0 { joined_one_more(first[1..], last) }
+}
+
+proof fn punched_one_more(text: [u8], count: Int) {
+  require 0 <= count < text.size
+
+  claim punched(text[..count + 1]) == punched(text[..count]) + code_for(text[count])
+
+  joined_one_more(text[..count].map(letter => code_for(letter)), code_for(text[count]))
+}
+
+proof fn punched_text_splits(text: [u8]) {
+  require is_in_alphabet(text)
+
+  claim split([], punched(text)) == text.map(letter => code_for(letter))
+  claim plain_text(punched(text)) == text
+
+  prove every letter in text {
+    is_code(code_for(letter)) and letter_for(code_for(letter)) == letter
+  } by {
+    letter_has_its_code(letter)
+  }
+
+  code_rules.clean_tape_reads_back(text.map(letter => code_for(letter)), [])
+}
