@@ -76,6 +76,11 @@ spec fn code_for(letter: u8) -> [Bool] {
 // The clean tape for a text.
 pub spec fn punched(text: [u8]) -> [Bool] { joined(text.map(letter => code_for(letter))) }
 
+// The bit of clean tape on which a letter's code begins. Past the last letter, it's the tape's end.
+pub spec fn start_of(text: [u8], index: Int) -> Int {
+  punched(text.first_items(max(index, 0))).size
+}
+
 // Rule 1, for the real writer and the real reader.
 pub proof fn text_reads_back(text: [u8]) {
   require is_in_alphabet(text)
@@ -118,20 +123,27 @@ pub data Symbol { start: Size, end: Size, letter: u8 }
 
 pub spec fn has_pair(tape: Bits, at: Int) -> Bool { tape.bit(at) and tape.bit(at + 1) }
 
+// Whether a symbol runs through the first two ones from its start, and has its code's letter.
+pub spec fn is_symbol(tape: Bits, symbol: Symbol) -> Bool {
+  symbol.start + 2 <= symbol.end
+    and has_pair(tape, symbol.end - 2)
+    and (every at in symbol.start..symbol.end - 2 { not has_pair(tape, at) })
+    and symbol.letter == letter_for(tape.list(symbol.start, symbol.end))
+}
+
 // Reads from `start` through the next two ones in a row. Returns none if the tape ends first.
 pub inline fn symbol_at(tape: Bits, start: Size) -> Symbol? {
+  claim never panics
+  claim terminates
   claim if result is some(symbol) {
     symbol.start == start and start + 2 <= symbol.end <= tape.size
   }
 
-  // It stops at the first two ones, and only gives up if there are none.
   claim if result is some(symbol) {
-    has_pair(tape, symbol.end - 2) and every at in start..symbol.end - 2 { not has_pair(tape, at) }
+    is_symbol(tape, symbol)
   } else {
     every at in start..tape.size { not has_pair(tape, at) }
   }
-
-  claim if result is some(symbol) { symbol.letter == letter_for(tape.list(start, symbol.end)) }
 
   var at = start
   while at < tape.size {

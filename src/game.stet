@@ -21,6 +21,12 @@ pub type Game {
   pub readonly is_crossed_off: [Bool; suspect_count] = [false; suspect_count],
   pub readonly accused: Seat? = none,
 }
+  claim @reader.is_on(@dealt.scraps[@selected])
+  // Rule 3, for all that the desk shows.
+  claim every reading in @run { @dealt.scraps[@selected].is_truthful(reading) }
+  claim every index in 0..scrap_count, reading in @notes[index] {
+    @dealt.scraps[index].is_truthful(reading)
+  }
 
 pub fn Game.new(number: Size) -> Game { Game { dealt: mystery.deal(number) } }
 
@@ -29,7 +35,7 @@ pub fn Game.piece(self) -> read Scrap { @dealt.scraps[@selected] }
 // Lifts the reader and drops it on a bit, or on the nearest end if that's off the scrap.
 pub fn Game.drop_reader(edit self, index: ScrapIndex, bit: Int) {
   @selected = index
-  @reader = Reader.new(bit.clamp(0, @piece().tape.size - 1))
+  @reader = Reader.new(bit.clamp(0, @dealt.scraps[index].tape.size - 1))
   @run.clear()
 }
 
@@ -45,6 +51,8 @@ pub fn Game.step(edit self) -> Bool {
 
 // A new reading replaces those that it overlaps, but a doubtful one never replaces a sure one.
 fn note(edit notes: List<Reading>, reading: Reading) {
+  claim every noted in notes { noted == reading or (old notes).has(noted) }
+
   if notes.any(known => known.trust is :sure and known.overlaps(reading)) { return }
   notes.retain(known => not known.overlaps(reading))
   notes.insert(notes.partition_point(known => known.symbol.start < reading.symbol.start), reading)

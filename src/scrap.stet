@@ -1,4 +1,6 @@
 // A scrap of damaged tape, and the reader that's dropped on it.
+part proofs/scrap
+
 import ./bits { Bits }
 import ./code { Symbol }
 
@@ -13,8 +15,23 @@ pub type Scrap {
   stains: Bits,
   pub readonly tears: List<Tear> = [],
 } where stains.size == tape.size
+  claim code.is_in_alphabet(@written)
+  claim every i in 0..@tears.size, j in 0..i { @tears[j].at <= @tears[i].at }
+  // No damage is hidden: a bit that isn't stained is the one that was punched there.
+  claim every at in 0..@tape.size {
+    @stains.bit(at) or code.punched(@written).get(origin(@tears, at)) == some(@tape.bit(at))
+  }
+
+// Where a bit was before the tape was torn.
+spec fn origin(tears: [Tear], at: Int) -> Int {
+  at + tears.sum(tear => if tear.at <= at { tear.lost } else { 0 })
+}
 
 pub fn Scrap.new(written: Str) -> Scrap {
+  claim if succeeds {
+    result.written == written and result.is_undamaged(0, result.tape.size)
+  }
+
   tape = code.encode(written)
   Scrap { written, stains: bits.zeros(tape.size), tape }
 }
@@ -47,8 +64,42 @@ pub fn Scrap.is_smudged(self, at: Size) -> Bool { @stains.is_one(at) }
 pub fn Scrap.is_torn_before(self, at: Size) -> Bool { @tears.any(tear => tear.at == at) }
 
 // Whether no bit from `start` up to `end` is smudged, and no tear comes between two of them.
+pub spec fn Scrap.is_undamaged(self, start: Int, end: Int) -> Bool {
+  (every at in start..end { not @stains.bit(at) })
+    and every tear in @tears { tear.at <= start or end <= tear.at }
+}
+
 fn Scrap.is_intact(self, start: Size, end: Size) -> Bool {
+  claim result == @is_undamaged(start, end)
+
   not @stains.has_one(start, end) and @tears.all(tear => not start < tear.at < end)
+}
+
+// Whether these bits are the very ones on which `text` was punched, as letters `index` and on.
+pub spec fn Scrap.was_written_at(self, text: [u8], index: Int, start: Int, end: Int) -> Bool {
+  appears_at(@written, text, index)
+    and origin(@tears, start) == code.start_of(@written, index)
+    and origin(@tears, end - 1) + 1 == code.start_of(@written, index + text.size)
+}
+
+pub spec fn Scrap.was_written(self, symbol: Symbol) -> Bool {
+  any index in 0..@written.size {
+    @was_written_at([symbol.letter], index, symbol.start, symbol.end)
+  }
+}
+
+spec fn Scrap.has_011(self, zero: Int) -> Bool {
+  not @tape.bit(zero) and code.has_pair(@tape, zero + 1)
+}
+
+// Whether there's a 011 between `drop` and `start`, with no damage from there up to `end`.
+pub spec fn Scrap.follows_clean_011(self, drop: Int, start: Int, end: Int) -> Bool {
+  end <= @tape.size and any zero in drop..start - 2 { @has_011(zero) and @is_undamaged(zero, end) }
+}
+
+// Whether the bit before `at` was the last of a letter.
+spec fn Scrap.ends_letter(self, at: Int) -> Bool {
+  any index in 1..=@written.size { origin(@tears, at - 1) + 1 == code.start_of(@written, index) }
 }
 
 // How far a symbol can be believed.
@@ -64,15 +115,63 @@ pub fn Reading.overlaps(self, other: Reading) -> Bool {
 }
 
 // A reader is in step once it has passed an undamaged 011, and until it meets damage.
-pub type Reader { pub readonly at: Size, pub readonly is_in_step: Bool = false }
+pub type Reader {
+  pub readonly at: Size,
+  pub readonly is_in_step: Bool = false,
+  pub readonly dropped_on: ProofOnly<Size>,
+}
   claim if @is_in_step { @at >= 3 }
 
 // Drops a reader on a bit.
-pub fn Reader.new(at: Size) -> Reader { Reader { at } }
+pub fn Reader.new(at: Size) -> Reader {
+  claim result.at == at and result.dropped_on == at and not result.is_in_step
+
+  Reader { at, dropped_on: proof_only(at) }
+}
+
+// Whether the reader's state is true of this scrap. It is of any scrap, if it has just been
+// dropped.
+pub spec fn Reader.is_on(self, scrap: Scrap) -> Bool {
+  (@at == @dropped_on or @at > @dropped_on and code.has_pair(scrap.tape, @at - 2))
+    and @is_in_step == scrap.follows_clean_011(@dropped_on, @at, @at)
+    and if @is_in_step { scrap.ends_letter(@at) }
+}
+
+// Rule 3: a reading that says it's sure has the letter that was written there.
+pub spec fn Scrap.is_truthful(self, reading: Reading) -> Bool {
+  symbol = reading.symbol
+  reading.trust is not :sure
+    or @was_written(symbol)
+      and symbol.start < symbol.end
+      and @follows_clean_011(0, symbol.start, symbol.end)
+}
+
+// What's true of each reading, from a reader that was dropped on `drop`.
+pub spec fn Scrap.is_fair(self, drop: Int, reading: Reading) -> Bool {
+  symbol = reading.symbol
+  code.is_symbol(@tape, symbol)
+    and (reading.trust is :sure) == @follows_clean_011(drop, symbol.start, symbol.end)
+    and (reading.trust is :damaged) == not @is_undamaged(symbol.start, symbol.end)
+    and @is_truthful(reading)
+}
 
 // Reads one symbol, or returns none if the scrap ends first.
 pub inline fn Reader.next(edit self, scrap: Scrap) -> Reading? {
+  proved require @is_on(scrap)
+
+  claim never panics
+  claim terminates
+  claim @is_on(scrap) and @dropped_on == old @dropped_on
+  claim if result is some(reading) {
+    reading.symbol.start == old @at
+      and reading.symbol.end == @at
+      and scrap.is_fair(@dropped_on, reading)
+  } else {
+    @at == old @at and every at in @at..scrap.tape.size { not code.has_pair(scrap.tape, at) }
+  }
+
   symbol = try code.symbol_at(scrap.tape, @at)
+  proof reading_keeps_step(scrap, self, symbol)
   @at = symbol.end
 
   // This looks one bit back, since a tear just before a symbol may have taken the start of it.
@@ -92,9 +191,11 @@ pub inline fn Reader.next(edit self, scrap: Scrap) -> Reading? {
 pub fn Scrap.read_from(self, start: Size) -> List<Reading> {
   claim never panics
   claim terminates
+  claim every reading in result { @is_fair(start, reading) }
 
   var readings = List<Reading>(), reader = Reader.new(start)
   while reader.next(self) is some(reading) {
+    invariant reader.is_on(self) and reader.dropped_on == start
     decreases @tape.size - reader.at
 
     readings.push(reading)

@@ -18,8 +18,10 @@ pub table trust_style(trust: Trust) -> Style {
 
 // Only a sure letter is a capital.
 pub fn letter_of(reading: Reading) -> Char {
-  claim if result is 'A'..='Z' {
-    reading.trust is :sure and result == Char(reading.symbol.letter)
+  claim if reading.trust is :sure {
+    result == Char(reading.symbol.letter)
+  } else {
+    result is not 'A'..='Z'
   }
 
   Char(

@@ -119,3 +119,54 @@ proof fn punched_text_splits(text: [u8]) {
 
   code_rules.clean_tape_reads_back(text.map(letter => code_for(letter)), [])
 }
+
+// Clean tape has each letter's code between its start and the next letter's.
+pub proof fn code_is_in_place(text: [u8], index: Int) {
+  require is_in_alphabet(text), 0 <= index < text.size
+
+  spec start = start_of(text, index)
+  spec end = start_of(text, index + 1)
+  claim 0 <= start and start + 2 <= end <= punched(text).size
+  claim letter_for(punched(text)[start..end]) == text[index]
+  claim every at in start..end - 1 {
+    (punched(text)[at] and punched(text)[at + 1]) == (at == end - 2)
+  }
+
+  letter_has_its_code(text[index])
+  punched_one_more(text, index)
+  punched_grows(text, index + 1, text.size)
+  prove punched(text)[start..end] == code_for(text[index])
+}
+
+proof fn punched_grows(text: [u8], fewer: Int, more: Int) {
+  require 0 <= fewer <= more <= text.size
+  decreases more
+
+  claim punched(text[..fewer]).is_prefix_of(punched(text[..more]))
+
+  if fewer < more {
+    punched_grows(text, fewer, more - 1)
+    punched_one_more(text, more - 1)
+  }
+}
+
+// On clean tape, 011 is only ever the end of a letter.
+pub proof fn zero_one_one_ends_a_letter(text: [u8], zero: Int, count: Int) {
+  require is_in_alphabet(text),
+    0 <= count <= text.size,
+    0 <= zero < start_of(text, count),
+    zero + 2 < punched(text).size
+  require not punched(text)[zero], punched(text)[zero + 1], punched(text)[zero + 2]
+  decreases count
+
+  claim any index in 1..=text.size { start_of(text, index) == zero + 3 }
+
+  if count > 0 {
+    code_is_in_place(text, count - 1)
+    if zero < start_of(text, count - 1) {
+      zero_one_one_ends_a_letter(text, zero, count - 1)
+    } else {
+      prove start_of(text, count) == zero + 3
+    }
+  }
+}

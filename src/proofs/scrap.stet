@@ -1,0 +1,88 @@
+// Lemmas that carry what's known of clean tape over to the undamaged parts of a scrap.
+part of scrap
+
+proof fn origins_are_consecutive(tears: [Tear], first: Int, at: Int) {
+  require first <= at, every tear in tears { tear.at <= first or at < tear.at }
+
+  claim origin(tears, at) == origin(tears, first) + at - first
+}
+
+proof fn undamaged_bits_are_punched(scrap: Scrap, start: Int, end: Int) {
+  require 0 <= start < end <= scrap.tape.size, scrap.is_undamaged(start, end)
+
+  spec moved = origin(scrap.tears, start) - start
+  claim every at in start..end { origin(scrap.tears, at) == at + moved }
+  claim 0 <= start + moved and end + moved <= code.punched(scrap.written).size
+  claim every at in start..end {
+    code.punched(scrap.written)[at + moved] == scrap.tape.bit(at)
+  }
+
+  prove every at in start..end { origin(scrap.tears, at) == at + moved } by {
+    origins_are_consecutive(scrap.tears, start, at)
+  }
+
+  prove not scrap.stains.bit(start) and not scrap.stains.bit(end - 1)
+}
+
+proof fn clean_011_ends_letter(scrap: Scrap, zero: Int) {
+  require zero >= 0, scrap.has_011(zero), scrap.is_undamaged(zero, zero + 3)
+
+  claim scrap.ends_letter(zero + 3)
+
+  undamaged_bits_are_punched(scrap, zero, zero + 3)
+  code.zero_one_one_ends_a_letter(scrap.written, origin(scrap.tears, zero), scrap.written.size)
+}
+
+// An undamaged symbol that begins where a letter ended is the next letter.
+proof fn next_symbol_was_written(scrap: Scrap, symbol: Symbol, index: Int) {
+  require symbol.start >= 1,
+    code.is_symbol(scrap.tape, symbol),
+    scrap.is_undamaged(symbol.start - 1, symbol.end)
+  require 0 <= index <= scrap.written.size,
+    origin(scrap.tears, symbol.start - 1) + 1 == code.start_of(scrap.written, index)
+
+  claim scrap.was_written(symbol) and scrap.ends_letter(symbol.end)
+
+  spec clean = code.punched(scrap.written)
+  spec first = code.start_of(scrap.written, index)
+  spec after = code.start_of(scrap.written, index + 1)
+  spec moved = first - symbol.start
+  undamaged_bits_are_punched(scrap, symbol.start - 1, symbol.end)
+  prove index < scrap.written.size
+  code.code_is_in_place(scrap.written, index)
+  prove clean[symbol.end - 2 + moved] and clean[symbol.end - 1 + moved]
+  prove after <= symbol.end + moved
+  prove clean[after - 2] and clean[after - 1]
+  prove code.has_pair(scrap.tape, after - 2 - moved)
+  prove after == symbol.end + moved
+  prove scrap.tape.list(symbol.start, symbol.end) == clean[first..after]
+  prove scrap.was_written_at([symbol.letter], index, symbol.start, symbol.end)
+}
+
+// What `Reader.next` tests, in terms of the 011s that the reader has passed.
+proof fn reading_keeps_step(scrap: Scrap, reader: Reader, symbol: Symbol) {
+  require reader.is_on(scrap), symbol.start == reader.at, code.is_symbol(scrap.tape, symbol)
+
+  spec drop = reader.dropped_on
+  spec start = symbol.start
+  spec end = symbol.end
+  spec stays = reader.is_in_step and scrap.is_undamaged(start - 1, end)
+  spec recovers = end - start >= 3 and scrap.is_undamaged(end - 3, end)
+  claim stays == scrap.follows_clean_011(drop, start, end)
+  claim (stays or recovers) == scrap.follows_clean_011(drop, end, end)
+  claim if stays { scrap.was_written(symbol) }
+  claim if stays or recovers { scrap.ends_letter(end) }
+
+  prove every index in 1..=scrap.written.size {
+    if stays and origin(scrap.tears, start - 1) + 1 == code.start_of(scrap.written, index) {
+      scrap.was_written(symbol) and scrap.ends_letter(end)
+    }
+  } by {
+    next_symbol_was_written(scrap, symbol, index)
+  }
+
+  if recovers { clean_011_ends_letter(scrap, end - 3) }
+  prove every zero in max(drop, start - 2)..end - 2 {
+    if scrap.has_011(zero) { zero == end - 3 and zero >= start }
+  }
+}
