@@ -137,13 +137,16 @@ pub spec fn Reader.is_on(self, scrap: Scrap) -> Bool {
     and if @is_in_step { scrap.ends_letter(@at) }
 }
 
+// Rule 2: a reader that's dropped on `drop` owes each written letter that follows a clean 011.
+pub spec fn Scrap.owes(self, drop: Int, symbol: Symbol) -> Bool {
+  symbol.start < symbol.end
+    and @was_written(symbol)
+    and @follows_clean_011(drop, symbol.start, symbol.end)
+}
+
 // Rule 3: a reading that says it's sure has the letter that was written there.
 pub spec fn Scrap.is_truthful(self, reading: Reading) -> Bool {
-  symbol = reading.symbol
-  reading.trust is not :sure
-    or @was_written(symbol)
-      and symbol.start < symbol.end
-      and @follows_clean_011(0, symbol.start, symbol.end)
+  reading.trust is not :sure or @owes(0, reading.symbol)
 }
 
 // What's true of each reading, from a reader that was dropped on `drop`.
@@ -162,12 +165,29 @@ pub inline fn Reader.next(edit self, scrap: Scrap) -> Reading? {
   claim never panics
   claim terminates
   claim @is_on(scrap) and @dropped_on == old @dropped_on
+
+  // It never passes a letter that it owes, or stops short of one.
+  claim every owed: Symbol {
+    if scrap.owes(@dropped_on, owed) and old @at <= owed.start {
+      result is some(reading)
+        and (@at <= owed.start or reading == Reading { symbol: owed, trust: :sure })
+    }
+  }
+
   claim if result is some(reading) {
     reading.symbol.start == old @at
       and reading.symbol.end == @at
       and scrap.is_fair(@dropped_on, reading)
   } else {
     @at == old @at and every at in @at..scrap.tape.size { not code.has_pair(scrap.tape, at) }
+  }
+
+  prove every owed: Symbol {
+    if scrap.owes(@dropped_on, owed) and @at <= owed.start {
+      code.is_symbol(scrap.tape, owed) and stops_by(scrap.tape, @at, owed.start)
+    }
+  } by {
+    owed_letter_is_reached(scrap, self, owed)
   }
 
   symbol = try code.symbol_at(scrap.tape, @at)
@@ -192,10 +212,25 @@ pub fn Scrap.read_from(self, start: Size) -> List<Reading> {
   claim never panics
   claim terminates
   claim every reading in result { @is_fair(start, reading) }
+  claim every i in 0..result.size {
+    result[i].symbol.start == if i == 0 { start } else { result[i - 1].symbol.end }
+  }
+
+  claim every symbol: Symbol {
+    if @owes(start, symbol) { result.has(Reading { symbol, trust: :sure }) }
+  }
 
   var readings = List<Reading>(), reader = Reader.new(start)
   while reader.next(self) is some(reading) {
     invariant reader.is_on(self) and reader.dropped_on == start
+    invariant reader.at
+      == if readings.is_empty() { start } else { readings[readings.size - 1].symbol.end }
+    invariant every symbol: Symbol {
+      if @owes(start, symbol) and symbol.start < reader.at {
+        readings.has(Reading { symbol, trust: :sure })
+      }
+    }
+
     decreases @tape.size - reader.at
 
     readings.push(reading)

@@ -170,3 +170,15 @@ pub proof fn zero_one_one_ends_a_letter(text: [u8], zero: Int, count: Int) {
     }
   }
 }
+
+pub proof fn starts_rise(text: [u8], a: Int, b: Int) {
+  require is_in_alphabet(text), 0 <= a <= text.size, 0 <= b <= text.size
+
+  claim if a <= b { start_of(text, a) <= start_of(text, b) }
+  claim if a < b { start_of(text, a) < start_of(text, b) }
+
+  if a < b {
+    code_is_in_place(text, a)
+    punched_grows(text, a + 1, b)
+  }
+}

@@ -86,3 +86,79 @@ proof fn reading_keeps_step(scrap: Scrap, reader: Reader, symbol: Symbol) {
     if scrap.has_011(zero) { zero == end - 3 and zero >= start }
   }
 }
+
+// A letter that's undamaged still has its code.
+proof fn undamaged_letter_is_a_symbol(scrap: Scrap, symbol: Symbol, index: Int) {
+  require symbol.start < symbol.end <= scrap.tape.size, scrap.is_undamaged(symbol.start, symbol.end)
+  require scrap.was_written_at([symbol.letter], index, symbol.start, symbol.end)
+
+  claim code.is_symbol(scrap.tape, symbol)
+
+  spec clean = code.punched(scrap.written)
+  spec first = code.start_of(scrap.written, index)
+  spec after = code.start_of(scrap.written, index + 1)
+  undamaged_bits_are_punched(scrap, symbol.start, symbol.end)
+  code.code_is_in_place(scrap.written, index)
+  prove after - first == symbol.end - symbol.start
+  prove scrap.tape.list(symbol.start, symbol.end) == clean[first..after]
+  prove every at in symbol.start..symbol.end - 1 {
+    code.has_pair(scrap.tape, at)
+      == (clean[at + first - symbol.start] and clean[at + first - symbol.start + 1])
+  }
+}
+
+// A reader that's between two letters, with no damage before the second, meets a pair on its way.
+proof fn pair_comes_before_letter(scrap: Scrap, at: Int, ended: Int, start: Int, index: Int) {
+  require 1 <= at < start < scrap.tape.size, scrap.is_undamaged(at - 1, start + 1)
+  require 0 <= ended <= scrap.written.size,
+    origin(scrap.tears, at - 1) + 1 == code.start_of(scrap.written, ended)
+  require 0 <= index < scrap.written.size,
+    origin(scrap.tears, start) == code.start_of(scrap.written, index)
+
+  claim at <= start - 2 and code.has_pair(scrap.tape, start - 2)
+
+  undamaged_bits_are_punched(scrap, at - 1, start + 1)
+  code.starts_rise(scrap.written, index, ended)
+  prove ended < index
+  code.starts_rise(scrap.written, ended, index - 1)
+  code.code_is_in_place(scrap.written, index - 1)
+  spec clean = code.punched(scrap.written)
+  prove clean[origin(scrap.tears, start) - 2] and clean[origin(scrap.tears, start) - 1]
+}
+
+// Whether a reader at `at` meets the end of a symbol by the time that it gets to `start`.
+spec fn stops_by(tape: Bits, at: Int, start: Int) -> Bool {
+  at == start or any pair in at..start - 1 { code.has_pair(tape, pair) }
+}
+
+proof fn owed_letter_is_reached(scrap: Scrap, reader: Reader, owed: Symbol) {
+  require reader.is_on(scrap), scrap.owes(reader.dropped_on, owed), reader.at <= owed.start
+
+  claim code.is_symbol(scrap.tape, owed) and stops_by(scrap.tape, reader.at, owed.start)
+
+  prove every index in 0..scrap.written.size {
+    if scrap.was_written_at([owed.letter], index, owed.start, owed.end) {
+      code.is_symbol(scrap.tape, owed)
+    }
+  } by {
+    undamaged_letter_is_a_symbol(scrap, owed, index)
+  }
+
+  // If the reader is past the 011, then it's in step.
+  if reader.is_in_step and reader.at < owed.start and scrap.is_undamaged(reader.at - 1, owed.end) {
+    prove every index in 0..scrap.written.size, ended in 1..=scrap.written.size {
+      if scrap.was_written_at([owed.letter], index, owed.start, owed.end)
+          and origin(scrap.tears, reader.at - 1) + 1 == code.start_of(scrap.written, ended) {
+        reader.at <= owed.start - 2 and code.has_pair(scrap.tape, owed.start - 2)
+      }
+    } by {
+      pair_comes_before_letter(scrap, reader.at, ended, owed.start, index)
+    }
+  } else if reader.at < owed.start {
+    prove every zero in reader.dropped_on..owed.start - 2 {
+      if scrap.has_011(zero) and scrap.is_undamaged(zero, owed.end) {
+        reader.at <= zero and code.has_pair(scrap.tape, zero + 1)
+      }
+    }
+  }
+}
