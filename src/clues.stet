@@ -1,4 +1,6 @@
 // What can be known about a suspect, how a clue is worded, and how it's found in what was read.
+part proofs/clues
+
 import ./scrap { Reading }
 
 // A trait's three words take the same number of bits, so a smudge can turn one into another.
@@ -28,6 +30,14 @@ pub fn Clue.statement(self) -> Text {
 }
 
 pub fn Suspect.fits(self, clue: Clue) -> Bool {
+  // It goes by the word that the line-up shows, and the word that the tape has.
+  claim result
+    == if clue.is_denial {
+      @word(clue.kind) != clue.word()
+    } else {
+      @word(clue.kind) == clue.word()
+    }
+
   (@choices[Int(clue.kind)] == clue.choice) != clue.is_denial
 }
 
@@ -48,21 +58,73 @@ fn list_clues() -> List<Clue> {
   listed
 }
 
+// Whether the readings from `first` on spell out `text` in sure letters, with no gap.
+pub spec fn spells(readings: [Reading], first: Int, text: [u8]) -> Bool {
+  0 <= first and first + text.size <= readings.size and every i in first..first + text.size {
+    readings[i].trust is :sure
+      and readings[i].symbol.letter == text[i - first]
+      and (i == first or readings[i - 1].symbol.end == readings[i].symbol.start)
+  }
+}
+
+// Whether the first `count` readings spell out `text` anywhere.
+pub spec fn is_spelled_by(readings: [Reading], count: Int, text: [u8]) -> Bool {
+  any end in 1..=count { spells(readings, end - text.size, text) }
+}
+
 // Returns the clues that these readings spell out in sure letters, from verb to full stop, with no
 // gap. The readings are in the order of the tape.
 pub fn found_in(readings: [Reading]) -> List<Clue> {
+  claim every clue: Clue {
+    result.has(clue) == is_spelled_by(readings, readings.size, clue.statement())
+  }
+
   var found = List<Clue>(), run = List<u8>(), run_end = 0
-  for reading in readings {
+  for done, reading in readings {
+    invariant is_last_run(readings, done, run)
+    invariant run.is_empty() or run_end == readings[done - 1].symbol.end
+    invariant every clue: Clue {
+      found.has(clue) == is_spelled_by(readings, done, clue.statement())
+    }
+
     if reading.trust is not :sure or reading.symbol.start != run_end { run.clear() }
     if reading.trust is not :sure { continue }
 
     run.push(reading.symbol.letter)
     run_end = reading.symbol.end
-    if reading.symbol.letter == '.'
-        and statements.find_where(text => run.ends_with(text)) is some(index) {
-      found.push(all_clues[index])
+    prove is_last_run(readings, done + 1, run)
+    prove every clue: Clue {
+      spells(readings, done + 1 - clue.statement().size, clue.statement())
+        == run.ends_with(clue.statement())
+    } by {
+      last_run_has_text(readings, done + 1, run, clue.statement())
+      statement_is_listed(clue)
     }
+
+    if clue_at_end(run) is some(clue) { found.push(clue) }
   }
 
   found
+}
+
+inline fn clue_at_end(run: [u8]) -> Clue? {
+  claim every clue: Clue { (result == some(clue)) == run.ends_with(clue.statement()) }
+
+  prove every clue: Clue {
+    statements[index_of(clue)] == clue.statement()
+      and all_clues[index_of(clue)] == clue
+      and clue.statement().bytes.last() == some('.')
+  } by {
+    statement_is_listed(clue)
+  }
+
+  prove every a in 0..statements.size, b in 0..statements.size {
+    if run.ends_with(statements[a]) and run.ends_with(statements[b]) { a == b }
+  } by {
+    one_statement_ends_a_run(run, a, b)
+  }
+
+  prove every index in 0..statements.size { index_of(all_clues[index]) == index } by { cases index }
+  if run.last() != some('.') { return none }
+  all_clues[try statements.find_where(text => run.ends_with(text))]
 }
