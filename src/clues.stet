@@ -1,7 +1,8 @@
 // What can be known about a suspect, how a clue is worded, and how it's found in what was read.
 part proofs/clues
 
-import ./scrap { Reading }
+import ./code { Symbol }
+import ./scrap { Reading, Scrap }
 
 // A trait's three words take the same number of bits, so a smudge can turn one into another.
 pub table Trait | verb: Str | article: Str | words: [Str; 3] {

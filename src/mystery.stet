@@ -48,10 +48,38 @@ pub type Mystery {
   pub readonly culprit: Seat,
   pub readonly scraps: Scraps,
 }
+  // Rule 4, in terms of what was written and what was damaged, and not of any reader.
+  claim every seat in 0..suspect_count {
+    is_cleared(@suspects[seat], @scraps) == (seat != @culprit)
+  }
+
+pub spec fn survives(clue: Clue, scraps: [Scrap]) -> Bool {
+  any piece in scraps { piece.is_legible(clue.statement()) }
+}
+
+spec fn is_cleared(suspect: Suspect, scraps: [Scrap]) -> Bool {
+  any clue: Clue { survives(clue, scraps) and not suspect.fits(clue) }
+}
 
 // The clues that a player finds by reading every scrap from its first bit.
 pub fn surviving_clues(scraps: [Scrap]) -> List<Clue> {
-  scraps.flat_map(piece => clues.found_in(piece.read_from(0)))
+  claim every clue: Clue { result.has(clue) == survives(clue, scraps) }
+
+  scraps.flat_map(piece => clues_on(piece))
+}
+
+fn clues_on(piece: Scrap) -> List<Clue> {
+  claim every clue: Clue { result.has(clue) == piece.is_legible(clue.statement()) }
+
+  readings = piece.read_from(0)
+  prove every clue: Clue {
+    clues.is_spelled_by(readings, readings.size, clue.statement())
+      == piece.is_legible(clue.statement())
+  } by {
+    clues.spelled_text_is_legible(piece, readings, clue.statement())
+  }
+
+  clues.found_in(readings)
 }
 
 // The same number always deals the same case. The damage falls at random, so most drafts can't be

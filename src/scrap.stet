@@ -144,6 +144,33 @@ pub spec fn Scrap.owes(self, drop: Int, symbol: Symbol) -> Bool {
     and @follows_clean_011(drop, symbol.start, symbol.end)
 }
 
+// Whether `text` was written on these bits, which follow a clean 011.
+pub spec fn Scrap.shows(self, text: [u8], start: Int, end: Int) -> Bool {
+  start < end
+    and @follows_clean_011(0, start, end)
+    and any index in 0..@written.size { @was_written_at(text, index, start, end) }
+}
+
+// Whether `text` was written somewhere on the scrap, and has survived.
+pub spec fn Scrap.is_legible(self, text: [u8]) -> Bool {
+  any start in 0..@tape.size, end in 1..=@tape.size { @shows(text, start, end) }
+}
+
+// Whether the readings are in the order of the tape, and don't overlap.
+pub spec fn is_in_order(readings: [Reading]) -> Bool {
+  (every reading in readings { reading.symbol.start < reading.symbol.end })
+    and every i in 0..readings.size, j in 0..i {
+      readings[j].symbol.end <= readings[i].symbol.start
+    }
+}
+
+// Whether the readings have every letter that a reader dropped on `drop` owes.
+pub spec fn Scrap.is_all_read(self, drop: Int, readings: [Reading]) -> Bool {
+  every symbol: Symbol {
+    if @owes(drop, symbol) { readings.has(Reading { symbol, trust: :sure }) }
+  }
+}
+
 // Rule 3: a reading that says it's sure has the letter that was written there.
 pub spec fn Scrap.is_truthful(self, reading: Reading) -> Bool {
   reading.trust is not :sure or @owes(0, reading.symbol)
@@ -216,9 +243,7 @@ pub fn Scrap.read_from(self, start: Size) -> List<Reading> {
     result[i].symbol.start == if i == 0 { start } else { result[i - 1].symbol.end }
   }
 
-  claim every symbol: Symbol {
-    if @owes(start, symbol) { result.has(Reading { symbol, trust: :sure }) }
-  }
+  claim is_in_order(result) and @is_all_read(start, result)
 
   var readings = List<Reading>(), reader = Reader.new(start)
   while reader.next(self) is some(reading) {
@@ -231,6 +256,8 @@ pub fn Scrap.read_from(self, start: Size) -> List<Reading> {
       }
     }
 
+    invariant is_in_order(readings)
+      and every earlier in readings { earlier.symbol.end <= reader.at }
     decreases @tape.size - reader.at
 
     readings.push(reading)

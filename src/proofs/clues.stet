@@ -43,3 +43,100 @@ proof fn last_run_has_text(readings: [Reading], count: Int, run: [u8], text: [u8
   claim spells(readings, count - text.size, text)
     == (text.size <= run.size and run[run.size - text.size..] == text)
 }
+
+// Truthful readings only spell what survived, and once all is read they spell all that did.
+pub proof fn spelled_text_is_legible(piece: Scrap, readings: [Reading], text: [u8]) {
+  require text.size > 0, every reading in readings { piece.is_truthful(reading) }
+
+  claim if is_spelled_by(readings, readings.size, text) { piece.is_legible(text) }
+  claim if piece.is_legible(text)
+      and scrap.is_in_order(readings)
+      and piece.is_all_read(0, readings) {
+    is_spelled_by(readings, readings.size, text)
+  }
+
+  prove every end in 1..=readings.size {
+    if spells(readings, end - text.size, text) {
+      piece.shows(text, readings[end - text.size].symbol.start, readings[end - 1].symbol.end)
+    }
+  } by {
+    spelled_text_is_shown(piece, readings, end - text.size, text)
+  }
+
+  if scrap.is_in_order(readings) and piece.is_all_read(0, readings) {
+    prove every start in 0..piece.tape.size, end in 1..=piece.tape.size {
+      if piece.shows(text, start, end) { is_spelled_up_to(readings, text, end) }
+    } by {
+      shown_text_is_spelled(piece, readings, text, start, end)
+    }
+  }
+}
+
+proof fn spelled_text_is_shown(piece: Scrap, readings: [Reading], first: Int, text: [u8]) {
+  require text.size > 0,
+    spells(readings, first, text),
+    every reading in readings { piece.is_truthful(reading) }
+
+  claim piece.shows(text, readings[first].symbol.start, readings[first + text.size - 1].symbol.end)
+
+  spec last = readings[first + text.size - 1].symbol
+  spec before = text[..text.size - 1]
+  prove piece.owes(0, last) and text == before + [last.letter]
+  if text.size > 1 {
+    spelled_text_is_shown(piece, readings, first, before)
+    scrap.shows_one_more(piece, before, readings[first].symbol.start, last)
+  }
+}
+
+spec fn is_spelled_up_to(readings: [Reading], text: [u8], bit: Int) -> Bool {
+  any end in 1..=readings.size {
+    spells(readings, end - text.size, text) and readings[end - 1].symbol.end == bit
+  }
+}
+
+proof fn shown_text_is_spelled(
+  piece: Scrap,
+  readings: [Reading],
+  text: [u8],
+  start: Int,
+  end: Int,
+) {
+  require text.size > 0,
+    piece.shows(text, start, end),
+    scrap.is_in_order(readings),
+    piece.is_all_read(0, readings)
+  decreases text.size
+
+  claim is_spelled_up_to(readings, text, end)
+
+  scrap.shows_one_fewer(piece, text, start, end)
+  prove every last: Symbol {
+    if scrap.ends_with_owed(piece, text, start, end, last) { is_spelled_up_to(readings, text, end) }
+  } by {
+    if text.size > 1 {
+      shown_text_is_spelled(piece, readings, text[..text.size - 1], start, last.start)
+    }
+
+    spelled_one_more(readings, text, last)
+  }
+}
+
+proof fn spelled_one_more(readings: [Reading], text: [u8], last: Symbol) {
+  require text.last() == some(last.letter),
+    scrap.is_in_order(readings),
+    readings.has(Reading { symbol: last, trust: :sure })
+  require text.size == 1 or is_spelled_up_to(readings, text[..text.size - 1], last.start)
+
+  claim is_spelled_up_to(readings, text, last.end)
+
+  spec at = readings.find(Reading { symbol: last, trust: :sure }) else 0
+  prove readings[at] == Reading { symbol: last, trust: :sure }
+  prove every end in 1..=readings.size {
+    if readings[end - 1].symbol.end == last.start { end == at }
+  } by {
+    prove end <= at
+    prove readings[end].symbol.start < readings[end].symbol.end
+  }
+
+  prove spells(readings, at + 1 - text.size, text)
+}

@@ -162,3 +162,72 @@ proof fn owed_letter_is_reached(scrap: Scrap, reader: Reader, owed: Symbol) {
     }
   }
 }
+
+// Text that survived goes on with the letter that's owed just after it.
+pub proof fn shows_one_more(scrap: Scrap, text: [u8], start: Int, next: Symbol) {
+  require scrap.shows(text, start, next.start), scrap.owes(0, next)
+
+  claim scrap.shows(text + [next.letter], start, next.end)
+
+  prove scrap.is_undamaged(next.start - 1, next.end)
+
+  origins_are_consecutive(scrap.tears, next.start - 1, next.start)
+  prove scrap.follows_clean_011(0, start, next.end)
+  prove every first in 0..scrap.written.size, index in 0..scrap.written.size {
+    if scrap.was_written_at(text, first, start, next.start)
+        and scrap.was_written_at([next.letter], index, next.start, next.end) {
+      scrap.was_written_at(text + [next.letter], first, start, next.end)
+    }
+  } by {
+    code.starts_rise(scrap.written, first + text.size, index)
+    code.starts_rise(scrap.written, index, first + text.size)
+    prove index == first + text.size
+  }
+}
+
+// Text that survived ends in a letter that's owed, and what comes before that survived too.
+pub proof fn shows_one_fewer(scrap: Scrap, text: [u8], start: Int, end: Int) {
+  require text.size > 0, scrap.shows(text, start, end)
+
+  claim any last: Symbol { ends_with_owed(scrap, text, start, end, last) }
+
+  prove every first in 0..scrap.written.size {
+    if scrap.was_written_at(text, first, start, end) {
+      any last: Symbol { ends_with_owed(scrap, text, start, end, last) }
+    }
+  } by {
+    last_letter_is_owed(scrap, text, first, start, end)
+  }
+}
+
+pub spec fn ends_with_owed(scrap: Scrap, text: [u8], start: Int, end: Int, last: Symbol) -> Bool {
+  scrap.owes(0, last)
+    and last.end == end
+    and text.last() == some(last.letter)
+    and (text.size == 1 or scrap.shows(text[..text.size - 1], start, last.start))
+}
+
+proof fn last_letter_is_owed(scrap: Scrap, text: [u8], first: Int, start: Int, end: Int) {
+  require text.size > 0,
+    start < end,
+    scrap.follows_clean_011(0, start, end),
+    scrap.was_written_at(text, first, start, end)
+
+  claim any last: Symbol { ends_with_owed(scrap, text, start, end, last) }
+
+  spec index = first + text.size - 1
+  spec middle = start + code.start_of(scrap.written, index) - code.start_of(scrap.written, first)
+  undamaged_bits_are_punched(scrap, start, end)
+  code.starts_rise(scrap.written, first, index)
+  code.starts_rise(scrap.written, index, index + 1)
+  prove 0 <= start <= middle < end <= scrap.tape.size
+  spec last = Symbol { start: middle, end, letter: text[text.size - 1] }
+  prove scrap.was_written_at([last.letter], index, middle, end)
+  prove scrap.owes(0, last)
+  if text.size > 1 {
+    prove scrap.was_written_at(text[..text.size - 1], first, start, middle)
+    prove scrap.follows_clean_011(0, start, middle)
+  }
+
+  prove ends_with_owed(scrap, text, start, end, last)
+}
