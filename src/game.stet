@@ -59,7 +59,22 @@ fn note(edit notes: List<Reading>, reading: Reading) {
 }
 
 // The clues that the player has read in sure letters.
-pub fn Game.notebook(self) -> List<Clue> { @notes.flat_map(readings => clues.found_in(readings)) }
+pub fn Game.notebook(self) -> List<Clue> {
+  // However I play, the notebook never lies, or clears the culprit.
+  claim every clue in result {
+    mystery.survives(clue, @dealt.scraps) and @dealt.suspects[@dealt.culprit].fits(clue)
+  }
+
+  prove every index in 0..scrap_count, clue: Clue {
+    if clues.is_spelled_by(@notes[index], @notes[index].size, clue.statement()) {
+      @dealt.scraps[index].is_legible(clue.statement())
+    }
+  } by {
+    clues.spelled_text_is_legible(@dealt.scraps[index], @notes[index], clue.statement())
+  }
+
+  @notes.flat_map(readings => clues.found_in(readings))
+}
 
 pub fn Game.cross_off(edit self, seat: Seat) { @is_crossed_off[seat] = not @is_crossed_off[seat] }
 

@@ -82,11 +82,28 @@ fn clues_on(piece: Scrap) -> List<Clue> {
   clues.found_in(readings)
 }
 
+// A surviving clue that the suspect doesn't fit. Only the culprit has none.
+pub fn Mystery.alibi(self, seat: Seat) -> Clue? {
+  claim (result is none) == (seat == @culprit)
+  claim if result is some(clue) { survives(clue, @scraps) and not @suspects[seat].fits(clue) }
+
+  surviving_clues(@scraps).first_where(clue => not @suspects[seat].fits(clue))
+}
+
 // The same number always deals the same case. The damage falls at random, so most drafts can't be
 // solved, or are solved too easily, and they're thrown away.
 pub fn deal(number: Size) -> Mystery {
   claim every seat in 0..suspect_count {
     result.suspects[seat].fits_all(surviving_clues(result.scraps)) == (seat == result.culprit)
+  }
+
+  // No two clues are enough.
+  claim every a: Clue, b: Clue {
+    if survives(a, result.scraps) and survives(b, result.scraps) {
+      any seat in 0..suspect_count {
+        seat != result.culprit and result.suspects[seat].fits(a) and result.suspects[seat].fits(b)
+      }
+    }
   }
 
   var rng = random.new(number)
@@ -105,6 +122,9 @@ pub fn deal(number: Size) -> Mystery {
 }
 
 fn singles_out(evidence: [Clue], suspects: LineUp, culprit: Seat) -> Bool {
+  claim result
+    == every seat in 0..suspect_count { suspects[seat].fits_all(evidence) == (seat == culprit) }
+
   for seat, suspect in suspects {
     if suspect.fits_all(evidence) != (seat == culprit) { return false }
   }

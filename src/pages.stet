@@ -77,12 +77,11 @@ pub fn draw_verdict(edit frame: Frame, game: Game, accused: Seat) {
   dealt = game.dealt
   culprit = dealt.suspects[dealt.culprit]
   suspect = dealt.suspects[accused]
-  evidence = mystery.surviving_clues(dealt.scraps)
   if game.is_won() {
     frame.put(1, 0, "CASE {dealt.number} CLOSED", Style { color: :green, bold: true })
     frame.put(1, 2, "{culprit.name} goes quietly. \"I tore that tape up myself!\"", Style {})
   } else {
-    alibi = evidence.first_where(clue => not suspect.fits(clue)) else panic("a clue clears them")
+    alibi = dealt.alibi(accused) else panic("only the culprit has no alibi")
     frame.put(1, 0, "CASE {dealt.number} BUNGLED", Style { color: :red, bold: true })
     frame.put(1, 2, "{suspect.name} walks free, because the thief {alibi.statement()}", Style {})
     frame.put(1, 3, "It was {culprit.name}, who is halfway to Havana.", Style {})
@@ -104,7 +103,7 @@ pub fn draw_verdict(edit frame: Frame, game: Game, accused: Seat) {
     }
   }
 
-  draw_evidence(edit frame, 20, evidence)
+  draw_evidence(edit frame, 20, mystery.surviving_clues(dealt.scraps))
 }
 
 fn draw_evidence(edit frame: Frame, top: Int, evidence: [Clue]) {
