@@ -1,5 +1,8 @@
 // One investigation: where the reader is, what it has printed, and whom the player has named.
+part proofs/game
+
 import ./clues { Clue }
+import ./code { Symbol }
 import ./mystery { Mystery, Seat, scrap_count, suspect_count }
 import ./scrap { Reader, Reading, Scrap }
 
@@ -27,6 +30,13 @@ pub type Game {
   claim every index in 0..scrap_count, reading in @notes[index] {
     @dealt.scraps[index].is_truthful(reading)
   }
+  claim every index in 0..scrap_count { scrap.is_in_order(@notes[index]) }
+  // No sure letter that the reader has passed is missing from the notes.
+  claim every symbol: Symbol {
+    if @dealt.scraps[@selected].owes(@reader.dropped_on, symbol) and symbol.start < @reader.at {
+      @notes[@selected].has(Reading { symbol, trust: :sure })
+    }
+  }
 
 pub fn Game.new(number: Size) -> Game { Game { dealt: mystery.deal(number) } }
 
@@ -41,17 +51,49 @@ pub fn Game.drop_reader(edit self, index: ScrapIndex, bit: Int) {
 
 // Reads one symbol and charges for it. Returns false if there's none left, or the case is closed.
 pub fn Game.step(edit self) -> Bool {
+  claim @dealt == old @dealt
+    and @accused == old @accused
+    and @selected == old @selected
+    and @reader.dropped_on == old @reader.dropped_on
+
+  claim if result {
+    old @reader.at < @reader.at <= @dealt.scraps[@selected].tape.size
+  }
+
+  // What I've been sure of stays in my notes, and reading stops only when there's no more to learn.
+  claim every index in 0..scrap_count, known in old @notes[index] {
+    known.trust is not :sure or @notes[index].has(known)
+  }
+
+  claim if not result and @accused is none {
+    @dealt.scraps[@selected].is_all_read(@reader.dropped_on, @notes[@selected])
+  }
+
   if @accused is not none { return false }
   reading = @reader.next(@dealt.scraps[@selected]) else return false
   @run.push(reading)
   @letters_read += 1
+  prove every known in @notes[@selected] {
+    if known.trust is :sure and reading.trust is :sure and known.overlaps(reading) {
+      known == reading
+    }
+  } by {
+    scrap.owed_letters_are_apart(@dealt.scraps[@selected], known.symbol, reading.symbol)
+  }
+
   note(edit @notes[@selected], reading)
   true
 }
 
 // A new reading replaces those that it overlaps, but a doubtful one never replaces a sure one.
 fn note(edit notes: List<Reading>, reading: Reading) {
+  proved require scrap.is_in_order(notes), reading.symbol.start < reading.symbol.end
+
+  claim scrap.is_in_order(notes)
   claim every noted in notes { noted == reading or (old notes).has(noted) }
+  claim every known in old notes { known.trust is not :sure or notes.has(known) }
+  claim notes.has(reading)
+    or any known in old notes { known.trust is :sure and known.overlaps(reading) }
 
   if notes.any(known => known.trust is :sure and known.overlaps(reading)) { return }
   notes.retain(known => not known.overlaps(reading))
@@ -65,9 +107,17 @@ pub fn Game.notebook(self) -> List<Clue> {
     mystery.survives(clue, @dealt.scraps) and @dealt.suspects[@dealt.culprit].fits(clue)
   }
 
+  claim if every index in 0..scrap_count { @dealt.scraps[index].is_all_read(0, @notes[index]) } {
+    every clue: Clue { result.has(clue) == mystery.survives(clue, @dealt.scraps) }
+  }
+
   prove every index in 0..scrap_count, clue: Clue {
-    if clues.is_spelled_by(@notes[index], @notes[index].size, clue.statement()) {
-      @dealt.scraps[index].is_legible(clue.statement())
+    is_spelled = clues.is_spelled_by(@notes[index], @notes[index].size, clue.statement())
+    is_legible = @dealt.scraps[index].is_legible(clue.statement())
+    if is_spelled {
+      is_legible
+    } else {
+      not (is_legible and @dealt.scraps[index].is_all_read(0, @notes[index]))
     }
   } by {
     clues.spelled_text_is_legible(@dealt.scraps[index], @notes[index], clue.statement())

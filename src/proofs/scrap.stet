@@ -231,3 +231,21 @@ proof fn last_letter_is_owed(scrap: Scrap, text: [u8], first: Int, start: Int, e
 
   prove ends_with_owed(scrap, text, start, end, last)
 }
+
+pub proof fn owed_letters_are_apart(scrap: Scrap, a: Symbol, b: Symbol) {
+  require scrap.owes(0, a), scrap.owes(0, b), a.start < b.end, b.start < a.end
+
+  claim a == b
+
+  undamaged_bits_are_punched(scrap, min(a.start, b.start), max(a.end, b.end))
+  prove every i in 0..scrap.written.size, j in 0..scrap.written.size {
+    if scrap.was_written_at([a.letter], i, a.start, a.end)
+        and scrap.was_written_at([b.letter], j, b.start, b.end) {
+      a == b
+    }
+  } by {
+    code.starts_rise(scrap.written, i + 1, j)
+    code.starts_rise(scrap.written, j + 1, i)
+    prove i == j
+  }
+}
