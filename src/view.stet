@@ -15,6 +15,8 @@ const stride = 20
 type Mode = briefing | paused | running | accusing | verdict(Seat)
 
 pub type App { game: Game, mode: Mode = :briefing }
+  // The verdict shows just when somebody has been accused, and it's about them.
+  claim if @mode is :verdict(seat) { @game.accused == some(seat) } else { @game.accused is none }
 
 pub fn App.new(case_number: Size) -> App { App { game: Game.new(case_number) } }
 
@@ -55,6 +57,10 @@ table help(mode: Mode) -> Str {
 }
 
 fn seat_for(key: Key) -> Seat? {
+  claim every seat in 0..8 {
+    (result == some(seat)) == (key is :char(typed) and Int(typed) == Int('1') + seat)
+  }
+
   :char(typed) = key else return none
   Seat.of(Int(typed) - Int('1'))
 }
@@ -76,6 +82,11 @@ fn App.handle(edit self, event: tui.Event, width: Size) -> Bool {
 }
 
 fn App.press(edit self, key: Key) -> Bool {
+  // Rule 5: the only key that wins is the culprit's number, when I'm asked who did it.
+  claim if old @mode is not :verdict(_) {
+    @game.is_won() == (old @mode is :accusing and seat_for(key) == some(old @game.dealt.culprit))
+  }
+
   match @mode {
     :briefing => @mode = :paused
     :paused | :running => return @press_at_desk(key)
@@ -94,6 +105,8 @@ fn App.press(edit self, key: Key) -> Bool {
 }
 
 fn App.press_at_desk(edit self, key: Key) -> Bool {
+  proved require @mode is :paused | :running
+
   match key {
     :left => @move_reader(0, -1)
     :right => @move_reader(0, 1)
@@ -116,6 +129,8 @@ fn App.press_at_desk(edit self, key: Key) -> Bool {
 }
 
 fn App.move_reader(edit self, scraps_down: Int, bits_along: Int) {
+  proved require @mode is :paused | :running
+
   index = (@game.selected + scraps_down).floor_mod(scrap_count)
   @game.drop_reader(index, @game.reader.at + bits_along)
   @mode = :paused
