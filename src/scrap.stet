@@ -29,7 +29,9 @@ spec fn origin(tears: [Tear], at: Int) -> Int {
 
 pub fn Scrap.new(written: Str) -> Scrap {
   claim if succeeds {
-    result.written == written and result.is_undamaged(0, result.tape.size)
+    result.written == written
+      and result.tape.list_from(0) == code.punched(written)
+      and result.is_undamaged(0, result.tape.size)
   }
 
   tape = code.encode(written)
@@ -39,6 +41,13 @@ pub fn Scrap.new(written: Str) -> Scrap {
 // Stains `count` bits from `start` on, and flips those that have a one in `flips`.
 pub fn Scrap.smudge(edit self, start: Size, count: Size, flips: u64) {
   require count < 64, start + count <= @tape.size, flips >> count == 0
+
+  claim @written == old @written and @tears == old @tears and @tape.size == old @tape.size
+  claim every at in 0..@tape.size {
+    is_covered = start <= at < start + count
+    @stains.bit(at) == (is_covered or (old @stains).bit(at))
+      and (@tape.bit(at) != (old @tape).bit(at)) == (is_covered and has_bit(flips, at - start))
+  }
 
   for offset in 0..count {
     if not @stains.is_one(start + offset) { @stains.flip(start + offset) }
@@ -50,6 +59,13 @@ pub fn Scrap.smudge(edit self, start: Size, count: Size, flips: u64) {
 // earlier ones stay where they are.
 pub fn Scrap.tear(edit self, at: Size, lost: Size) {
   require at + lost <= @tape.size, @tears.is_empty() or @tears[@tears.size - 1].at <= at
+
+  claim @written == old @written and @tape.size == old @tape.size - lost
+  claim @tears == old @tears + [Tear { at, lost }]
+  claim every bit in 0..@tape.size {
+    was_at = if bit < at { bit } else { bit + lost }
+    @tape.bit(bit) == (old @tape).bit(was_at) and @stains.bit(bit) == (old @stains).bit(was_at)
+  }
 
   self = Scrap {
     written: @written,
