@@ -1,5 +1,5 @@
 // A scrap of damaged tape, and the reader that's dropped on it.
-part proofs/scrap
+part scrap_rules, proofs/scrap
 
 import ./bits { Bits }
 import ./code { Symbol }
@@ -21,11 +21,6 @@ pub type Scrap {
   claim every at in 0..@tape.size {
     @stains.bit(at) or code.punched(@written).get(origin(@tears, at)) == some(@tape.bit(at))
   }
-
-// Where a bit was before the tape was torn.
-spec fn origin(tears: [Tear], at: Int) -> Int {
-  at + tears.sum(tear => if tear.at <= at { tear.lost } else { 0 })
-}
 
 pub fn Scrap.new(written: Str) -> Scrap {
   claim if succeeds {
@@ -79,43 +74,10 @@ pub fn Scrap.is_smudged(self, at: Size) -> Bool { @stains.is_one(at) }
 
 pub fn Scrap.is_torn_before(self, at: Size) -> Bool { @tears.any(tear => tear.at == at) }
 
-// Whether no bit from `start` up to `end` is smudged, and no tear comes between two of them.
-pub spec fn Scrap.is_undamaged(self, start: Int, end: Int) -> Bool {
-  (every at in start..end { not @stains.bit(at) })
-    and every tear in @tears { tear.at <= start or end <= tear.at }
-}
-
 fn Scrap.is_intact(self, start: Size, end: Size) -> Bool {
   claim result == @is_undamaged(start, end)
 
   not @stains.has_one(start, end) and @tears.all(tear => not start < tear.at < end)
-}
-
-// Whether these bits are the very ones on which `text` was punched, as letters `index` and on.
-pub spec fn Scrap.was_written_at(self, text: [u8], index: Int, start: Int, end: Int) -> Bool {
-  appears_at(@written, text, index)
-    and origin(@tears, start) == code.start_of(@written, index)
-    and origin(@tears, end - 1) + 1 == code.start_of(@written, index + text.size)
-}
-
-pub spec fn Scrap.was_written(self, symbol: Symbol) -> Bool {
-  any index in 0..@written.size {
-    @was_written_at([symbol.letter], index, symbol.start, symbol.end)
-  }
-}
-
-spec fn Scrap.has_011(self, zero: Int) -> Bool {
-  not @tape.bit(zero) and code.has_pair(@tape, zero + 1)
-}
-
-// Whether there's a 011 between `drop` and `start`, with no damage from there up to `end`.
-pub spec fn Scrap.follows_clean_011(self, drop: Int, start: Int, end: Int) -> Bool {
-  end <= @tape.size and any zero in drop..start - 2 { @has_011(zero) and @is_undamaged(zero, end) }
-}
-
-// Whether the bit before `at` was the last of a letter.
-spec fn Scrap.ends_letter(self, at: Int) -> Bool {
-  any index in 1..=@written.size { origin(@tears, at - 1) + 1 == code.start_of(@written, index) }
 }
 
 // How far a symbol can be believed.
@@ -143,62 +105,6 @@ pub fn Reader.new(at: Size) -> Reader {
   claim result.at == at and result.dropped_on == at and not result.is_in_step
 
   Reader { at, dropped_on: proof_only(at) }
-}
-
-// Whether the reader's state is true of this scrap. It is of any scrap, if it has just been
-// dropped.
-pub spec fn Reader.is_on(self, scrap: Scrap) -> Bool {
-  (@at == @dropped_on or @at > @dropped_on and code.has_pair(scrap.tape, @at - 2))
-    and @is_in_step == scrap.follows_clean_011(@dropped_on, @at, @at)
-    and if @is_in_step { scrap.ends_letter(@at) }
-}
-
-// Rule 2: a reader that's dropped on `drop` owes each written letter that follows a clean 011.
-pub spec fn Scrap.owes(self, drop: Int, symbol: Symbol) -> Bool {
-  symbol.start < symbol.end
-    and @was_written(symbol)
-    and @follows_clean_011(drop, symbol.start, symbol.end)
-}
-
-// Whether `text` was written on these bits, which follow a clean 011.
-pub spec fn Scrap.shows(self, text: [u8], start: Int, end: Int) -> Bool {
-  start < end
-    and @follows_clean_011(0, start, end)
-    and any index in 0..@written.size { @was_written_at(text, index, start, end) }
-}
-
-// Whether `text` was written somewhere on the scrap, and has survived.
-pub spec fn Scrap.is_legible(self, text: [u8]) -> Bool {
-  any start in 0..@tape.size, end in 1..=@tape.size { @shows(text, start, end) }
-}
-
-// Whether the readings are in the order of the tape, and don't overlap.
-pub spec fn is_in_order(readings: [Reading]) -> Bool {
-  (every reading in readings { reading.symbol.start < reading.symbol.end })
-    and every i in 0..readings.size, j in 0..i {
-      readings[j].symbol.end <= readings[i].symbol.start
-    }
-}
-
-// Whether the readings have every letter that a reader dropped on `drop` owes.
-pub spec fn Scrap.is_all_read(self, drop: Int, readings: [Reading]) -> Bool {
-  every symbol: Symbol {
-    if @owes(drop, symbol) { readings.has(Reading { symbol, trust: :sure }) }
-  }
-}
-
-// Rule 3: a reading that says it's sure has the letter that was written there.
-pub spec fn Scrap.is_truthful(self, reading: Reading) -> Bool {
-  reading.trust is not :sure or @owes(0, reading.symbol)
-}
-
-// What's true of each reading, from a reader that was dropped on `drop`.
-pub spec fn Scrap.is_fair(self, drop: Int, reading: Reading) -> Bool {
-  symbol = reading.symbol
-  code.is_symbol(@tape, symbol)
-    and (reading.trust is :sure) == @follows_clean_011(drop, symbol.start, symbol.end)
-    and (reading.trust is :damaged) == not @is_undamaged(symbol.start, symbol.end)
-    and @is_truthful(reading)
 }
 
 // Reads one symbol, or returns none if the scrap ends first.
