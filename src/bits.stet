@@ -45,26 +45,9 @@ pub inline fn Bits.window(self, at: Size) -> u64 {
   claim if @size - at < 64 { result >> (@size - at) == 0 }
   claim every k in 0..64 { has_bit(result, k) == @bit(at + k) }
 
-  proof window_joins_words(@words[at / 64], @words[at / 64 + 1], at % 64)
-  proof high_bits_are_zero(@words[@size / 64], @size % 64)
   proof window_ends_in_zeros(@words[at / 64], @words[at / 64 + 1], at % 64, @size - at)
   shift = at % 64
   (@words[at / 64] >> shift) | (@words[at / 64 + 1] <<% 1 <<% (63 - shift))
-}
-
-proof fn window_joins_words(low: u64, high: u64, shift: Int) {
-  require 0 <= shift < 64
-
-  claim every k in 0..64 {
-    has_bit((low >> shift) | (high <<% 1 <<% (63 - shift)), k)
-      == if shift + k < 64 { has_bit(low, shift + k) } else { has_bit(high, shift + k - 64) }
-  }
-}
-
-proof fn high_bits_are_zero(word: u64, count: Int) {
-  require 0 <= count < 64, word >> count == 0
-
-  claim every k in count..64 { not has_bit(word, k) }
 }
 
 proof fn window_ends_in_zeros(low: u64, high: u64, shift: Int, left: Int) {

@@ -93,13 +93,11 @@ pub fn found_in(readings: [Reading]) -> List<Clue> {
 
     run.push(reading.symbol.letter)
     run_end = reading.symbol.end
-    prove is_last_run(readings, done + 1, run)
     prove every clue: Clue {
       spells(readings, done + 1 - clue.statement().size, clue.statement())
         == run.ends_with(clue.statement())
     } by {
       last_run_has_text(readings, done + 1, run, clue.statement())
-      statement_is_listed(clue)
     }
 
     if clue_at_end(run) is some(clue) { found.push(clue) }
@@ -125,7 +123,7 @@ inline fn clue_at_end(run: [u8]) -> Clue? {
     one_statement_ends_a_run(run, a, b)
   }
 
-  prove every index in 0..statements.size { index_of(all_clues[index]) == index } by { cases index }
+  prove every index in 0..statements.size { index_of(all_clues[index]) == index }
   if run.last() != some('.') { return none }
   all_clues[try statements.find_where(text => run.ends_with(text))]
 }

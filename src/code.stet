@@ -86,8 +86,6 @@ pub proof fn text_reads_back(text: [u8]) {
   require is_in_alphabet(text)
 
   claim decode(encode(text)) == text
-
-  punched_text_splits(text)
 }
 
 pub data NotInAlphabet { offset: Size }
@@ -105,13 +103,12 @@ pub fn encode(text: [u8]) -> Bits {
   for offset, letter in text {
     invariant is_in_alphabet(text[..offset]) and tape.list_from(0) == punched(text[..offset])
 
+    // The table has a code for just the alphabet's letters, and each reads back as its letter.
     proof letter_has_its_code(letter)
     proof punched_one_more(text, offset)
     word = u64(codes[letter])
     if word == 0 { fail NotInAlphabet { offset } }
-    spec before = tape.list_from(0)
     tape.add(word, word.bit_width())
-    prove tape.list_from(0) == before + code_for(letter)
   }
 
   proof punched_text_splits(text)

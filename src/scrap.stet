@@ -169,7 +169,6 @@ pub fn Scrap.read_from(self, start: Size) -> List<Reading> {
 
   var readings = List<Reading>(), reader = Reader.new(start)
   while reader.next(self) is some(reading) {
-    invariant reader.is_on(self) and reader.dropped_on == start
     invariant reader.at
       == if readings.is_empty() { start } else { readings[readings.size - 1].symbol.end }
     invariant every symbol: Symbol {
@@ -178,8 +177,6 @@ pub fn Scrap.read_from(self, start: Size) -> List<Reading> {
       }
     }
 
-    invariant is_in_order(readings)
-      and every earlier in readings { earlier.symbol.end <= reader.at }
     decreases @tape.size - reader.at
 
     readings.push(reading)

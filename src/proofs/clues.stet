@@ -116,27 +116,5 @@ proof fn shown_text_is_spelled(
     if text.size > 1 {
       shown_text_is_spelled(piece, readings, text[..text.size - 1], start, last.start)
     }
-
-    spelled_one_more(readings, text, last)
   }
-}
-
-proof fn spelled_one_more(readings: [Reading], text: [u8], last: Symbol) {
-  require text.last() == some(last.letter),
-    scrap.is_in_order(readings),
-    readings.has(Reading { symbol: last, trust: :sure })
-  require text.size == 1 or is_spelled_up_to(readings, text[..text.size - 1], last.start)
-
-  claim is_spelled_up_to(readings, text, last.end)
-
-  spec at = readings.find(Reading { symbol: last, trust: :sure }) else 0
-  prove readings[at] == Reading { symbol: last, trust: :sure }
-  prove every end in 1..=readings.size {
-    if readings[end - 1].symbol.end == last.start { end == at }
-  } by {
-    prove end <= at
-    prove readings[end].symbol.start < readings[end].symbol.end
-  }
-
-  prove spells(readings, at + 1 - text.size, text)
 }

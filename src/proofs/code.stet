@@ -7,11 +7,6 @@ proof fn pairs_in_window(tape: Bits, at: Int, window: u64) {
   spec pairs = window & (window >> 1)
   claim every p in at..at + min(pairs.trailing_zeros(), 63) { not has_pair(tape, p) }
   claim if pairs != 0 { has_pair(tape, at + pairs.trailing_zeros()) }
-
-  pairs_in_word(window)
-  prove every p in at..at + min(pairs.trailing_zeros(), 63) {
-    not (has_bit(window, p - at) and has_bit(window, p - at + 1))
-  }
 }
 
 proof fn pairs_in_word(word: u64) {
@@ -29,7 +24,7 @@ proof fn table_has_short_code(code: [Bool], word: u64) {
   require is_code(code), code.size <= max_code_size
   require every k in 0..code.size { code[k] == has_bit(word, k) }
 
-  claim letters[Int(word & ((u64(1) << code.size) - 1))] == letter_for(code) by { cases code.size }
+  claim letters[Int(word & ((u64(1) << code.size) - 1))] == letter_for(code)
 }
 
 proof fn long_code_is_blot(code: [Bool]) {
@@ -39,7 +34,6 @@ proof fn long_code_is_blot(code: [Bool]) {
 
   spec digits = code[..code.size - 1]
   rank_is_at_least_last_weight(digits[8..], 55, 89)
-  prove rank_of(digits, 1, 2) >= rank_of(digits[8..], 55, 89) by { unfold rank_of(digits, 1, 2) 8 }
 }
 
 proof fn rank_is_at_least_last_weight(digits: [Bool], weight: Int, next_weight: Int) {
@@ -74,20 +68,17 @@ proof fn letter_has_its_code(letter: u8) {
   tables_agree(letter)
   if word != 0 {
     pairs_in_word(word)
-    prove is_code(code_for(letter))
     table_has_short_code(code_for(letter), word)
   }
 }
 
 proof fn tables_agree(letter: u8) {
   spec word = u64(codes[letter])
-  claim (word != 0) == alphabet.bytes.has(letter) by { cases letter }
+  claim (word != 0) == alphabet.bytes.has(letter)
   claim if word != 0 {
     word < 512
       and letters[Int(word)] == letter
       and (word & (word >> 1)).trailing_zeros() == word.bit_width() - 2
-  } by {
-    cases letter
   }
 }
 
@@ -135,7 +126,6 @@ pub proof fn code_is_in_place(text: [u8], index: Int) {
   letter_has_its_code(text[index])
   punched_one_more(text, index)
   punched_grows(text, index + 1, text.size)
-  prove punched(text)[start..end] == code_for(text[index])
 }
 
 proof fn punched_grows(text: [u8], fewer: Int, more: Int) {
@@ -163,11 +153,7 @@ pub proof fn zero_one_one_ends_a_letter(text: [u8], zero: Int, count: Int) {
 
   if count > 0 {
     code_is_in_place(text, count - 1)
-    if zero < start_of(text, count - 1) {
-      zero_one_one_ends_a_letter(text, zero, count - 1)
-    } else {
-      prove start_of(text, count) == zero + 3
-    }
+    if zero < start_of(text, count - 1) { zero_one_one_ends_a_letter(text, zero, count - 1) }
   }
 }
 

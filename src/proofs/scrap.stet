@@ -1,12 +1,6 @@
 // Lemmas that carry what's known of clean tape over to the undamaged parts of a scrap.
 part of scrap
 
-proof fn origins_are_consecutive(tears: [Tear], first: Int, at: Int) {
-  require first <= at, every tear in tears { tear.at <= first or at < tear.at }
-
-  claim origin(tears, at) == origin(tears, first) + at - first
-}
-
 proof fn undamaged_bits_are_punched(scrap: Scrap, start: Int, end: Int) {
   require 0 <= start < end <= scrap.tape.size, scrap.is_undamaged(start, end)
 
@@ -17,10 +11,6 @@ proof fn undamaged_bits_are_punched(scrap: Scrap, start: Int, end: Int) {
     code.punched(scrap.written)[at + moved] == scrap.tape.bit(at)
   }
 
-  prove every at in start..end { origin(scrap.tears, at) == at + moved } by {
-    origins_are_consecutive(scrap.tears, start, at)
-  }
-
   prove not scrap.stains.bit(start) and not scrap.stains.bit(end - 1)
 }
 
@@ -29,6 +19,7 @@ proof fn clean_011_ends_letter(scrap: Scrap, zero: Int) {
 
   claim scrap.ends_letter(zero + 3)
 
+  // The clean tape has this 011 too.
   undamaged_bits_are_punched(scrap, zero, zero + 3)
   code.zero_one_one_ends_a_letter(scrap.written, origin(scrap.tears, zero), scrap.written.size)
 }
@@ -48,15 +39,10 @@ proof fn next_symbol_was_written(scrap: Scrap, symbol: Symbol, index: Int) {
   spec after = code.start_of(scrap.written, index + 1)
   spec moved = first - symbol.start
   undamaged_bits_are_punched(scrap, symbol.start - 1, symbol.end)
-  prove index < scrap.written.size
   code.code_is_in_place(scrap.written, index)
-  prove clean[symbol.end - 2 + moved] and clean[symbol.end - 1 + moved]
   prove after <= symbol.end + moved
   prove clean[after - 2] and clean[after - 1]
-  prove code.has_pair(scrap.tape, after - 2 - moved)
   prove after == symbol.end + moved
-  prove scrap.tape.list(symbol.start, symbol.end) == clean[first..after]
-  prove scrap.was_written_at([symbol.letter], index, symbol.start, symbol.end)
 }
 
 // What `Reader.next` tests, in terms of the 011s that the reader has passed.
@@ -82,9 +68,6 @@ proof fn reading_keeps_step(scrap: Scrap, reader: Reader, symbol: Symbol) {
   }
 
   if recovers { clean_011_ends_letter(scrap, end - 3) }
-  prove every zero in max(drop, start - 2)..end - 2 {
-    if scrap.has_011(zero) { zero == end - 3 and zero >= start }
-  }
 }
 
 // A letter that's undamaged still has its code.
@@ -99,12 +82,7 @@ proof fn undamaged_letter_is_a_symbol(scrap: Scrap, symbol: Symbol, index: Int) 
   spec after = code.start_of(scrap.written, index + 1)
   undamaged_bits_are_punched(scrap, symbol.start, symbol.end)
   code.code_is_in_place(scrap.written, index)
-  prove after - first == symbol.end - symbol.start
   prove scrap.tape.list(symbol.start, symbol.end) == clean[first..after]
-  prove every at in symbol.start..symbol.end - 1 {
-    code.has_pair(scrap.tape, at)
-      == (clean[at + first - symbol.start] and clean[at + first - symbol.start + 1])
-  }
 }
 
 // A reader that's between two letters, with no damage before the second, meets a pair on its way.
@@ -119,11 +97,8 @@ proof fn pair_comes_before_letter(scrap: Scrap, at: Int, ended: Int, start: Int,
 
   undamaged_bits_are_punched(scrap, at - 1, start + 1)
   code.starts_rise(scrap.written, index, ended)
-  prove ended < index
   code.starts_rise(scrap.written, ended, index - 1)
   code.code_is_in_place(scrap.written, index - 1)
-  spec clean = code.punched(scrap.written)
-  prove clean[origin(scrap.tears, start) - 2] and clean[origin(scrap.tears, start) - 1]
 }
 
 // Whether a reader at `at` meets the end of a symbol by the time that it gets to `start`.
@@ -169,10 +144,6 @@ pub proof fn shows_one_more(scrap: Scrap, text: [u8], start: Int, next: Symbol) 
 
   claim scrap.shows(text + [next.letter], start, next.end)
 
-  prove scrap.is_undamaged(next.start - 1, next.end)
-
-  origins_are_consecutive(scrap.tears, next.start - 1, next.start)
-  prove scrap.follows_clean_011(0, start, next.end)
   prove every first in 0..scrap.written.size, index in 0..scrap.written.size {
     if scrap.was_written_at(text, first, start, next.start)
         and scrap.was_written_at([next.letter], index, next.start, next.end) {
@@ -181,7 +152,6 @@ pub proof fn shows_one_more(scrap: Scrap, text: [u8], start: Int, next: Symbol) 
   } by {
     code.starts_rise(scrap.written, first + text.size, index)
     code.starts_rise(scrap.written, index, first + text.size)
-    prove index == first + text.size
   }
 }
 
@@ -220,16 +190,11 @@ proof fn last_letter_is_owed(scrap: Scrap, text: [u8], first: Int, start: Int, e
   undamaged_bits_are_punched(scrap, start, end)
   code.starts_rise(scrap.written, first, index)
   code.starts_rise(scrap.written, index, index + 1)
-  prove 0 <= start <= middle < end <= scrap.tape.size
   spec last = Symbol { start: middle, end, letter: text[text.size - 1] }
   prove scrap.was_written_at([last.letter], index, middle, end)
-  prove scrap.owes(0, last)
   if text.size > 1 {
     prove scrap.was_written_at(text[..text.size - 1], first, start, middle)
-    prove scrap.follows_clean_011(0, start, middle)
   }
-
-  prove ends_with_owed(scrap, text, start, end, last)
 }
 
 pub proof fn owed_letters_are_apart(scrap: Scrap, a: Symbol, b: Symbol) {
@@ -246,6 +211,5 @@ pub proof fn owed_letters_are_apart(scrap: Scrap, a: Symbol, b: Symbol) {
   } by {
     code.starts_rise(scrap.written, i + 1, j)
     code.starts_rise(scrap.written, j + 1, i)
-    prove i == j
   }
 }
