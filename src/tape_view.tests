@@ -35,3 +35,30 @@ test "a dealt scrap's overview covers every bit, and fits on the screen" (number
     expect cells.size <= 77
   }
 }
+
+// Each column of the close-up, as its edge and its middle.
+fn plain_columns(piece: Scrap) -> List<Text> {
+  var columns = List<Text>()
+  for at in 0..=piece.tape.size {
+    if piece.is_torn_before(at) { columns.push("><") }
+    if at < piece.tape.size {
+      columns.push("{if piece.is_smudged(at) { "▒" } else { "▄" }}{piece.tape.digits(at, at + 1)}")
+    }
+  }
+
+  columns
+}
+
+test "every bit, smudge and tear of a dealt scrap is drawn where it is" (number: u16) {
+  for piece in mystery.deal(number).scraps {
+    expected = plain_columns(piece)
+    var frame = Frame.new((expected.size, 4))
+    draw_tape(edit frame, 0, 0, piece, [])
+    rows = frame.text().lines().map(line => line.char_list())
+    expect List.filled_by(expected.size, at => "{rows[0][at]}{rows[1][at]}") == expected
+  }
+}
+
+test "a doubtful digit has no small form, so it can't have a sure one's color" {
+  expect trust_style(each(Trust.adrift, :damaged)).color != trust_style(:sure).color
+}

@@ -209,3 +209,70 @@ test "whoever is wrongly accused is cleared by a clue that I could have read" (n
     }
   }
 }
+
+fn lines_of(screen: Str) -> List<Text> { screen.lines().map(line => copy line.trim_end()) }
+
+// Reads a clue, goes back over some of it with a reader that's in doubt, and crosses two people
+// off.
+fn Player.investigate(edit self) -> Text { @press("\x1b[B]]]]]{"\r".repeat(24)}[[[\x1b[D\r\r23") }
+
+test "the whole desk, partway through a case" {
+  var player = Player.new()
+  expect lines_of(player.investigate()) == [
+    " TORN TICKER TAPE MYSTERY   Case 1929             26 letters read   Reward $922",
+    " Somebody took the closing bell from the Hotel Meridian.",
+    "                                        ▼ bit 154",
+    "▄▄▄▄▄▄▄▄▄▄▄▄▄▄▄▄▄▄▄▄▄▄▄▄▄▄▄▄▄▄▄▄▄▄▄▄▄▄▄▄▄▄▄▄▄▄▄▄▄▄▄▄▄▄▄▄▄▄▄▄▄▄▄▄▄▄▄▄▄▄▄▄▄▄▄▄▄▄▄▄",
+    "01011110011000011000110111010111100010110110010011001111100111000111100101110110",
+    "▀▀▀▀▀▀▀▀▀▀▀▀▀▀▀▀▀▀▀▀▀▀▀▀▀▀▀▀▀▀▀▀▀▀▀▀▀▀▀▀▀▀▀▀▀▀▀▀▀▀▀▀▀▀▀▀▀▀▀▀▀▀▀▀▀▀▀▀▀▀▀▀▀▀▀▀▀▀▀▀",
+    "─.──╯╰╯╰T─╯╰─H──╯╰─I─╯╰E╯╰─F──╯╰╯╰──k──╯╰E╯╰──P──╯╰T─╯╰╯╰─N─╯╰─O──╯╰╯╰─C──╯╰A─╯╰",
+    " 0001011 = 5+13 = 18 → k                  Doubtful, but 011 puts it in step.",
+    "",
+    "   |▆▁▁▒▒▒▁▁▁▆|▁▁▁▁▁▁▁▆▅▅▆▅▃▆▃▆▆▅▆▃▆▅▅▆▅▃▅▆▅▃▅▅▃▃▅▆▃▃▃▃▁▁▁▁▁▁▁▁|",
+    " » |▁▆▁▅|▁▁▆▅▆▅▃▒▒▒▅▅▒aat. THIEF KEPT NO CAT. ▃▆▁▁▁▁▁▁▁▅▅▆▁▁▁▁▁▁▁▁|",
+    "   |▅▆▅▃▅▆▅▃▅▅▃▆▆▃▃▃▆▁▁|▁▁▅▅▆▁▁▁▁▁▒▒▃▆▅▆▅▃▃▅▅▅▅▆▃▅▃▃▃▅▅▆▁▁▁▁▁▁▁|",
+    "   |▆▅▁▁▁▁▁▁▁▅|▅▆▅▅▆▃▆▅▆▃▆▃▆▅▅▅▅▆▃▆▅▒▒▒▒▒▆▃▃▁▁▁▁▒▒▒▁▃▃▁▁▁▁▁|",
+    "",
+    "   Suspect           HAD     DRANK   KEPT    WORE       Notebook",
+    " 1 Miss Abara        CAGE    RUM     RAT     SILK       KEPT NO CAT.",
+    " 2 Mr. Eastlake   x  CAGE    MEAD    CAT     SILK",
+    " 3 Mme. Fontaine  x  CAGE    MEAD    CAT     MINK",
+    " 4 Count Kovacs      CAGE    WINE    HEN     MINK",
+    " 5 Sister Lucia      CAGE    MEAD    RAT     PINK",
+    " 6 Nurse Novak       CAKE    WINE    RAT     MINK",
+    " 7 Chef Ortega       CAPE    RUM     HEN     MINK",
+    " 8 Rev. Pym          CAGE    MEAD    HEN     PINK",
+    " ←→[]↑↓ move  Space read  Enter step  1-8 cross off  a accuse  ? help  q quit",
+  ]
+}
+
+test "the whole verdict, after a wrong guess" {
+  var player = Player.new()
+  _ = player.investigate()
+  expect lines_of(player.press("a2")) == [
+    " CASE 1929 BUNGLED",
+    "",
+    " Mr. Eastlake walks free, because the thief KEPT A RAT.",
+    " It was Miss Abara, who is halfway to Havana.",
+    "",
+    " You read 26 letters and earned $0. Rank: Back on Traffic Duty.",
+    "",
+    " What each scrap said, and what was left of it",
+    "  PA 409+7 UP 353-9 THIEF KEPT A RAT. THIEF DRANK NO WINE. WU 340-1",
+    " | a 4#+7 |  353-9 THIEF KEPT A RAT. THIEF DRANK NO WINE. WU 340-▁|",
+    "",
+    "  NY 252-7 THIEF KEPT NO HEN. THIEF KEPT NO CAT. X 187-2 RCA 276-6",
+    " |4 2i|7 THIEF Keees nO cat. THIEF KEPT NO CAT. X 187-2 RCA 276-▁|",
+    "",
+    "  THIEF DRANK NO MEAD. GE 293+9 RCA 381-1 THIEF WORE NO PINK. RCA 170-7",
+    " | iEF DRANK NO MEAD. GE #|9 RCA 381#x THIEF WORE NO PINK. RCA 170-▁|",
+    "",
+    "  BO 405-3 THIEF HAD A CAGE. THIEF HAD NO CAPE. UP 203-4 Z 73-9",
+    " |aO 405-3|hIEF HAD A CAGE. THIEF HAD NO cake. UP 20#e4 Z 73-▁|",
+    "",
+    " Survived:  KEPT A RAT.      DRANK NO WINE.   KEPT NO CAT.     DRANK NO MEAD.",
+    "            WORE NO PINK.    HAD A CAGE.",
+    "",
+    " n next case  q quit",
+  ]
+}
