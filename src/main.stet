@@ -100,6 +100,10 @@ fn print_steps(tape: bits.Bits, from: Size) {
 }
 
 fn check(options: Check) -> u8 {
+  // No dealt case has a fault, so a test can't show that one would be reported.
+  claim if audit.Tally.check_case failed _ { result == 1 }
+  claim before Console.print(_) { not (audit.Tally.check_case failed _) }
+
   var tally = audit.Tally {}
   case_count = options.scraps.ceil_div(mystery.scrap_count)
   for number in 1..=case_count {
