@@ -1,7 +1,6 @@
-// Plays a random case in the built program, PROGRAM, on a terminal of its own.
+// Plays a random case and a numbered one in the built program, PROGRAM, on a terminal of its own.
 import exec
 import net
-import settings
 import tasks
 import extra/tui
 
@@ -13,8 +12,8 @@ fn wait_for(terminal: net.Conn, edit screen: tui.Pane, text: Str) {
   }
 }
 
-fn main() {
-  program = settings.program("PROGRAM") else panic("PROGRAM isn't set")
+// Accuses the seventh suspect, and waits for a screen that has `verdict`.
+fn play(program: exec.Command, verdict: Str) {
   options = exec.Start {
     input: :terminal,
     output: :terminal,
@@ -31,11 +30,18 @@ fn main() {
   wait_for(terminal, edit screen, "0 letters read")
   terminal.add(" ".bytes)
   wait_for(terminal, edit screen, "In step.")
-  terminal.add("a1".bytes)
+  terminal.add("a7".bytes)
   wait_for(terminal, edit screen, "Rank:")
+  wait_for(terminal, edit screen, verdict)
   terminal.add("q".bytes)
 
   // Read to the end, since it can't end while the terminal's buffer is full.
   while tasks.limit_waits(10s, () => terminal.next()) is not none {}
   if not exec.wait_for_end(child) is :exited(0) { panic("it didn't end cleanly") }
+}
+
+fn main() {
+  program = Env.get("PROGRAM") else panic("PROGRAM isn't set")
+  play("{program}", "CASE ")
+  play("{program} play --case 7", "CASE 7 CLOSED")
 }
