@@ -15,6 +15,7 @@
 - A case takes at least three clues: no two of those that survive are enough.
 - Every clue was true when it was written. A smudge on a clue's key word may leave it alone or turn it into another of the same kind, so the word says nothing either way.
 - A letter is certain only after the reader has passed a clean 011 in this drop. So the first letter of a drop is always doubtful, even if it's right, and so is the one after a smudge or a tear that touches a code's last three bits.
+- A doubtful letter is small wherever it's shown, the status line included. A digit or a mark has no small form, so on the tape only its color shows doubt.
 - A clue goes in the notebook when all of it, from its verb to its full stop, has been read in certain letters. That may take several drops, and the word THIEF needn't be among them.
 - Reading is never refused. Reading a letter again costs again, and the reward never falls below $100.
 - A lucky guess counts as a win.

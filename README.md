@@ -40,16 +40,21 @@ Capitals are certain, and small letters may be lies: that `wine` was written as 
 
 ## What's proved, and what isn't
 
-Proved:
-- A plain reader, which takes one bit at a time, cuts clean tape into just the codes that were written. After any bits at all and then `011`, it does so again, up to the next damage.
-- The real reader, which takes 64 bits at a time, never crashes or hangs, on any tape and from any bit.
-- The first accusation decides the case, and wins just when it names the culprit. A win earns $100 to $1,000, and anything else earns nothing.
+Proved, of the writer and the reader that the program runs:
+- **Clean tape reads back.** The writer accepts just the texts in the alphabet, and reading its tape from the start gives the text back.
+- **The reader follows the code.** From any bit of any tape, each symbol runs through the next two ones, and reads as the letter that its Fibonacci numbers add up to. It never crashes or hangs.
+- **It falls into step.** Wherever it's dropped, it gives every letter between an undamaged `011` and the next damage, and calls it certain.
+- **A certain letter is true.** It's the one that was written on those bits, and no other letter is called certain. That goes for your notes too, however many drops they took.
+- **The notebook never lies.** Each clue in it was written on a scrap, survived, and fits the culprit. A clue survives if it follows a clean `011`, with no damage from there to its full stop.
+- **Reading is enough.** Whatever you've read already, if you read each scrap from its first bit to its end, your notebook fits the culprit and nobody else. Everyone else has an alibi among the surviving clues.
+- **Only the culprit's number wins.** The first accusation decides the case. A win earns $100 to $1,000, and anything else earns nothing.
 
 Checked on every deal:
-- The clues that the reader finds fit the culprit and nobody else. A draft that fails is thrown away, and it's proved that no case skips this check. That the dealer always finds a case in the end is only tested.
+- The surviving clues fit the culprit and nobody else, and no two of them are enough. A draft that fails is thrown away. It's proved that no case skips this check, and that it goes by just the clues that survived. That the dealer always finds a case in the end, without crashing, is only tested.
 
 Only tested:
-- That the real reader and writer agree with the plain reader, and that each letter's code reads back as that letter.
-- That a letter shown as certain is what was written there, and that every letter between an undamaged `011` and the next damage is shown as certain.
-- Finding clues in those letters, and what their words mean.
-- The screens, the keys and the commands.
+- **What's drawn.** The proofs stop at the game's state, and at the one function that makes a letter a capital. Tests read the screen as a player would: they solve cases from the line-up and the notebook, check each alibi, and compare the status line and the stains with the tape.
+- **How a clue is worded.** The proofs take a clue's sentence as given. A test holds all 24 against what they mean.
+- **The dealer's other habits.** The clues that didn't survive were true too, a smudged word says nothing either way, and a number deals the case that it always has.
+- **The keys and the commands,** apart from the key that accuses. It's proved that `check` runs its checks on every scrap of a case, and never reports success after a fault, but what those checks compare is only tested.
+- **Speed.** A script runs `check` on 10,000 scraps, and `read` on a million lines.

@@ -1,5 +1,5 @@
 // Why the reader falls into step, proved of a plain reader that takes one bit at a time. The real
-// one in code.stet takes a word at a time, and is tested against this.
+// one in code.stet takes a word at a time, and is proved to agree with this.
 
 // Cuts `rest` into codes, each ending at two ones in a row. `begun` is the unfinished code so far.
 pub spec fn split(begun: [Bool], rest: [Bool]) -> [[Bool]] {
