@@ -56,5 +56,5 @@ Only tested:
 - **What's drawn.** The proofs stop at the game's state, and at the one function that makes a letter a capital. Tests read the screen as a player would: they solve cases from the line-up and the notebook, check each alibi, and compare the status line and the stains with the tape.
 - **How a clue is worded.** The proofs take a clue's sentence as given. A test holds all 24 against what they mean.
 - **The dealer's other habits.** The clues that didn't survive were true too, a smudged word says nothing either way, and a number deals the case that it always has.
-- **The keys and the commands,** apart from the key that accuses. It's proved that `check` runs its checks on every scrap of a case, and never reports success after a fault, but what those checks compare is only tested.
+- **The keys and the commands,** apart from the key that accuses. It's proved that `check` tests a case's solution and the reader on each of its scraps, and never reports success after a fault, but what those checks compare is only tested.
 - **Speed.** A script runs `check` on 10,000 scraps, and `read` on a million lines.
