@@ -64,6 +64,15 @@ test "a number crosses a suspect off, and accuses them only after a" {
   expect player.app.game.accused == 7
 }
 
+// A terminal delivers Esc and a key that follows it quickly as one key, with Alt.
+test "Esc takes the question back, even if another key follows at once" {
+  var player = Player.new()
+  expect player.press("a").contains("Who did it?")
+  expect not player.press("\x1b{each("3", " ", "\r", "[", "]", "\x1b[D")}").contains("Who did it?")
+  _ = player.press("5")
+  expect player.app.game.accused is none and player.app.game.is_crossed_off[4]
+}
+
 test "a small window is asked to grow" {
   var player = Player.new()
   player.session.resize((60, 20))
