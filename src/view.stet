@@ -67,6 +67,14 @@ fn seat_for(key: Key) -> Seat? {
 
 // Returns whether the event was taken.
 fn App.handle(edit self, event: tui.Event, width: Size) -> Bool {
+  // The question is open for one key, so it can't take a later one that was meant for the desk.
+  claim if old @mode is :accusing and event is :key(_, _) | :unknown(_) { @mode is not :accusing }
+
+  // Nothing spends my guess but a number, when I'm asked who did it.
+  claim if old @game.accused is none and @game.accused is some(seat) {
+    old @mode is :accusing and event is :key(key, :plain) and seat_for(key) == some(seat)
+  }
+
   match event {
     :key(key, :plain) => @press(key)
     :key(:left, :shift) => @press(:page_up)
