@@ -18,6 +18,7 @@
 - A doubtful letter is small wherever it's shown, the status line included. A digit or a mark has no small form, so on the tape only its color shows doubt.
 - A clue goes in the notebook when all of it, from its verb to its full stop, has been read in certain letters. That may take several drops, and the word THIEF needn't be among them.
 - Reading is never refused. Reading a letter again costs again, and the reward never falls below $100.
+- When the game asks who did it, any key but a suspect's number takes the question back and does nothing else. A key that arrives together with Esc is lost.
 - A lucky guess counts as a win.
 - A code of more than nine bits is no letter, and reads as `#`. Bits at the end that don't finish a code read as nothing.
 - `punch` refuses small letters and doesn't change them to capitals, since the tape has to give back exactly what was written.

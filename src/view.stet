@@ -77,6 +77,8 @@ fn App.handle(edit self, event: tui.Event, width: Size) -> Bool {
 
   match event {
     :key(key, :plain) => @press(key)
+    // Esc and a quick next key arrive as one event, which is usually that key with Alt.
+    :key(_, _) | :unknown(_) if @mode is :accusing => @press(:escape)
     :key(:left, :shift) => @press(:page_up)
     :key(:right, :shift) => @press(:page_down)
     :mouse(click) if click.act is :press(:left) and @mode is :paused | :running => {

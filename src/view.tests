@@ -68,7 +68,8 @@ test "a number crosses a suspect off, and accuses them only after a" {
 test "Esc takes the question back, even if another key follows at once" {
   var player = Player.new()
   expect player.press("a").contains("Who did it?")
-  expect not player.press("\x1b{each("3", " ", "\r", "[", "]", "\x1b[D")}").contains("Who did it?")
+  expect not player.press("\x1b{each("3", " ", "\r", "[", "]", "\x1b[D", "[3", "[[", "[ ")}")
+    .contains("Who did it?")
   _ = player.press("5")
   expect player.app.game.accused is none and player.app.game.is_crossed_off[4]
 }
