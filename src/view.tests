@@ -80,6 +80,24 @@ test "a small window is asked to grow" {
   expect player.screen().contains("at least 80 by 24")
 }
 
+test "a running reader waits while the window is too small, and then goes on" {
+  var player = Player.new()
+  expect player.press(" ").contains("1 letter read")
+  player.session.resize((79, 24))
+  player.wait(8)
+  player.session.resize((80, 24))
+  expect player.screen().contains("1 letter read")
+  player.wait(2)
+  expect player.screen().contains("3 letters read")
+}
+
+test "a window that's too small takes no accusation, but q still quits" {
+  var player = Player.new()
+  player.session.resize((80, 23))
+  _ = player.press("a1q")
+  expect player.app.game.accused is none and player.session.has_quit()
+}
+
 test "a game opens on the briefing, and ? brings it back" {
   var player = Player { app: App.new(1929), session: ui.Session.new((80, 24)) }
   expect player.screen().contains("October 1929") and player.screen().contains("╰─r──╯╰A─╯╰T─╯")
