@@ -143,23 +143,37 @@ test "q quits from every screen" {
 
 type Input = key(u8) | click(u8, u8) | wait
 
-test "no keys or clicks break the screen" (inputs: List<Input>) {
+// Returns the screen that follows.
+fn Player.give(edit self, input: Input) -> Text {
   keys = [
     "\x1b[A", "\x1b[B", "\x1b[C", "\x1b[D", "[", "]", "]]]]]]]]]", " ", "\r", "?", "a", "1", "n",
   ]
+  match input {
+    :key(pick) => @press(keys[pick % keys.size])
+    :click(column, row) => @click(column % 80, row % 24)
+    :wait => {
+      @wait(2)
+      @screen()
+    }
+  }
+}
+
+test "no keys or clicks break the screen" (inputs: List<Input>) {
   var player = Player.new()
   for input in inputs.first_items(25) {
-    screen = match input {
-      :key(pick) => player.press(keys[pick % keys.size])
-      :click(column, row) => player.click(column % 80, row % 24)
-      :wait => {
-        player.wait(2)
-        player.screen()
-      }
-    }
-
+    screen = player.give(input)
     expect screen.contains("q quit") or screen.contains("Who did it?")
   }
+}
+
+test "nothing changes the game while the window is too small to show it" (inputs: List<Input>) {
+  var player = Player.new()
+  before = player.press(each("", " ", "?", "a", "a1"))
+  player.session.resize(each((79, 24), (80, 23)))
+  for input in inputs.first_items(25) { expect player.give(input).contains("at least 80 by 24") }
+
+  player.session.resize((80, 24))
+  expect player.screen() == before
 }
 
 test "the whole crime fits on the briefing and on the desk" (number: u16) {
