@@ -20,6 +20,7 @@
 - Reading is never refused. Reading a letter again costs again, and the reward never falls below $100.
 - When the game asks who did it, any key but a suspect's number takes the question back and does nothing else. A key that arrives together with Esc is lost.
 - A lucky guess counts as a win.
+- While the window is under 80 by 24 the game waits: a running reader stops until it's enlarged, and no key counts but those that quit.
 - A code of more than nine bits is no letter, and reads as `#`. Bits at the end that don't finish a code read as nothing.
 - `punch` refuses small letters and doesn't change them to capitals, since the tape has to give back exactly what was written.
 - `read` skips white space. It refuses any other character, or a `--from` past the end, with exit code 1.

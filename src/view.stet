@@ -23,22 +23,25 @@ pub fn App.new(case_number: Size) -> App { App { game: Game.new(case_number) } }
 // This runs again after every key or timer, so it changes the state only inside a handler.
 pub fn show(edit app: App) {
   if ui.is_pressed(:char('q')) { ui.quit() }
-  ui.with_size((width, _) => {
-    ui.canvas((edit frame) => draw(edit frame, app))
-    ui.on_event(event => app.handle(event, width))
+  ui.with_size((width, height) => {
+    if width < desk.columns or height < desk.rows {
+      // The game waits, since it mustn't cost the player anything that they can't see.
+      ui.label("Make the window at least {desk.columns} by {desk.rows}.")
+    } else {
+      show_game(edit app, width)
+    }
   })
+}
 
+fn show_game(edit app: App, width: Size) {
+  ui.canvas((edit frame) => draw(edit frame, app))
+  ui.on_event(event => app.handle(event, width))
   if app.mode is :running and ui.every("reader", symbol_time) and not app.game.step() {
     app.mode = :paused
   }
 }
 
 fn draw(edit frame: Frame, app: App) {
-  if frame.columns < desk.columns or frame.rows < desk.rows {
-    frame.put(0, 0, "Make the window at least {desk.columns} by {desk.rows}.", Style {})
-    return
-  }
-
   match app.mode {
     :briefing => pages.draw_briefing(edit frame, app.game.dealt)
     :paused | :running | :accusing => desk.draw(edit frame, app.game)

@@ -15,6 +15,12 @@ fn Player.press(edit self, keys: Str) -> Text {
   @screen()
 }
 
+// Draws at once, as `ui.run` does.
+fn Player.resize(edit self, size: (Int, Int)) {
+  @session.resize(size)
+  _ = @screen()
+}
+
 fn Player.wait(edit self, symbols: Size) {
   for _ in 0..symbols {
     @session.advance(symbol_time)
@@ -76,16 +82,16 @@ test "Esc takes the question back, even if another key follows at once" {
 
 test "a small window is asked to grow" {
   var player = Player.new()
-  player.session.resize((60, 20))
+  player.resize((60, 20))
   expect player.screen().contains("at least 80 by 24")
 }
 
 test "a running reader waits while the window is too small, and then goes on" {
   var player = Player.new()
   expect player.press(" ").contains("1 letter read")
-  player.session.resize((79, 24))
+  player.resize((79, 24))
   player.wait(8)
-  player.session.resize((80, 24))
+  player.resize((80, 24))
   expect player.screen().contains("1 letter read")
   player.wait(2)
   expect player.screen().contains("3 letters read")
@@ -93,7 +99,7 @@ test "a running reader waits while the window is too small, and then goes on" {
 
 test "a window that's too small takes no accusation, but q still quits" {
   var player = Player.new()
-  player.session.resize((80, 23))
+  player.resize((80, 23))
   _ = player.press("a1q")
   expect player.app.game.accused is none and player.session.has_quit()
 }
@@ -169,10 +175,10 @@ test "no keys or clicks break the screen" (inputs: List<Input>) {
 test "nothing changes the game while the window is too small to show it" (inputs: List<Input>) {
   var player = Player.new()
   before = player.press(each("", " ", "?", "a", "a1"))
-  player.session.resize(each((79, 24), (80, 23)))
+  player.resize(each((79, 24), (80, 23)))
   for input in inputs.first_items(25) { expect player.give(input).contains("at least 80 by 24") }
 
-  player.session.resize((80, 24))
+  player.resize((80, 24))
   expect player.screen() == before
 }
 
