@@ -141,6 +141,13 @@ test "a click drops the reader on a scrap's overview, or on a bit in the close-u
   }
 }
 
+test "after many short drops, the end of a scrap is still on its line and can be clicked" {
+  var player = Player.new(7)
+  screen = player.press("\r\x1b[C".repeat(50) + "]")
+  expect screen.lines()[9].ends_with("|")
+  expect player.click(78, 9).contains("The scrap ends here.")
+}
+
 test "q quits from every screen" {
   var player = Player.new()
   _ = player.press(each("", " ", "?", "a", "a1") + "q")
