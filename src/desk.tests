@@ -84,3 +84,56 @@ test "the status line adds a code up, and prints a capital only if it's sure" {
     "010100011 = 2+5+34 = 41 → 7",
   ]
 }
+
+// Reads a little at a time, which leaves the most gaps, and so makes the longest lines.
+fn Game.peck_along(edit self, index: ScrapIndex, gap: Int) {
+  @drop_reader(index, 0)
+  while @step() { @drop_reader(index, @reader.at + gap) }
+}
+
+// The columns of a row that are drawn in reverse video.
+fn marked_columns(frame: Frame, row: Int) -> List<Int> {
+  var marked = List<Int>(), column = 0
+  for run in frame.runs()[row] {
+    for _ in run.text.chars {
+      if run.style.reverse { marked.push(column) }
+      column += 1
+    }
+  }
+
+  marked
+}
+
+type Gap = Int where 1 <= it <= 24
+type Width = Int where columns <= it <= 130
+
+test "however a scrap was read, its line shows the reader, and a click hits what's drawn" (
+  number: u16,
+  index: ScrapIndex,
+  gap: Gap,
+  width: Width,
+) {
+  var game = Game.new(number)
+  game.peck_along(index, gap)
+  cells = tape_view.overview(game.piece(), game.notes[index])
+  row = scraps_row + index
+  for bit in 0..game.piece().tape.size by 37 {
+    game.drop_reader(index, game.piece().tape.size - 1 - bit)
+    var frame = Frame.new((width, rows))
+    draw(edit frame, game)
+    marked = marked_columns(frame, row)
+    expect marked.size == 1
+
+    // The line is a stretch of the overview, with an ellipsis at just the ends that are cut.
+    at_reader = cells.find_where(cell => cell.start <= game.reader.at < cell.end) else panic("gap")
+    line = frame.text().lines()[row].pad_end(width).char_list()
+    for column in scraps_column..width {
+      position = at_reader + column - marked[0]
+      cell = cells.get(position) else continue
+      is_cut = column == scraps_column and position > 0
+        or column == width - 1 and position < cells.size - 1
+      expect line[column] == if is_cut { '…' } else { cell.mark }
+      expect spot_at(game, width, column, row) == some((index, cell.start))
+    }
+  }
+}
