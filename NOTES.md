@@ -17,6 +17,7 @@
 - A letter is certain only after the reader has passed a clean 011 in this drop. So the first letter of a drop is always doubtful, even if it's right, and so is the one after a smudge or a tear that touches a code's last three bits.
 - A doubtful letter is small wherever it's shown, the status line included. A digit or a mark has no small form, so on the tape only its color shows doubt.
 - A clue goes in the notebook when all of it, from its verb to its full stop, has been read in certain letters. That may take several drops, and the word THIEF needn't be among them.
+- A scrap's line that has grown too long for the window shows the part around the reader, or its start if the reader is on another scrap. `…` marks an end that's cut.
 - Reading is never refused. Reading a letter again costs again, and the reward never falls below $100.
 - When the game asks who did it, any key but a suspect's number takes the question back and does nothing else. A key that arrives together with Esc is lost.
 - A lucky guess counts as a win.

@@ -4,7 +4,7 @@ import ./clues { Trait }
 import ./code
 import ./game { Game, ScrapIndex }
 import ./scrap { Reading, Scrap, Trust }
-import ./tape_view
+import ./tape_view { Cell }
 
 // The smallest screen that the desk fits on.
 pub const columns = 80
@@ -53,10 +53,32 @@ pub fn spot_at(game: Game, width: Size, column: Int, row: Int) -> (ScrapIndex, S
   }
 
   index = try ScrapIndex.of(row - scraps_row)
-  cells = tape_view.overview(game.dealt.scraps[index], game.notes[index])
+  cells = scrap_line(game, index, width)
   cell = try cells.get(column - scraps_column)
   (index, cell.start)
 }
+
+// A scrap's overview as the desk shows it, with the reader marked. Many short drops can make it too
+// long for the screen, and then it's cut to the part around the reader, or else to its start.
+fn scrap_line(game: Game, index: ScrapIndex, width: Size) -> List<Cell> {
+  var cells = tape_view.overview(game.dealt.scraps[index], game.notes[index]), middle = 0
+  if index == game.selected {
+    middle = cells.find_last_where(cell => cell.start <= game.reader.at)
+      else panic("the first cell starts at bit 0")
+    cells[middle].style = Style { color: :cyan, reverse: true }
+  }
+
+  room = width - scraps_column
+  if cells.size <= room { return cells }
+
+  first = (middle - room / 2).clamp(0, cells.size - room)
+  end = first + room
+  if first > 0 { cells[first] = cut_at(cells[first]) }
+  if end < cells.size { cells[end - 1] = cut_at(cells[end - 1]) }
+  cells[first..end]
+}
+
+fn cut_at(cell: Cell) -> Cell { Cell { ..cell, mark: '…', style: faint } }
 
 // What the reader has just printed goes over the older notes, even where those are better.
 fn draw_close_up(edit frame: Frame, game: Game) {
@@ -100,16 +122,10 @@ table remark(trust: Trust, is_in_step: Bool) -> Str {
 }
 
 fn draw_scraps(edit frame: Frame, game: Game) {
-  for index, piece in game.dealt.scraps {
-    is_selected = index == game.selected
-    if is_selected {
-      frame.put(1, scraps_row + index, "»", Style { color: :cyan, bold: true })
-    }
-
-    for column, cell in tape_view.overview(piece, game.notes[index]) {
-      has_reader = is_selected and cell.start <= game.reader.at < cell.end
-      style = if has_reader { Style { color: :cyan, reverse: true } } else { cell.style }
-      frame.put(scraps_column + column, scraps_row + index, "{cell.mark}", style)
+  frame.put(1, scraps_row + game.selected, "»", Style { color: :cyan, bold: true })
+  for index in 0..game.dealt.scraps.size {
+    for column, cell in scrap_line(game, index, frame.columns) {
+      frame.put(scraps_column + column, scraps_row + index, "{cell.mark}", cell.style)
     }
   }
 }
