@@ -109,7 +109,7 @@ fn check_solution(suspects: [Suspect], culprit: Seat, scraps: [Scrap]) {
 pub fn Tally.check_case(edit self, dealt: Mystery) {
   // No dealt case has a fault, so a test can't show that a check was left out.
   claim if succeeds {
-    check_solution returned _
+    check_solution(dealt.suspects, dealt.culprit, dealt.scraps) returned _
       and every piece in dealt.scraps { Tally.check_drops(_, piece, _) returned _ }
   }
 
