@@ -1,3 +1,5 @@
+import ./helpers { marked_row }
+
 // A Session runs the view with no terminal.
 type Player { app: App, session: ui.Session }
 
@@ -5,9 +7,11 @@ fn Player.new(number: Size = 1929) -> Player {
   Player { app: App { game: Game.new(number), mode: :paused }, session: ui.Session.new((80, 24)) }
 }
 
-fn Player.screen(edit self) -> Text {
-  @session.render((edit provider) => with ui.View = edit provider { show(edit @app) }).text()
+fn Player.frame(edit self) -> Frame {
+  @session.render((edit provider) => with ui.View = edit provider { show(edit @app) })
 }
+
+fn Player.screen(edit self) -> Text { @frame().text() }
 
 // Types the keys, and returns the screen.
 fn Player.press(edit self, keys: Str) -> Text {
@@ -330,4 +334,11 @@ test "the whole verdict, after a wrong guess" {
     "",
     " n next case  q quit",
   ]
+}
+
+test "an underlined full stop shows why a clue in capitals isn't in the notebook" {
+  var player = Player.new(101)
+  expect notebook_on(player.press("\x1b[B" + "\r".repeat(58))) == ["HAD NO CAKE."]
+  expect marked_row(player.frame(), 10)
+    == " » |[ i]EF HAD NO CAKE. THIEF KEPT A HEN[.]|[ 1]19-5 NY 304-[cej]CA 46-▁|"
 }
