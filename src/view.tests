@@ -1,4 +1,7 @@
-import ./helpers { marked_row }
+import ./code
+import ./game { ScrapIndex }
+import ./helpers { Glyph, glyphs_on, marked_row, marked_up }
+import ./scrap { Reading }
 
 // A Session runs the view with no terminal.
 type Player { app: App, session: ui.Session }
@@ -341,4 +344,101 @@ test "an underlined full stop shows why a clue in capitals isn't in the notebook
   expect notebook_on(player.press("\x1b[B" + "\r".repeat(58))) == ["HAD NO CAKE."]
   expect marked_row(player.frame(), 10)
     == " » |[ i]EF HAD NO CAKE. THIEF KEPT A HEN[.]|[ 1]19-5 NY 304-[cej]CA 46-▁|"
+}
+
+fn underlined(glyphs: [Glyph]) -> Text {
+  glyphs.filter(glyph => glyph.is_underlined).map(glyph => "{glyph.mark}").join("")
+}
+
+// How a reading has to look. This calls none of the drawing code.
+fn glyph_for(reading: Reading) -> Glyph {
+  (letter, is_doubtful) = (Char(reading.symbol.letter), reading.trust is not :sure)
+  Glyph {
+    mark: if is_doubtful { letter.lower_ascii() } else { letter },
+    is_underlined: is_doubtful,
+  }
+}
+
+fn expect_doubt_on_line(frame: Frame, row: Int, readings: [Reading]) {
+  glyphs = glyphs_on(frame, row)
+  start = glyphs.find_where(glyph => glyph.mark == '|') else panic("a scrap begins with a tear")
+  printed = glyphs[start..].filter(glyph => not "|▒▆▅▃▁".contains("{glyph.mark}"))
+  expect marked_up(printed) == marked_up(readings.map(glyph_for))
+  expect underlined(glyphs) == underlined(printed)
+}
+
+// A space is drawn as an empty bracket, so that takes its underline.
+fn expect_doubt_under_tape(frame: Frame, row: Int, readings: [Reading]) {
+  glyphs = glyphs_on(frame, row)
+  var start = 0
+  for due in readings.map(glyph_for) {
+    size = 1 + (glyphs[start..].find_where(glyph => glyph.mark == '╯') else panic("no bracket"))
+    bracket = glyphs[start..start + size]
+    drawn = bracket.map(glyph => "{glyph.mark}").join("")
+    shown = if due.mark == ' ' { copy drawn.trim() } else { "{due.mark}" }
+    expect drawn.contains(shown)
+    expect underlined(bracket) == if due.is_underlined { shown } else { "" }
+    start += size
+  }
+
+  expect start == glyphs.size
+}
+
+fn expect_doubt_in_status(frame: Frame, last: Reading?) {
+  var expected = ""
+  if last is some(reading) and reading.trust is not :sure and reading.symbol.letter != code.blot {
+    expected = "{glyph_for(reading).mark}".replace(" ", "space")
+  }
+
+  expect underlined(glyphs_on(frame, 7)) == expected
+}
+
+// The window is so wide that the close-up and the lines show all of a scrap.
+test "a character is underlined if it's doubtful, and only then, on the desk and the verdict" (
+  number: u32,
+  index: ScrapIndex,
+  drops: List<(u16, u8)>,
+) {
+  var player = Player.new(number)
+  player.resize((900, 24))
+  for (bit, letters) in drops.first_items(5) {
+    player.app.game.drop_reader(index, bit % 400)
+    for _ in 0..=letters % 70 { _ = player.app.game.step() }
+
+    frame = player.frame()
+    (run, notes) = (player.app.game.run, player.app.game.notes[index])
+    older = notes.filter(noted => not run.any(new => new.overlaps(noted)))
+    expect_doubt_under_tape(frame, 6, (older + run).sorted_by(reading => reading.symbol.start))
+    if not frame.text().contains("The scrap ends") { expect_doubt_in_status(frame, run.last()) }
+    expect_doubt_on_line(frame, 9 + index, notes)
+    for row in 15..23 { expect underlined(glyphs_on(frame, row)) == "" }
+  }
+
+  _ = player.press("a1")
+  verdict = player.frame()
+  for at, piece in player.app.game.dealt.scraps {
+    expect_doubt_on_line(verdict, 9 + 3 * at, piece.read_from(0))
+  }
+
+  for row in [8, 11, 14, 17, 20, 21] { expect underlined(glyphs_on(verdict, row)) == "" }
+}
+
+test "the reader's marker leaves an underline as it is" {
+  var player = Player.new(101)
+  _ = player.press("\x1b[B\r\r\r\x1b[H" + "\x1b[C".repeat(each(0, 2, 7)))
+  expect marked_row(player.frame(), 10).starts_with(" » |[ i]E")
+}
+
+test "a doubtful space is underlined under the close-up, and as a word in the status line" {
+  var player = Player.new(101)
+  _ = player.press("\x1b[B\r")
+  expect marked_row(player.frame(), 6).trim() == "[╰╯]"
+  expect marked_row(player.frame(), 7).starts_with(" 11 = 1 → [space]  ")
+}
+
+test "the briefing's example underlines its doubtful letters" {
+  var player = Player.new()
+  row = player.press("?").lines().find_where(line => line.contains("╰")) else panic("no example")
+  expect marked_row(player.frame(), row)
+    == "  ╰[a]─╯╰─H──╯╰E╯╰╯╰──K──╯╰E╯╰──P──╯╰T─╯╰╯╰A─╯╰╯╰─[r]──╯╰A─╯╰T─╯╰──.──╯"
 }
