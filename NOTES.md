@@ -2,7 +2,6 @@
 
 ## Open questions
 - The spec doesn't say whether the player can see the damage. Here they can: a smudge is a stain over some bits, any of which may have flipped, and a tear is a seam where an unknown number of bits are gone. Without that, nobody could tell a true clue from a believable wrong one.
-- Should doubt show on a digit, a mark or a space, which have no small form? A doubtful full stop keeps a clue out of the notebook though it's all in capitals, against what the briefing says (case 101, second scrap: `KEPT A HEN.`). A smudge that reads as spaces leaves no trace on the scrap's line. Neither makes a false clue look certain. Underlining what's doubtful would show both.
 - Should a guess with no evidence earn the full reward? Here it does, so one blind guess in eight gets $1,000 and the top rank. The alternative is to pay only for clues in the notebook.
 
 ## What must always hold
@@ -13,12 +12,14 @@
 5. I win if I name the culprit, and only then.
 6. My guess is spent only by a number that I press when I can see that I'm asked who did it.
 7. No tape, however damaged, crashes the reader or makes it hang.
+8. Wherever I see a character that the reader printed, it's underlined if it's doubtful, and only then.
 
 ## Other rules
 - A case takes at least three clues: no two of those that survive are enough.
 - Every clue was true when it was written. A smudge on a clue's key word may leave it alone or turn it into another of the same kind, so the word says nothing either way.
 - A letter is certain only after the reader has passed a clean 011 in this drop. So the first letter of a drop is always doubtful, even if it's right, and so is the one after a smudge or a tear that touches a code's last three bits.
-- A doubtful letter is small wherever it's shown, the status line included. A digit or a mark has no small form, so only its color and weight show doubt, and on a scrap's line a doubtful space looks like any other.
+- A doubtful letter is small wherever it's shown, the status line included.
+- Under the close-up a space is an empty bracket, so the bracket takes its underline. The status line prints no `#`, only that the code is too long, so it underlines nothing then. Headings are underlined too, but the reader didn't print those.
 - A clue goes in the notebook when all of it, from its verb to its full stop, has been read in certain letters. That may take several drops, and the word THIEF needn't be among them.
 - A scrap's line that has grown too long for the window shows the part around the reader, or its start if the reader is on another scrap. `…` marks an end that's cut.
 - Reading is never refused. Reading a letter again costs again, and the reward never falls below $100.

@@ -11,7 +11,7 @@ A detective game for the terminal. Eight suspects, four scraps of torn and smudg
 
      » |▆▁▁▁▁▁▁▁▁▃▅▆▁▁▁▁▁▁|▆▅dRANK NO wine. TH▅▅▆▃▅▅▆▅▅▅▅▃▃▃▅▃▃▁▁▒▒▁|
 
-Capitals are certain, and small letters may be lies: that `wine` was written as `MEAD`. Each letter that you read takes $3 off the reward, so choose where to drop. In unread tape, words stand tall and stock prices lie flat.
+Capitals are certain, and small letters may be lies: that `wine` was written as `MEAD`. The game underlines all that's doubtful, including digits, marks and spaces, and a clue goes in your notebook only if its full stop is certain too. Each letter that you read takes $3 off the reward, so choose where to drop. In unread tape, words stand tall and stock prices lie flat.
 
 ## Playing
 

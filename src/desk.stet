@@ -1,5 +1,5 @@
 // The detective's desk: the tape under the reader, the scraps, the suspects and the notebook.
-import extra/tui { Frame, Style }
+import extra/tui { Frame, Run, Style }
 import ./clues { Trait }
 import ./code
 import ./game { Game, ScrapIndex }
@@ -65,7 +65,8 @@ fn scrap_line(game: Game, index: ScrapIndex, width: Size) -> List<Cell> {
   if index == game.selected {
     middle = cells.find_last_where(cell => cell.start <= game.reader.at)
       else panic("the first cell starts at bit 0")
-    cells[middle].style = Style { color: :cyan, reverse: true }
+    underline = cells[middle].style.underline
+    cells[middle].style = Style { color: :cyan, reverse: true, underline }
   }
 
   room = width - scraps_column
@@ -90,7 +91,7 @@ fn draw_status(edit frame: Frame, game: Game) {
   if code.symbol_at(game.piece().tape, game.reader.at) is none {
     frame.put(1, status_row, "The scrap ends here.", faint)
   } else if game.run.last() is some(reading) {
-    frame.put(1, status_row, working(game.piece(), reading), Style {})
+    frame.put_row(1, status_row, working(game.piece(), reading))
     verdict = remark(reading.trust, game.reader.is_in_step)
     frame.put(42, status_row, verdict, tape_view.trust_style(reading.trust))
   } else {
@@ -99,9 +100,11 @@ fn draw_status(edit frame: Frame, game: Game) {
 }
 
 // Shows how a code adds up, as in "1011 = 1 + 3 = 4 → A".
-fn working(piece: Scrap, reading: Reading) -> Text {
+fn working(piece: Scrap, reading: Reading) -> List<Run> {
   (start, end) = (reading.symbol.start, reading.symbol.end)
-  if end - start > code.max_code_size { return "{end - start} bits is too long for a letter" }
+  if end - start > code.max_code_size {
+    return [Run { text: "{end - start} bits is too long for a letter" }]
+  }
 
   var terms = List<Int>()
   for bit in start..end - 1 {
@@ -110,7 +113,11 @@ fn working(piece: Scrap, reading: Reading) -> Text {
 
   sum = if terms.size > 1 { "{terms.map(term => "{term}").join("+")} = " } else { "" }
   letter = if reading.symbol.letter == ' ' { "space" } else { "{tape_view.letter_of(reading)}" }
-  "{piece.tape.digits(start, end)} = {sum}{terms.sum()} → {letter}"
+  underline = tape_view.letter_style(reading.trust).underline
+  [
+    Run { text: "{piece.tape.digits(start, end)} = {sum}{terms.sum()} → " },
+    Run { text: letter, style: Style { underline } },
+  ]
 }
 
 table remark(trust: Trust, is_in_step: Bool) -> Str {

@@ -72,7 +72,8 @@ test "the capitals on a scrap's line are its sure letters" (
 test "the status line adds a code up, and prints a capital only if it's sure" {
   var piece = Scrap.new("THE CAT 7")
   piece.smudge(code.encode("THE ").size + 1, 2, 0b11)
-  expect piece.read_from(0).map(reading => working(piece, reading)) == [
+  workings = piece.read_from(0).map(reading => working(piece, reading))
+  expect workings.map(runs => runs.map(run => copy run.text).join("")) == [
     "0011 = 3 → t",
     "000011 = 8 → H",
     "011 = 2 → E",

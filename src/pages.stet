@@ -50,13 +50,14 @@ fn draw_legend(edit frame: Frame, top: Int) {
   entries = [
     (
       "THIEF",
-      tape_view.trust_style(:sure),
-      "Capitals are certain. A whole clue in them goes in your notebook.",
+      tape_view.letter_style(:sure),
+      "Capitals are certain. A clue goes in your notebook when all of it is",
     ),
+    ("", Style {}, "certain, so its full stop has to be certain too."),
     (
       "thief",
-      tape_view.trust_style(:adrift),
-      "Small letters may be lies. That rat above was really a cat.",
+      tape_view.letter_style(:adrift),
+      "Anything underlined is doubtful, even a space. That rat was a cat.",
     ),
     (
       "▒▒▒▒▒",

@@ -16,6 +16,12 @@ pub table trust_style(trust: Trust) -> Style {
   :damaged => Style { color: :red }
 }
 
+// For a character that the reader printed. Digits, marks and spaces have no small form, so it's the
+// underline that shows doubt on all of them.
+pub fn letter_style(trust: Trust) -> Style {
+  Style { ..trust_style(trust), underline: trust is not :sure }
+}
+
 // Only a sure letter is a capital.
 pub fn letter_of(reading: Reading) -> Char {
   claim if reading.trust is :sure {
@@ -65,9 +71,13 @@ pub fn draw_tape(edit frame: Frame, left: Int, top: Int, piece: Scrap, readings:
   for reading in readings {
     first = left + column_of(piece, reading.symbol.start)
     last = left + column_of(piece, reading.symbol.end - 1)
-    style = trust_style(reading.trust)
-    frame.put(first, top + 3, "╰{"─".repeat(last - first - 1)}╯", Style { color: style.color })
-    if reading.symbol.letter != ' ' {
+    style = letter_style(reading.trust)
+    is_space = reading.symbol.letter == ' '
+
+    // A space's bracket has no room inside it, so the bracket takes the underline.
+    bracket_style = Style { color: style.color, underline: is_space and style.underline }
+    frame.put(first, top + 3, "╰{"─".repeat(last - first - 1)}╯", bracket_style)
+    if not is_space {
       frame.put((first + last) / 2, top + 3, "{letter_of(reading)}", style)
     }
   }
@@ -118,7 +128,7 @@ pub fn overview(piece: Scrap, notes: [Reading]) -> List<Cell> {
         start: at,
         end: noted.symbol.end,
         mark: letter_of(noted),
-        style: trust_style(noted.trust),
+        style: letter_style(noted.trust),
       }
     } else {
       unread_end = notes.get(next_note)?.symbol.start else piece.tape.size

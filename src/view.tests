@@ -436,9 +436,14 @@ test "a doubtful space is underlined under the close-up, and as a word in the st
   expect marked_row(player.frame(), 7).starts_with(" 11 = 1 → [space]  ")
 }
 
-test "the briefing's example underlines its doubtful letters" {
+test "the briefing's example underlines its doubtful letters, and the legend says why" {
   var player = Player.new()
   row = player.press("?").lines().find_where(line => line.contains("╰")) else panic("no example")
   expect marked_row(player.frame(), row)
     == "  ╰[a]─╯╰─H──╯╰E╯╰╯╰──K──╯╰E╯╰──P──╯╰T─╯╰╯╰A─╯╰╯╰─[r]──╯╰A─╯╰T─╯╰──.──╯"
+  expect [2, 3, 4].map(down => marked_row(player.frame(), row + down)) == [
+    " THIEF  Capitals are certain. A clue goes in your notebook when all of it is",
+    "        certain, so its full stop has to be certain too.",
+    " [thief]  Anything underlined is doubtful, even a space. That rat was a cat.",
+  ]
 }
