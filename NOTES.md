@@ -1,8 +1,7 @@
 # Notes
 
 ## Open questions
-- The spec doesn't say whether the player can see the damage. Here they can: a smudge is a stain over some bits, any of which may have flipped, and a tear is a seam where an unknown number of bits are gone. Without that, nobody could tell a true clue from a believable wrong one.
-- Should a guess with no evidence earn the full reward? Here it does, so one blind guess in eight gets $1,000 and the top rank. The alternative is to pay only for clues in the notebook.
+None.
 
 ## What must always hold
 1. Clean tape read from the start gives back exactly what was written.
@@ -13,8 +12,10 @@
 6. My guess is spent only by a number that I press when I can see that I'm asked who did it.
 7. No tape, however damaged, crashes the reader or makes it hang.
 8. Wherever I see a character that the reader printed, it's underlined if it's doubtful, and only then.
+9. The right name earns at least $100. Above that floor, I get the whole reward just when my notebook fits the culprit alone.
 
 ## Other rules
+- Damage is visible. A smudge is a stain over some bits, any of which may have flipped, and a tear is a seam where an unknown number of bits are gone.
 - A case takes at least three clues: no two of those that survive are enough.
 - Every clue was true when it was written. A smudge on a clue's key word may leave it alone or turn it into another of the same kind, so the word says nothing either way.
 - A letter is certain only after the reader has passed a clean 011 in this drop. So the first letter of a drop is always doubtful, even if it's right, and so is the one after a smudge or a tear that touches a code's last three bits.
@@ -24,7 +25,7 @@
 - A scrap's line that has grown too long for the window shows the part around the reader, or its start if the reader is on another scrap. `…` marks an end that's cut.
 - Reading is never refused. Reading a letter again costs again, and the reward never falls below $100.
 - When the game asks who did it, any key but a suspect's number takes the question back and does nothing else. A key that arrives together with Esc is lost.
-- A lucky guess counts as a win.
+- A lucky guess wins, but pays less. The right name earns the desk's reward divided by the number of suspects who fit every clue in the notebook, rounded down, and never less than $100. An empty notebook fits all eight, and crossing suspects off makes no difference. The rank goes by what was earned.
 - While the window is under 80 by 24 the game waits: a running reader stops until it's enlarged, and no key counts but those that quit.
 - A code of more than nine bits is no letter, and reads as `#`. Bits at the end that don't finish a code read as nothing.
 - `n` deals the next number, even after 4294967295, which is the last that `--case` takes.
