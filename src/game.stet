@@ -137,14 +137,23 @@ pub fn Game.accuse(edit self, seat: Seat) {
 
 pub fn Game.is_won(self) -> Bool { @accused == some(@dealt.culprit) }
 
-// What naming the culprit is worth now.
+// What's left of the reward, after the cost of reading.
 pub fn Game.reward(self) -> Int { max(full_score - letter_cost * @letters_read, lowest_win) }
+
+// How many suspects fit every clue in the notebook, whether or not they're crossed off.
+pub fn Game.fitting_count(self) -> Size {
+  notebook = @notebook()
+  @dealt.suspects.count(suspect => suspect.fits_all(notebook))
+}
+
+// What naming the culprit would earn now.
+pub fn Game.payout(self) -> Int { max(@reward() / @fitting_count(), lowest_win) }
 
 pub fn Game.score(self) -> Int {
   // However long it took, the right name earns something, and a wrong one earns nothing.
   claim if @accused == some(@dealt.culprit) { 100 <= result <= 1000 } else { result == 0 }
 
-  if @is_won() { @reward() } else { 0 }
+  if @is_won() { @payout() } else { 0 }
 }
 
 // Reading every scrap takes about 235 letters. Reading only the clues that matter takes about 60.

@@ -56,6 +56,26 @@ test "each letter costs three points, down to a hundred" {
   expect game.score() == 100
 }
 
+// Reads these scraps of case 7 from end to end, and names the culprit. Returns the letters read,
+// the desk's reward, how many suspects the notebook fits, and what was earned.
+fn win_case_7(scraps: [ScrapIndex]) -> (Size, Int, Size, Int) {
+  var game = Game.new(7)
+  for index in scraps {
+    game.drop_reader(index, 0)
+    while game.step() {}
+  }
+
+  game.accuse(6)
+  (game.letters_read, game.reward(), game.fitting_count(), game.score())
+}
+
+test win_case_7 {
+  []           => (0, 1000, 8, 125)
+  [0]          => (57, 829, 4, 207)
+  [0, 0, 0, 0] => (228, 316, 4, 100)
+  [0, 1, 2, 3] => (234, 298, 1, 298)
+}
+
 test "an accusation closes the case" {
   var game = Game.new(1)
   game.accuse((game.dealt.culprit + 1) % suspect_count)

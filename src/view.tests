@@ -125,7 +125,7 @@ test "the number beside the culprit's name wins, and every other loses" {
   is_right = player.screen().contains(" {number} {culprit}")
   verdict = player.press("\ra{number}")
   expect verdict.contains(if is_right { "{culprit} goes quietly" } else { "It was {culprit}" })
-  expect verdict.contains("You read 1 letter and earned ${if is_right { 997 } else { 0 }}.")
+  expect verdict.contains("You read 1 letter and earned ${if is_right { 124 } else { 0 }}.")
   expect player.press("a1 ") == verdict
   expect player.press("n").contains("Case 1930") and player.app.game.letters_read == 0
 }
