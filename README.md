@@ -13,6 +13,8 @@ A detective game for the terminal. Eight suspects, four scraps of torn and smudg
 
 Capitals are certain, and small letters may be lies: that `wine` was written as `MEAD`. The game underlines all that's doubtful, including digits, marks and spaces, and a clue goes in your notebook only if its full stop is certain too. Each letter that you read takes $3 off the reward, so choose where to drop. In unread tape, words stand tall and stock prices lie flat.
 
+Evidence pays. The right name earns the reward divided by the number of suspects who fit every clue in your notebook, and never less than $100. So a lucky guess with nothing read wins $125.
+
 ## Playing
 
     stet build -o out/ticker

@@ -43,6 +43,12 @@ pub fn draw(edit frame: Frame, game: Game) {
   }
 }
 
+// This goes just above the line-up, while the player is asked who did it.
+pub fn draw_payout(edit frame: Frame, game: Game) {
+  offer = "The right name would earn ${game.payout()}."
+  frame.put(1, suspects_row - 1, offer, Style { color: :cyan, bold: true })
+}
+
 // Returns the scrap and the bit that are drawn at this place on a screen that's `width` wide.
 pub fn spot_at(game: Game, width: Size, column: Int, row: Int) -> (ScrapIndex, Size)? {
   if close_up_row <= row < status_row {

@@ -8,7 +8,7 @@ import ./scrap { Reader, Reading, Scrap }
 
 const full_score = 1000
 pub const letter_cost = 3
-const lowest_win = 100
+pub const lowest_win = 100
 
 pub type ScrapIndex = Int where 0 <= it < scrap_count
 

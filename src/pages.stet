@@ -12,7 +12,6 @@ const strong = Style { bold: true }
 const story = """
   An informer wired what he saw over the stock ticker, in among the prices.
   The thief got to the tape first, and four scraps are all that's left.
-
   Every letter's code ends in 11. Drop the reader anywhere, and it may print
   nonsense, but once it has passed a clean 011 it's in step until it meets
   a smudge or a tear. Here it was dropped inside the first letter:
@@ -25,12 +24,16 @@ pub fn draw_briefing(edit frame: Frame, dealt: Mystery) {
   for row, line in story.lines() { frame.put(1, 3 + row, line, Style {}) }
 
   piece = example()
-  tape_view.draw_tape(edit frame, 1, 10, piece, piece.read_from(1))
+  tape_view.draw_tape(edit frame, 1, 8, piece, piece.read_from(1))
 
-  draw_legend(edit frame, 15)
-  cost =
-    "Every letter that you read takes ${game.letter_cost} off the reward, and you get one guess."
-  frame.put(1, 21, cost, strong)
+  draw_legend(edit frame, 13)
+  terms = """
+    Every letter that you read takes ${game.letter_cost} off the reward, and you get one guess.
+    The right name earns the reward divided by the number of suspects who fit
+    every clue in your notebook, and never less than ${game.lowest_win}.
+    """
+  for row, line in terms.lines() { frame.put(1, 19 + row, line, strong) }
+
   frame.put(
     1,
     22,
@@ -81,6 +84,11 @@ pub fn draw_verdict(edit frame: Frame, game: Game, accused: Seat) {
   if game.is_won() {
     frame.put(1, 0, "CASE {dealt.number} CLOSED", Style { color: :green, bold: true })
     frame.put(1, 2, "{culprit.name} goes quietly. \"I tore that tape up myself!\"", Style {})
+    fitting = game.fitting_count()
+    if fitting > 1 {
+      why = "Your notebook still fitted {fitting} suspects, so the reward was divided by {fitting}."
+      frame.put(1, 3, why, Style {})
+    }
   } else {
     alibi = dealt.alibi(accused) else panic("only the culprit has no alibi")
     frame.put(1, 0, "CASE {dealt.number} BUNGLED", Style { color: :red, bold: true })

@@ -44,7 +44,11 @@ fn show_game(edit app: App, width: Size) {
 fn draw(edit frame: Frame, app: App) {
   match app.mode {
     :briefing => pages.draw_briefing(edit frame, app.game.dealt)
-    :paused | :running | :accusing => desk.draw(edit frame, app.game)
+    :paused | :running => desk.draw(edit frame, app.game)
+    :accusing => {
+      desk.draw(edit frame, app.game)
+      desk.draw_payout(edit frame, app.game)
+    }
     :verdict(accused) => pages.draw_verdict(edit frame, app.game, accused)
   }
 

@@ -203,11 +203,13 @@ test "the whole crime fits on the briefing and on the desk" (number: u16) {
 }
 
 // This skips the keys, since drawing the desk after each letter is slow.
+fn Player.read_scrap(edit self, index: ScrapIndex) {
+  @app.game.drop_reader(index, 0)
+  while @app.game.step() {}
+}
+
 fn Player.read_everything(edit self) {
-  for index in 0..scrap_count {
-    @app.game.drop_reader(index, 0)
-    while @app.game.step() {}
-  }
+  for index in 0..scrap_count { @read_scrap(index) }
 }
 
 // A suspect as the desk lists them. `traits` has the word under each heading, such as KEPT.
@@ -445,5 +447,70 @@ test "the briefing's example underlines its doubtful letters, and the legend say
     " THIEF  Capitals are certain. A clue goes in your notebook when all of it is",
     "        certain, so its full stop has to be certain too.",
     " [thief]  Anything underlined is doubtful, even a space. That rat was a cat.",
+  ]
+}
+
+test "a blind guess earns an eighth of the reward, whoever is crossed off" {
+  var player = Player.new(7)
+  expect not player.press(each("", "1234568", "ax")).contains("would earn")
+  expect player.press("a").contains("The right name would earn $125.")
+  expect lines_of(player.press("7"))[..6] == [
+    " CASE 7 CLOSED",
+    "",
+    " Count Kovacs goes quietly. \"I tore that tape up myself!\"",
+    " Your notebook still fitted 8 suspects, so the reward was divided by 8.",
+    "",
+    " You read 0 letters and earned $125. Rank: Patrolman.",
+  ]
+}
+
+test "what I'm offered and paid follows from the reward, line-up and notebook on the screen" (
+  number: u32,
+  is_read: [Bool; 4],
+) {
+  var player = Player.new(number)
+  for index in 0..scrap_count {
+    if is_read[index] { player.read_scrap(index) }
+  }
+
+  screen = player.press("a")
+  notebook = notebook_on(screen)
+  left = line_up_on(screen).count(listed => not notebook.any(clue => listed.is_cleared_by(clue)))
+  reward = screen.lines()[0].cut('$').1?.trim().to_int() else panic("no reward is shown")
+  due = max(reward / left, 100)
+  expect screen.contains("The right name would earn ${due}.")
+
+  verdict = player.press("{player.app.game.dealt.culprit + 1}")
+  expect verdict.contains("earned ${due}. Rank: {game.rank(due)}.")
+  expect verdict.contains("still fitted {left} suspects") == (left > 1)
+}
+
+test "the whole briefing" {
+  var player = Player.new()
+  expect lines_of(player.press("?")) == [
+    " TORN TICKER TAPE MYSTERY   New York, October 1929",
+    "",
+    " Somebody took the closing bell from the Hotel Meridian.",
+    " An informer wired what he saw over the stock ticker, in among the prices.",
+    " The thief got to the tape first, and four scraps are all that's left.",
+    " Every letter's code ends in 11. Drop the reader anywhere, and it may print",
+    " nonsense, but once it has passed a clean 011 it's in step until it meets",
+    " a smudge or a tear. Here it was dropped inside the first letter:",
+    " ▄▄▄▄▄▄▄▄▄▄▄▄▄▄▄▄▄▄▄▄▄▄▄▄▄▄▄▄▄▄▄▄▄▄▄▄▄▄▄▄▄▄▄▄▄▄▒▒▄▄▄▄▄▄▄▄▄▄▄▄▄▄▄▄▄▄",
+    " 010110000110111100010110110010011001111101111010011101100110101011",
+    " ▀▀▀▀▀▀▀▀▀▀▀▀▀▀▀▀▀▀▀▀▀▀▀▀▀▀▀▀▀▀▀▀▀▀▀▀▀▀▀▀▀▀▀▀▀▀▒▒▀▀▀▀▀▀▀▀▀▀▀▀▀▀▀▀▀▀",
+    "  ╰a─╯╰─H──╯╰E╯╰╯╰──K──╯╰E╯╰──P──╯╰T─╯╰╯╰A─╯╰╯╰─r──╯╰A─╯╰T─╯╰──.──╯",
+    "",
+    " THIEF  Capitals are certain. A clue goes in your notebook when all of it is",
+    "        certain, so its full stop has to be certain too.",
+    " thief  Anything underlined is doubtful, even a space. That rat was a cat.",
+    " ▒▒▒▒▒  A smudge, where bits may have flipped. # is a code that's no letter.",
+    "   |    A tear, where bits are gone.",
+    " ▆▅▆▁▁  Tape that you haven't read. Words stand tall, and prices lie flat.",
+    " Every letter that you read takes $3 off the reward, and you get one guess.",
+    " The right name earns the reward divided by the number of suspects who fit",
+    " every clue in your notebook, and never less than $100.",
+    " ← → move the reader a bit, [ ] further, and ↑ ↓ to another scrap. Or click.",
+    " Enter go to the desk  q quit",
   ]
 }
