@@ -66,6 +66,12 @@ test "the reader stops at the end of a scrap, and its clues are in the notebook"
   }
 }
 
+test "the last letter of a scrap gets its sum and its remark, and the scrap is said to end" {
+  var player = Player.new(101)
+  expect lines_of(player.press("\x1b[B" + "\r".repeat(58)))[7..9]
+    == [" 001010011 = 3+8+34 = 45 → -              In step.", " The scrap ends here."]
+}
+
 test "a number crosses a suspect off, and accuses them only after a" {
   var player = Player.new()
   _ = player.press("39")
