@@ -15,13 +15,15 @@ fn has_clean_011(piece: Scrap, drop: Size, end: Size) -> Bool {
   false
 }
 
-fn status_of(game: Game) -> Text {
-  var frame = Frame.new((columns, status_row + 1))
+// The status line, and the line below it.
+fn status_of(game: Game) -> (Text, Text) {
+  var frame = Frame.new((columns, rows))
   draw_status(edit frame, game)
-  frame.text().lines()[status_row].trim()
+  lines = frame.text().lines()
+  (lines[status_row].trim(), lines[status_row + 1].trim())
 }
 
-test "the status line says In step only of a letter that follows a clean 011" (
+test "every letter gets its working, and is In step only if it follows a clean 011" (
   number: u16,
   index: ScrapIndex,
   drop: u8,
@@ -30,7 +32,7 @@ test "the status line says In step only of a letter that follows a clean 011" (
   game.drop_reader(index, drop)
   piece = game.dealt.scraps[index]
   var start = game.reader.at, was_in_step = false
-  while game.step() and code.symbol_at(piece.tape, game.reader.at) is not none {
+  while game.step() {
     end = game.reader.at
     is_in_step = has_clean_011(piece, drop, end)
     doubt = if looks_clean(piece, start, end) { "Doubtful" } else { "Damaged" }
@@ -42,7 +44,16 @@ test "the status line says In step only of a letter that follows a clean 011" (
       "{doubt}. Looking for 011."
     }
 
-    expect status_of(game).ends_with("  {expected}")
+    (status, below) = status_of(game)
+    opening = if end - start > 9 {
+      "{end - start} bits"
+    } else {
+      "{piece.tape.digits(start, end)} ="
+    }
+
+    expect status.starts_with(opening) and status.ends_with("  {expected}")
+    expect below
+      == if piece.tape.digits(start: end).contains("11") { "" } else { "The scrap ends here." }
     (start, was_in_step) = (end, is_in_step)
   }
 }

@@ -417,7 +417,7 @@ test "a character is underlined if it's doubtful, and only then, on the desk and
     (run, notes) = (player.app.game.run, player.app.game.notes[index])
     older = notes.filter(noted => not run.any(new => new.overlaps(noted)))
     expect_doubt_under_tape(frame, 6, (older + run).sorted_by(reading => reading.symbol.start))
-    if not frame.text().contains("The scrap ends") { expect_doubt_in_status(frame, run.last()) }
+    expect_doubt_in_status(frame, run.last())
     expect_doubt_on_line(frame, 9 + index, notes)
     for row in 15..23 { expect underlined(glyphs_on(frame, row)) == "" }
   }
