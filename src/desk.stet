@@ -94,12 +94,15 @@ fn draw_close_up(edit frame: Frame, game: Game) {
 }
 
 fn draw_status(edit frame: Frame, game: Game) {
-  if code.symbol_at(game.piece().tape, game.reader.at) is none {
-    frame.put(1, status_row, "The scrap ends here.", faint)
-  } else if game.run.last() is some(reading) {
+  is_at_end = code.symbol_at(game.piece().tape, game.reader.at) is none
+  ending = "The scrap ends here."
+  if game.run.last() is some(reading) {
     frame.put_row(1, status_row, working(game.piece(), reading))
     verdict = remark(reading.trust, game.reader.is_in_step)
     frame.put(42, status_row, verdict, tape_view.trust_style(reading.trust))
+    if is_at_end { frame.put(1, status_row + 1, ending, faint) }
+  } else if is_at_end {
+    frame.put(1, status_row, ending, faint)
   } else {
     frame.put(1, status_row, "The reader will be in step once it has passed a clean 011.", faint)
   }
