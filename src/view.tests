@@ -136,6 +136,12 @@ test "the number beside the culprit's name wins, and every other loses" {
   expect player.press("n").contains("Case 1930") and player.app.game.letters_read == 0
 }
 
+test "after the last case that --case takes, n deals case 0" {
+  var player = Player.new(4_294_967_295), first = Player.new(0)
+  expect player.press("a1n") == first.screen()
+  expect player.app.game.dealt == mystery.deal(0)
+}
+
 fn Player.click(edit self, column: Int, row: Int) -> Text {
   @session.send_event(:mouse(tui.MouseEvent { act: :press(:left), column, row, mods: :plain }))
   @screen()
