@@ -10,6 +10,9 @@ const full_score = 1000
 pub const letter_cost = 3
 pub const lowest_win = 100
 
+// The numbers that a player can ask for, and so the only ones that a game is dealt from.
+pub type CaseNumber = u32
+
 pub type ScrapIndex = Int where 0 <= it < scrap_count
 
 pub type Game {
@@ -24,6 +27,8 @@ pub type Game {
   pub readonly is_crossed_off: [Bool; suspect_count] = [false; suspect_count],
   pub readonly accused: Seat? = none,
 }
+  // Rule 10: I can ask for this case again.
+  claim @dealt.number <= CaseNumber.max_value()
   claim @reader.is_on(@dealt.scraps[@selected])
   // Rule 3, for all that the desk shows.
   claim every reading in @run { @dealt.scraps[@selected].is_truthful(reading) }
@@ -38,7 +43,7 @@ pub type Game {
     }
   }
 
-pub fn Game.new(number: Size) -> Game { Game { dealt: mystery.deal(number) } }
+pub fn Game.new(number: CaseNumber) -> Game { Game { dealt: mystery.deal(number) } }
 
 pub fn Game.piece(self) -> read Scrap { @dealt.scraps[@selected] }
 

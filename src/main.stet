@@ -10,6 +10,7 @@ import extra/term_ui as ui
 import ./audit
 import ./bits
 import ./code
+import ./game { CaseNumber }
 import ./mystery
 import ./view { App }
 
@@ -23,7 +24,7 @@ type Command =
   | check(Check)       // deal cases, and test the reader on every bit of their scraps
 
 data Play {
-  case: u32?,  // deal this case, and not a random one
+  case: CaseNumber?,  // deal this case, and not a random one
 }
 
 data Read {
@@ -43,7 +44,7 @@ Read is cli.Cli { from as "--from BIT" }
 const time_to_stop = 5s
 
 fn play(options: Play) -> u8 {
-  var app = App.new(options.case else (1 + Random.below(999_999)))
+  var app = App.new(options.case else u32(1 + Random.below(999_999)))
   (ending, received) = terminal.full_screen(time_to_stop, screen => with ScreenIo = screen.io() {
     ui.run(edit app, (edit draft, edit provider) => with ui.View = edit provider {
       view.show(edit draft)

@@ -93,6 +93,7 @@ pub fn Mystery.alibi(self, seat: Seat) -> Clue? {
 // The same number always deals the same case. The damage falls at random, so most drafts can't be
 // solved, or are solved too easily, and they're thrown away.
 pub fn deal(number: Size) -> Mystery {
+  claim result.number == number
   claim every seat in 0..suspect_count {
     result.suspects[seat].fits_all(surviving_clues(result.scraps)) == (seat == result.culprit)
   }

@@ -2,7 +2,7 @@
 import extra/term_ui as ui
 import extra/tui { Frame, Key, Style }
 import ./desk
-import ./game { Game }
+import ./game { CaseNumber, Game }
 import ./mystery { Seat, scrap_count }
 import ./pages
 
@@ -18,7 +18,7 @@ pub type App { game: Game, mode: Mode = :briefing }
   // The verdict shows just when somebody has been accused, and it's about them.
   claim if @mode is :verdict(seat) { @game.accused == some(seat) } else { @game.accused is none }
 
-pub fn App.new(case_number: Size) -> App { App { game: Game.new(case_number) } }
+pub fn App.new(case_number: CaseNumber) -> App { App { game: Game.new(case_number) } }
 
 // This runs again after every key or timer, so it changes the state only inside a handler.
 pub fn show(edit app: App) {
@@ -104,6 +104,11 @@ fn App.press(edit self, key: Key) -> Bool {
     @game.is_won() == (old @mode is :accusing and seat_for(key) == some(old @game.dealt.culprit))
   }
 
+  // After a verdict, n deals the next number, and 0 follows the last.
+  claim if old @mode is :verdict(_) and key is :char('n') {
+    @game.dealt.number == (old @game.dealt.number + 1) % 4_294_967_296
+  }
+
   match @mode {
     :briefing => @mode = :paused
     :paused | :running => return @press_at_desk(key)
@@ -114,7 +119,7 @@ fn App.press(edit self, key: Key) -> Bool {
       @mode = :paused
     }
     :verdict(_) => if key is :char('n') {
-      self = App { game: Game.new(@game.dealt.number + 1), mode: :paused }
+      self = App { game: Game.new(u32(@game.dealt.number + 1)), mode: :paused }
     }
   }
 

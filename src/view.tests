@@ -6,7 +6,7 @@ import ./scrap { Reading }
 // A Session runs the view with no terminal.
 type Player { app: App, session: ui.Session }
 
-fn Player.new(number: Size = 1929) -> Player {
+fn Player.new(number: CaseNumber = 1929) -> Player {
   Player { app: App { game: Game.new(number), mode: :paused }, session: ui.Session.new((80, 24)) }
 }
 
