@@ -13,6 +13,7 @@ None.
 7. No tape, however damaged, crashes the reader or makes it hang.
 8. Wherever I see a character that the reader printed, it's underlined if it's doubtful, and only then.
 9. The right name earns at least $100. Above that floor, I get the whole reward just when my notebook fits the culprit alone.
+10. Any case that I'm dealt, I can ask for again by its number, and each number deals the case that it always has.
 
 ## Other rules
 - Damage is visible. A smudge is a stain over some bits, any of which may have flipped, and a tear is a seam where an unknown number of bits are gone.
@@ -28,7 +29,7 @@ None.
 - A lucky guess wins, but pays less. The right name earns the desk's reward divided by the number of suspects who fit every clue in the notebook, rounded down, and never less than $100. An empty notebook fits all eight, and crossing suspects off makes no difference. The rank goes by what was earned.
 - While the window is under 80 by 24 the game waits: a running reader stops until it's enlarged, and no key counts but those that quit.
 - A code of more than nine bits is no letter, and reads as `#`. Bits at the end that don't finish a code read as nothing.
-- `n` deals the next number, even after 4294967295, which is the last that `--case` takes.
+- `n` deals the next number. After 4294967295, which is the last that `--case` takes, it deals case 0.
 - `punch` refuses small letters and doesn't change them to capitals, since the tape has to give back exactly what was written.
 - `read` skips white space. It refuses any other character, or a `--from` past the end, with exit code 1.
 - `check` deals cases from number 1 on, and rounds `--scraps` up to whole cases.

@@ -119,7 +119,7 @@ fn App.press(edit self, key: Key) -> Bool {
       @mode = :paused
     }
     :verdict(_) => if key is :char('n') {
-      self = App { game: Game.new(u32(@game.dealt.number + 1)), mode: :paused }
+      self = App { game: Game.new(CaseNumber.wrap(@game.dealt.number + 1)), mode: :paused }
     }
   }
 
