@@ -25,6 +25,23 @@ test "read can start on any bit, and show its steps" with scenarios {
   })
 }
 
+test "read skips a vertical tab" with scenarios {
+  with_tool(() => {
+    expect run_command("read", input: "10\x0b11\n") == CommandResult { stdout: "A\n" }
+  })
+}
+
+test "read skips a byte-order mark at the very start, and nowhere else" with scenarios {
+  with_tool(() => {
+    saved = "\u{feff}00110000110111110010110000001100111000011011010011\r\n"
+    expect run_command("read --from 3", input: saved) == CommandResult { stdout: "LE BUTLER\n" }
+    expect run_command("read", input: "\u{feff}") == CommandResult { stdout: "\n" }
+    expect run_command("read", input: "\u{feff}\u{feff}1011\n") == refusal("byte 3 isn't 0 or 1")
+    expect run_command("read", input: "1011\u{feff}11\n") == refusal("byte 4 isn't 0 or 1")
+    expect run_command("read", input: " \u{feff}1011") == refusal("byte 1 isn't 0 or 1")
+  })
+}
+
 test "bad input is refused" with scenarios {
   with_tool(() => {
     expect run_command("punch Hat").stderr.starts_with("ticker: byte 1 isn't a space or one of")
