@@ -149,16 +149,30 @@ proof fn stays_below(last: u64, word: u64, shift: Int, count: Int) {
   claim if shift + count < 64 { (last | (word <<% shift)) >> (shift + count) == 0 }
 }
 
+// ASCII's white space, as Unicode defines it.
+spec fn is_white(byte: u8) -> Bool { byte < 128 and Char(byte).is_space() }
+
+spec fn is_tape(digits: [u8]) -> Bool { digits.all(digit => digit is '0' | '1' or is_white(digit)) }
+
+spec fn mark_size(input: [u8]) -> Int {
+  if input.starts_with([0xef, 0xbb, 0xbf]) { 3 } else { 0 }
+}
+
 spec fn spelled_by(digits: [u8]) -> [Bool] {
-  digits.filter(digit => not digit.is_space()).map(digit => digit == '1')
+  digits.filter(digit => digit is '0' | '1').map(digit => digit == '1')
 }
 
 pub data NotABit { offset: Size }
 
 // Reads zeros and ones, and skips any white space between them.
 pub fn parse(digits: [u8]) -> Bits {
-  claim succeeds == digits.all(digit => digit is '0' | '1' or digit.is_space())
+  claim succeeds == is_tape(digits[mark_size(digits)..])
   claim if succeeds { result.list_from(0) == spelled_by(digits) }
+
+  // A refusal names the first bad byte, counting the mark.
+  claim if fails NotABit { offset } {
+    is_tape(digits[mark_size(digits)..offset]) and not is_tape([digits[offset]])
+  }
 
   var bits = Bits.new()
   for offset, digit in digits {
