@@ -1,7 +1,7 @@
 # Notes
 
 ## Open questions
-None.
+- Should `read` skip white space outside ASCII, such as a no-break space? It refuses it, though such tape looks clean too.
 
 ## What must always hold
 1. Clean tape read from the start gives back exactly what was written.
@@ -31,5 +31,5 @@ None.
 - A code of more than nine bits is no letter, and reads as `#`. Bits at the end that don't finish a code read as nothing.
 - `n` deals the next number. After 4294967295, which is the last that `--case` takes, it deals case 0.
 - `punch` refuses small letters and doesn't change them to capitals, since the tape has to give back exactly what was written.
-- `read` skips white space. It refuses any other character, or a `--from` past the end, with exit code 1.
+- `read` skips ASCII's white space (space, tab, line feed, vertical tab, form feed and carriage return), and one UTF-8 byte-order mark at the very start. Skipped bytes aren't bits for `--from`. It refuses any other character, or a `--from` past the end, with exit code 1. The byte that it names is counted from 0 at the start of the input, the mark included.
 - `check` deals cases from number 1 on, and rounds `--scraps` up to whole cases.

@@ -164,7 +164,9 @@ spec fn spelled_by(digits: [u8]) -> [Bool] {
 
 pub data NotABit { offset: Size }
 
-// Reads zeros and ones, and skips any white space between them.
+const byte_order_mark = "\u{feff}"
+
+// Reads zeros and ones. It skips white space, and one byte-order mark at the very start.
 pub fn parse(digits: [u8]) -> Bits {
   claim succeeds == is_tape(digits[mark_size(digits)..])
   claim if succeeds { result.list_from(0) == spelled_by(digits) }
@@ -174,13 +176,15 @@ pub fn parse(digits: [u8]) -> Bits {
     is_tape(digits[mark_size(digits)..offset]) and not is_tape([digits[offset]])
   }
 
+  start = if digits.starts_with(byte_order_mark) { byte_order_mark.size } else { 0 }
   var bits = Bits.new()
   for offset, digit in digits {
     invariant bits.list_from(0) == spelled_by(digits[..offset])
 
+    // The range has the vertical tab, which `u8.is_space` leaves out.
     if digit is '0' | '1' {
       bits.add(u64(digit - '0'), 1)
-    } else if not digit.is_space() {
+    } else if offset >= start and digit is not ' ' | '\t'..='\r' {
       fail NotABit { offset }
     }
   }

@@ -14,6 +14,21 @@ test "white space is skipped, and anything else is refused" {
   expect parse("0121") fails NotABit { offset: 2 }
 }
 
+test "of all the bytes, just the six of ASCII's white space are skipped" {
+  for byte in 0..256 {
+    input = concat(["1", [u8(byte)], "0"])
+    match byte {
+      9 | 10 | 11 | 12 | 13 | 32 => expect parse(input).digits() == "10"
+      48 | 49 => expect parse(input).size == 3
+      else => expect parse(input) fails NotABit { offset: 1 }
+    }
+  }
+}
+
+test "part of a byte-order mark is refused" {
+  expect parse([0xef, 0xbb, '1', '1']) fails NotABit { offset: 0 }
+}
+
 test "a window holds the next 64 bits, and then zeros" (pattern: List<Bool>, start: u8) {
   digits = long_digits(pattern)
   at = Int(start) % 201
