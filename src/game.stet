@@ -145,8 +145,18 @@ pub fn Game.is_won(self) -> Bool { @accused == some(@dealt.culprit) }
 // What's left of the reward, after the cost of reading.
 pub fn Game.reward(self) -> Int { max(full_score - letter_cost * @letters_read, lowest_win) }
 
+spec fn Game.fits_culprit_alone(self, evidence: [Clue]) -> Bool {
+  every seat in 0..suspect_count {
+    @dealt.suspects[seat].fits_all(evidence) == (seat == @dealt.culprit)
+  }
+}
+
 // How many suspects fit every clue in the notebook, whether or not they're crossed off.
 pub fn Game.fitting_count(self) -> Size {
+  // The culprit always fits, so the reward can be divided by this.
+  claim result >= 1
+  claim (result == 1) == @fits_culprit_alone(@notebook())
+
   notebook = @notebook()
   @dealt.suspects.count(suspect => suspect.fits_all(notebook))
 }
@@ -157,6 +167,15 @@ pub fn Game.payout(self) -> Int { max(@reward() / @fitting_count(), lowest_win) 
 pub fn Game.score(self) -> Int {
   // However long it took, the right name earns something, and a wrong one earns nothing.
   claim if @accused == some(@dealt.culprit) { 100 <= result <= 1000 } else { result == 0 }
+  claim if @is_won() {
+    notebook = @notebook()
+    result == max(@reward() / @dealt.suspects.count(suspect => suspect.fits_all(notebook)), 100)
+  }
+
+  // Rule 9: above the floor, a guess never earns all that a solution would.
+  claim if @is_won() and @reward() > 100 {
+    if @fits_culprit_alone(@notebook()) { result == @reward() } else { result < @reward() }
+  }
 
   if @is_won() { @payout() } else { 0 }
 }
