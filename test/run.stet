@@ -1,4 +1,5 @@
 // Plays a random case and a numbered one in the built program, PROGRAM, on a terminal of its own.
+// The second is played without color.
 import exec
 import net
 import tasks
@@ -13,12 +14,13 @@ fn wait_for(terminal: net.Conn, edit screen: tui.Pane, text: Str) {
 }
 
 // Accuses the seventh suspect, and waits for a screen that has `verdict`.
-fn play(program: exec.Command, verdict: Str) {
+fn play(program: exec.Command, verdict: Str, take settings: List<exec.EnvVar> = []) {
   options = exec.Start {
     input: :terminal,
     output: :terminal,
     rows: 24,
     columns: 80,
+    settings,
     input_permit: exec.any_input(),
   }
 
@@ -30,6 +32,11 @@ fn play(program: exec.Command, verdict: Str) {
   wait_for(terminal, edit screen, "0 letters read")
   terminal.add(" ".bytes)
   wait_for(terminal, edit screen, "In step.")
+
+  // The first letter of a drop is always doubtful.
+  first_scrap = screen.frame(0).runs()[9]
+  if not first_scrap.any(run => run.style.underline) { panic("no doubt is underlined") }
+
   terminal.add("a7".bytes)
   wait_for(terminal, edit screen, "Rank:")
   wait_for(terminal, edit screen, verdict)
@@ -43,5 +50,5 @@ fn play(program: exec.Command, verdict: Str) {
 fn main() {
   program = Env.get("PROGRAM") else panic("PROGRAM isn't set")
   play("{program}", "CASE ")
-  play("{program} play --case 7", "CASE 7 CLOSED")
+  play("{program} play --case 7", "CASE 7 CLOSED", [exec.EnvVar { name: "NO_COLOR", value: "1" }])
 }
