@@ -38,7 +38,7 @@ Evidence pays. The right name earns the reward divided by the number of suspects
     LE BUTLER
     $ out/ticker check
 
-`punch` takes capitals, digits, spaces and ``.,'?!:;-+/$%&()="``. Put `--` before a text that begins with `-`. `read --steps` shows each symbol on its own line. `check` deals 10,000 scraps, drops the reader on every bit of each and compares it with what was written. That's 94 million symbols, and takes about a second.
+`punch` takes capitals, digits, spaces and ``.,'?!:;-+/$%&()="``. Put `--` before a text that begins with `-`. `read` skips ASCII white space, and a byte-order mark at the very start. `read --steps` shows each symbol on its own line. `check` deals 10,000 scraps, drops the reader on every bit of each and compares it with what was written. That's 94 million symbols, and takes about a second.
 
 ## What's proved, and what isn't
 
@@ -50,14 +50,17 @@ Proved, of the writer and the reader that the program runs:
 - **The notebook never lies.** Each clue in it was written on a scrap, survived, and fits the culprit. A clue survives if it follows a clean `011`, with no damage from there to its full stop.
 - **Reading is enough.** Whatever you've read already, if you read each scrap from its first bit to its end, your notebook fits the culprit and nobody else. Everyone else has an alibi among the surviving clues.
 - **Only the culprit's number wins.** The first accusation decides the case. A win earns $100 to $1,000, and anything else earns nothing.
+- **Evidence pays.** A win earns the desk's reward divided by the number of suspects who fit your notebook, rounded down, and at least $100. While the reward is above that, you get all of it just when your notebook fits the culprit alone. What reading takes off the desk's reward is only tested.
 - **Only an answer spends your guess.** Nothing accuses anyone but their number, when you're asked who did it. Any other key takes the question back.
+- **Every game has a number from 0 to 4294967295.** `n` deals the next, and 0 after the last. That `--case` takes those numbers is only tested.
+- **`read` skips nothing else.** Its parser accepts just zeros, ones and ASCII white space, after at most one byte-order mark, and keeps every bit. Otherwise it names the first bad byte.
 
 Checked on every deal:
 - The surviving clues fit the culprit and nobody else, and no two of them are enough. A draft that fails is thrown away. It's proved that no case skips this check, and that it goes by just the clues that survived. That the dealer always finds a case in the end, without crashing, is only tested.
 
 Only tested:
-- **What's drawn.** The proofs stop at the game's state, and at the one function that makes a letter a capital. Tests read the screen as a player would: they solve cases from the line-up and the notebook, check each alibi, and compare the status line and the stains with the tape.
+- **What's drawn.** The proofs stop at the game's state, and at the one function that makes a letter a capital. Tests read the screen as a player would: they solve cases from the line-up and the notebook, check each alibi, and compare the status line and the stains with the tape. They also check that just the doubtful characters are underlined, and that what you're offered is what you're paid.
 - **How a clue is worded.** The proofs take a clue's sentence as given. A test holds all 24 against what they mean.
 - **The dealer's other habits.** The clues that didn't survive were true too, a smudged word says nothing either way, and a number deals the case that it always has.
-- **The keys and the commands,** apart from accusing, and that the game waits while the window is too small. Of each case that `check` takes up, it's proved that it tests the solution and the reader on each scrap, and never reports success after a fault. How many cases it takes up, and what those checks compare, are only tested.
+- **The keys and the commands,** apart from accusing, `n` and that parser, and that the game waits while the window is too small. Of each case that `check` takes up, it's proved that it tests the solution and the reader on each scrap, and never reports success after a fault. How many cases it takes up, and what those checks compare, are only tested.
 - **Speed.** A script runs `check` on 10,000 scraps, and `read` on a million lines.
