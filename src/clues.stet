@@ -59,6 +59,12 @@ fn list_clues() -> List<Clue> {
   listed
 }
 
+// The sentences that contain `piece`, in ASCII order. Its small letters count as capitals.
+pub fn statements_with(piece: Str) -> List<Text> {
+  wanted = piece.upper_ascii()
+  statements.filter(text => text.contains(wanted)).sorted()
+}
+
 // Whether the readings from `first` on spell out `text` in sure letters, with no gap.
 pub spec fn spells(readings: [Reading], first: Int, text: [u8]) -> Bool {
   0 <= first and first + text.size <= readings.size and every i in first..first + text.size {

@@ -9,6 +9,7 @@ import terminal
 import extra/term_ui as ui
 import ./audit
 import ./bits
+import ./clues
 import ./code
 import ./game { CaseNumber }
 import ./mystery
@@ -18,10 +19,11 @@ import ./view { App }
 data Options { command: Command? }
 
 type Command =
-  | play(Play)         // play the game, which is the default
-  | punch(text: Text)  // write TEXT as zeros and ones
-  | read(Read)         // read zeros and ones from standard input
-  | check(Check)       // deal cases, and test the reader on every bit of their scraps
+  | play(Play)           // play the game, which is the default
+  | clues(piece: Text?)  // list the sentences that a clue can have, or those that contain PIECE
+  | punch(text: Text)    // write TEXT as zeros and ones
+  | read(Read)           // read zeros and ones from standard input
+  | check(Check)         // deal cases, and test the reader on every bit of their scraps
 
 data Play {
   case: CaseNumber?,  // deal this case, and not a random one
@@ -59,6 +61,15 @@ fn play(options: Play) -> u8 {
     :quit => 0
     :interrupted => 130  // as a shell reports Ctrl-C
   }
+}
+
+fn list_clues(piece: Str) -> u8 {
+  sentences = clues.statements_with(piece)
+  if sentences.is_empty() { return io.report(1, "ticker: no clue contains that") }
+
+  for sentence in sentences { Console.print(sentence) }
+
+  0
 }
 
 fn punch(text: Str) -> u8 {
@@ -125,6 +136,7 @@ fn main() -> u8 {
   options = cli.read<Options>("ticker") catch e { return cli.report(e) }
   match options.command else :play(Play { case: none }) {
     :play(chosen) => play(chosen)
+    :clues(piece) => list_clues(piece else "")
     :punch(text) => punch(text)
     :read(chosen) => read(chosen)
     :check(chosen) => check(chosen)

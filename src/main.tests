@@ -52,6 +52,33 @@ test "bad input is refused" with scenarios {
   })
 }
 
+test "clues lists the 24 sentences in ASCII order" with scenarios {
+  with_tool(() => {
+    sentences = [
+      "DRANK MEAD.", "DRANK NO MEAD.", "DRANK NO RUM.", "DRANK NO WINE.", "DRANK RUM.",
+      "DRANK WINE.", "HAD A CAGE.", "HAD A CAKE.", "HAD A CAPE.", "HAD NO CAGE.", "HAD NO CAKE.",
+      "HAD NO CAPE.", "KEPT A CAT.", "KEPT A HEN.", "KEPT A RAT.", "KEPT NO CAT.", "KEPT NO HEN.",
+      "KEPT NO RAT.", "WORE MINK.", "WORE NO MINK.", "WORE NO PINK.", "WORE NO SILK.", "WORE PINK.",
+      "WORE SILK.",
+    ]
+    expect run_command(each("clues", "clues ''"))
+      == CommandResult { stdout: "{sentences.join("\n")}\n" }
+  })
+}
+
+test "clues takes a piece's small letters as capitals, and its spaces as they stand"
+    with scenarios {
+  with_tool(() => {
+    expect run_command("clues 't no r'") == CommandResult { stdout: "KEPT NO RAT.\n" }
+    expect run_command("clues 'O CA'")
+      == CommandResult { stdout: "HAD NO CAGE.\nHAD NO CAKE.\nHAD NO CAPE.\nKEPT NO CAT.\n" }
+    expect run_command("clues ' hen.'") == CommandResult { stdout: "KEPT A HEN.\nKEPT NO HEN.\n" }
+    for piece in ["THIEF H", "O  H", " KEPT", "HEN ", "é"] {
+      expect run_command("clues '{piece}'") == refusal("no clue contains that")
+    }
+  })
+}
+
 test "--case takes just the numbers that a game can have" with scenarios {
   with_tool(() => {
     message = "ticker: --case must be from 0 to 4294967295 (see --help)\n"
