@@ -1,6 +1,9 @@
-// Reads the underlines back from a frame, whose text leaves them out.
+// What the tests of several modules share.
 import extra/tui { Frame }
+import ./clues
+import ./scrap { Reading }
 
+// Reads the underlines back from a frame, whose text leaves them out.
 pub data Glyph { mark: Char, is_underlined: Bool }
 
 pub fn glyphs_on(frame: Frame, row: Int) -> List<Glyph> {
@@ -16,3 +19,28 @@ pub fn marked_up(glyphs: [Glyph]) -> Text {
 }
 
 pub fn marked_row(frame: Frame, row: Int) -> Text { marked_up(glyphs_on(frame, row)) }
+
+// The sentences that one scrap's readings prove, in ASCII order. This is a slow model that follows
+// the rule's words, so keep it apart from `piecing`.
+pub fn proved_by_rule(readings: [Reading]) -> List<Text> {
+  var runs: List<Text> = [""], end = 0
+  for reading in readings {
+    if reading.trust is not :sure or reading.symbol.start != end { runs.push("") }
+    if reading.trust is :sure { runs[runs.size - 1].push_char(Char(reading.symbol.letter)) }
+    end = reading.symbol.end
+  }
+
+  sentences = clues.all_clues.map(clue => clue.statement())
+  var proved = List<Text>()
+  for run in runs {
+    for start in 0..run.size {
+      for stop in start + 1..=run.size {
+        holders = sentences.filter(sentence => sentence.contains(run[start..stop]))
+        if holders.is_empty() { break }
+        if holders.size == 1 { proved.push_unique(holders[0]) }
+      }
+    }
+  }
+
+  proved.sorted()
+}
