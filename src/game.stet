@@ -4,10 +4,12 @@ part proofs/game
 import ./clues { Clue }
 import ./code { Symbol }
 import ./mystery { Mystery, Seat, scrap_count, suspect_count }
+import ./piecing
 import ./scrap { Reader, Reading, Scrap }
 
 const full_score = 1000
 pub const letter_cost = 3
+pub const refusal_cost = 30
 pub const lowest_win = 100
 
 // The numbers that a player can ask for, and so the only ones that a game is dealt from.
@@ -24,6 +26,9 @@ pub type Game {
   // The best that has been read of each scrap, in order and without overlaps.
   pub readonly notes: [List<Reading>; scrap_count] = [[], [], [], []],
   pub readonly letters_read: Size = 0,
+  // The clues that the player has proved by writing them in, and how many others were refused.
+  written_in: List<Clue> = [],
+  pub readonly refusals: Size = 0,
   pub readonly is_crossed_off: [Bool; suspect_count] = [false; suspect_count],
   pub readonly accused: Seat? = none,
 }
@@ -105,9 +110,9 @@ fn note(edit notes: List<Reading>, reading: Reading) {
   notes.insert(notes.partition_point(known => known.symbol.start < reading.symbol.start), reading)
 }
 
-// The clues that the player has read in sure letters.
-pub fn Game.notebook(self) -> List<Clue> {
-  // However I play, the notebook never lies, or clears the culprit.
+// The clues that the player has read in sure letters, from verb to full stop.
+pub fn Game.whole_clues(self) -> List<Clue> {
+  // However I play, these never lie, or clear the culprit.
   claim every clue in result {
     mystery.survives(clue, @dealt.scraps) and @dealt.suspects[@dealt.culprit].fits(clue)
   }
@@ -131,6 +136,30 @@ pub fn Game.notebook(self) -> List<Clue> {
   @notes.flat_map(readings => clues.found_in(readings))
 }
 
+// The clues that the player has written in, and hasn't read whole since.
+pub fn Game.pieced_clues(self) -> List<Clue> {
+  whole = @whole_clues()
+  @written_in.filter(clue => not whole.has(clue))
+}
+
+pub fn Game.notebook(self) -> List<Clue> { @whole_clues() + @pieced_clues() }
+
+// What becomes of a clue that the player writes.
+pub type Ruling = accepted | refused | already_known
+
+pub fn Game.write(edit self, clue: Clue) -> Ruling {
+  proved require @accused is none
+
+  if @notebook().has(clue) { return :already_known }
+  if not @notes.any(readings => piecing.proves(readings, clue)) {
+    @refusals += 1
+    return :refused
+  }
+
+  @written_in.push(clue)
+  :accepted
+}
+
 pub fn Game.cross_off(edit self, seat: Seat) { @is_crossed_off[seat] = not @is_crossed_off[seat] }
 
 // Only the first accusation counts.
@@ -142,8 +171,10 @@ pub fn Game.accuse(edit self, seat: Seat) {
 
 pub fn Game.is_won(self) -> Bool { @accused == some(@dealt.culprit) }
 
-// What's left of the reward, after the cost of reading.
-pub fn Game.reward(self) -> Int { max(full_score - letter_cost * @letters_read, lowest_win) }
+// What's left of the reward, after the cost of reading and of refused clues.
+pub fn Game.reward(self) -> Int {
+  max(full_score - letter_cost * @letters_read - refusal_cost * @refusals, lowest_win)
+}
 
 spec fn Game.fits_culprit_alone(self, evidence: [Clue]) -> Bool {
   every seat in 0..suspect_count {

@@ -1,10 +1,13 @@
-type Move = drop(ScrapIndex, u16) | read(u8)
+import ./helpers { proved_by_rule }
+
+type Move = drop(ScrapIndex, u16) | read(u8) | write(Clue)
 
 fn Game.play(edit self, moves: [Move]) {
   for move in moves {
     match move {
       :drop(index, bit) => @drop_reader(index, Int(bit) % 400)
       :read(count) => for _ in 0..count % 40 { _ = @step() }
+      :write(clue) => _ = @write(clue)
     }
   }
 }
@@ -26,13 +29,43 @@ test "however I play, the notebook never lies, and reading on solves the case" (
   expect culprit.fits_all(game.notebook())
 
   game.read_everything()
-  found = game.notebook()
+  found = game.whole_clues()
   expect game.dealt.suspects.filter(suspect => suspect.fits_all(found)) == [culprit]
 
   game.play(moves)
-  expect game.notebook() == found
+  expect game.whole_clues() == found and game.notebook()[..found.size] == found
+  expect culprit.fits_all(game.notebook())
   for notes in game.notes {
     for i in 1..notes.size { expect notes[i - 1].symbol.end <= notes[i].symbol.start }
+  }
+}
+
+test "a written clue is accepted just when what I've read proves it, and is listed once" (
+  number: u32,
+  drops: List<(ScrapIndex, u16, u8)>,
+) {
+  var game = Game.new(number)
+  for (index, bit, count) in drops.first_items(8) {
+    game.play([:drop(index, bit), :read(count)])
+    proved = game.notes.flat_map(readings => proved_by_rule(readings))
+    for clue in clues.all_clues {
+      (had_it, refusals) = (game.notebook().has(clue), game.refusals)
+      is_proved = proved.has(clue.statement())
+      expect game.write(clue)
+        == if had_it { :already_known } else if is_proved { :accepted } else { :refused }
+      expect game.refusals == refusals + if is_proved { 0 } else { 1 }
+    }
+
+    expect game.notebook().map(clue => clue.statement()).sorted() == proved.sorted()
+    expect game.dealt.suspects[game.dealt.culprit].fits_all(game.notebook())
+  }
+}
+
+test "each refusal costs thirty, even for the same clue, down to a hundred" {
+  var game = Game.new(1)
+  for refusals in 1..=32 {
+    expect game.write(clues.all_clues[0]) == :refused
+    expect game.reward() == if refusals <= 30 { 1000 - 30 * refusals } else { 100 }
   }
 }
 
