@@ -30,6 +30,11 @@ pub fn Clue.statement(self) -> Text {
   "{@kind.verb} {if @is_denial { "NO " } else { @kind.article }}{@word()}."
 }
 
+// Lists clues for the player, with a mark on those that were pieced together.
+pub fn entries(whole: [Clue], pieced: [Clue]) -> List<Text> {
+  whole.map(clue => clue.statement()) + pieced.map(clue => "{clue.statement()}*")
+}
+
 pub fn Suspect.fits(self, clue: Clue) -> Bool {
   // It goes by the word that the line-up shows, and the word that the tape has.
   claim result
@@ -63,6 +68,13 @@ fn list_clues() -> List<Clue> {
 pub fn statements_with(piece: Str) -> List<Text> {
   wanted = piece.upper_ascii()
   statements.filter(text => text.contains(wanted)).sorted()
+}
+
+// The clue that a player typed. Capitals, extra spaces and the final full stop don't matter.
+pub fn parse(typed: Str) -> Clue? {
+  words = typed.trim().trim_suffix(".").words().list()
+  sentence = "{words.join(" ").upper_ascii()}."
+  all_clues.first_where(clue => clue.statement() == sentence)
 }
 
 // Whether the readings from `first` on spell out `text` in sure letters, with no gap.

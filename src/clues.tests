@@ -46,3 +46,16 @@ test "a denial doesn't become its opposite when NO is torn out or skipped" {
   expect code.decode(piece.tape) == "THIEF DRANK RUM.".bytes
   expect statements_on(piece) == []
 }
+
+test "a clue can be typed in any case, with extra spaces, and without its full stop" {
+  clue = each(all_clues)
+  bare = clue.statement().trim_suffix(".").lower_ascii()
+  for typed in [clue.statement(), bare, "  {bare.replace(" ", "   ")} ", "{bare} . "] {
+    expect parse(typed) == some(clue)
+  }
+}
+
+test "other text is no clue" {
+  typed = each("", ".", "O H", "kept hen", "keptahen", "kept a hen..", "thief kept a hen", "é")
+  expect parse(typed) is none
+}

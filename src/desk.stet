@@ -2,7 +2,7 @@
 import extra/tui { Frame, Run, Style }
 import ./clues { Trait }
 import ./code
-import ./game { Game, ScrapIndex }
+import ./game { Game, Ruling, ScrapIndex }
 import ./scrap { Reading, Scrap, Trust }
 import ./tape_view { Cell }
 
@@ -14,11 +14,13 @@ const close_up_row = 2
 const status_row = 7
 const scraps_row = 9
 const scraps_column = 3
+const prompt_row = 13
 const suspects_row = 14
 const notebook_column = 56
 
 const faint = Style { dim: true }
 const heading = Style { bold: true, underline: true }
+const prompt = Style { color: :cyan, bold: true }
 
 pub fn draw(edit frame: Frame, game: Game) {
   frame.put(1, 0, "TORN TICKER TAPE MYSTERY", Style { bold: true })
@@ -31,22 +33,31 @@ pub fn draw(edit frame: Frame, game: Game) {
   draw_status(edit frame, game)
   draw_scraps(edit frame, game)
   draw_suspects(edit frame, game)
-
-  frame.put(notebook_column, suspects_row, "Notebook", heading)
-  for row, clue in game.notebook() {
-    frame.put(
-      notebook_column,
-      suspects_row + 1 + row,
-      clue.statement(),
-      tape_view.trust_style(:sure),
-    )
-  }
+  draw_notebook(edit frame, game)
 }
 
 // This goes just above the line-up, while the player is asked who did it.
 pub fn draw_payout(edit frame: Frame, game: Game) {
-  offer = "The right name would earn ${game.payout()}."
-  frame.put(1, suspects_row - 1, offer, Style { color: :cyan, bold: true })
+  frame.put(1, prompt_row, "The right name would earn ${game.payout()}.", prompt)
+}
+
+// The line on which the player is typing a clue.
+pub fn draw_line(edit frame: Frame, typed: Str) {
+  frame.put(1, prompt_row, "Clue: the thief ", prompt)
+  frame.append(typed, Style {})
+  frame.cursor = frame.write_position()
+}
+
+// The key that opens that line, and the answer to the clue that was just written, if any.
+pub fn draw_closed_line(edit frame: Frame, ruling: Ruling?) {
+  frame.put(notebook_column + 10, suspects_row, "w write clue", Style { color: :cyan })
+  if ruling is some(given) { frame.put(1, prompt_row, answer(given), prompt) }
+}
+
+table answer(ruling: Ruling) -> Str {
+  :accepted      => "That's proved. It goes in your notebook."
+  :refused       => "What you've read doesn't prove that."
+  :already_known => "You have that clue already."
 }
 
 // Returns the scrap and the bit that are drawn at this place on a screen that's `width` wide.
@@ -166,3 +177,10 @@ fn draw_suspects(edit frame: Frame, game: Game) {
 }
 
 fn trait_column(kind: Trait) -> Int { 21 + 8 * Int(kind) }
+
+fn draw_notebook(edit frame: Frame, game: Game) {
+  frame.put(notebook_column, suspects_row, "Notebook", heading)
+  for row, entry in clues.entries(game.whole_clues(), game.pieced_clues()) {
+    frame.put(notebook_column, suspects_row + 1 + row, entry, tape_view.trust_style(:sure))
+  }
+}

@@ -1,8 +1,9 @@
 // What the screen shows, and what each key does.
 import extra/term_ui as ui
 import extra/tui { Frame, Key, Style }
+import ./clues
 import ./desk
-import ./game { CaseNumber, Game }
+import ./game { CaseNumber, Game, Ruling }
 import ./mystery { Seat, scrap_count }
 import ./pages
 
@@ -12,9 +13,20 @@ const symbol_time = 250ms
 // How many bits the reader is carried by a long move.
 const stride = 20
 
-type Mode = briefing | paused | running | accusing | verdict(Seat)
+// In characters, which may take several bytes each.
+const longest_line = 30
 
-pub type App { game: Game, mode: Mode = :briefing }
+// What the player has typed of a clue, and whether they've just been told that it isn't one.
+data Line { typed: Text = "", is_no_clue: Bool = false }
+
+type Mode = briefing | paused | running | writing(Line) | accusing | verdict(Seat)
+
+pub type App {
+  game: Game,
+  mode: Mode = :briefing,
+  // The answer to a written clue, which shows until the player goes on.
+  ruling: Ruling? = none,
+}
   // The verdict shows just when somebody has been accused, and it's about them.
   claim if @mode is :verdict(seat) { @game.accused == some(seat) } else { @game.accused is none }
 
@@ -22,7 +34,7 @@ pub fn App.new(case_number: CaseNumber) -> App { App { game: Game.new(case_numbe
 
 // This runs again after every key or timer, so it changes the state only inside a handler.
 pub fn show(edit app: App) {
-  if ui.is_pressed(:char('q')) { ui.quit() }
+  if app.mode is not :writing(_) and ui.is_pressed(:char('q')) { ui.quit() }
   ui.with_size((width, height) => {
     if width < desk.columns or height < desk.rows {
       // The game waits, since it mustn't cost the player anything that they can't see.
@@ -44,7 +56,14 @@ fn show_game(edit app: App, width: Size) {
 fn draw(edit frame: Frame, app: App) {
   match app.mode {
     :briefing => pages.draw_briefing(edit frame, app.game.dealt)
-    :paused | :running => desk.draw(edit frame, app.game)
+    :paused | :running => {
+      desk.draw(edit frame, app.game)
+      desk.draw_closed_line(edit frame, app.ruling)
+    }
+    :writing(line) => {
+      desk.draw(edit frame, app.game)
+      desk.draw_line(edit frame, line.typed)
+    }
     :accusing => {
       desk.draw(edit frame, app.game)
       desk.draw_payout(edit frame, app.game)
@@ -55,12 +74,16 @@ fn draw(edit frame: Frame, app: App) {
   frame.put(1, desk.rows - 1, help(app.mode), Style { color: :cyan, bold: app.mode is :accusing })
 }
 
-table help(mode: Mode) -> Str {
-  :briefing   => "Enter go to the desk  q quit"
-  :paused     => "←→[]↑↓ move  Space read  Enter step  1-8 cross off  a accuse  ? help  q quit"
-  :running    => "←→[]↑↓ move  Space stop  Enter step  1-8 cross off  a accuse  ? help  q quit"
-  :accusing   => "Who did it? Press their number, or Esc to think again. You get one guess."
-  :verdict(_) => "n next case  q quit"
+fn help(mode: Mode) -> Str {
+  match mode {
+    :briefing => "Enter go to the desk  q quit"
+    :paused => "←→[]↑↓ move  Space read  Enter step  1-8 cross off  a accuse  ? help  q quit"
+    :running => "←→[]↑↓ move  Space stop  Enter step  1-8 cross off  a accuse  ? help  q quit"
+    :writing(line) if line.is_no_clue => "That's no clue. Correct it, or press Esc."
+    :writing(_) => "Type it from its verb on.  Enter submit  Backspace delete  Esc close"
+    :accusing => "Who did it? Press their number, or Esc to think again. You get one guess."
+    :verdict(_) => "n next case  q quit"
+  }
 }
 
 fn seat_for(key: Key) -> Seat? {
@@ -86,12 +109,20 @@ fn App.handle(edit self, event: tui.Event, width: Size) -> Bool {
     :key(key, :plain) => @press(key)
     // Esc and a quick next key arrive as one event, which is usually that key with Alt.
     :key(_, _) | :unknown(_) if @mode is :accusing => @press(:escape)
+    :key(_, mods) if mods.has_alt and @mode is :writing(_) => @press(:escape)
+    :unknown(bytes) if bytes.starts_with("\x1b") and @mode is :writing(_) => @press(:escape)
+    // Some terminals send this for Backspace.
+    :key(:char('h'), :ctrl) if @mode is :writing(_) => @press(:backspace)
+    :paste(text) if @mode is :writing(line) => {
+      @mode = :writing(line.with_more(text))
+      true
+    }
     :key(:left, :shift) => @press(:page_up)
     :key(:right, :shift) => @press(:page_down)
     :mouse(click) if click.act is :press(:left) and @mode is :paused | :running => {
       (index, bit) = desk.spot_at(@game, width, click.column, click.row) else return false
       @game.drop_reader(index, bit)
-      @mode = :paused
+      (@mode, @ruling) = (:paused, none)
       true
     }
     else => false
@@ -112,6 +143,7 @@ fn App.press(edit self, key: Key) -> Bool {
   match @mode {
     :briefing => @mode = :paused
     :paused | :running => return @press_at_desk(key)
+    :writing(line) => @press_on_line(line, key)
     :accusing => if seat_for(key) is some(seat) {
       @game.accuse(seat)
       @mode = :verdict(seat)
@@ -129,6 +161,7 @@ fn App.press(edit self, key: Key) -> Bool {
 fn App.press_at_desk(edit self, key: Key) -> Bool {
   proved require @mode is :paused | :running
 
+  @ruling = none
   match key {
     :left => @move_reader(0, -1)
     :right => @move_reader(0, 1)
@@ -143,6 +176,7 @@ fn App.press_at_desk(edit self, key: Key) -> Bool {
       @mode = :paused
     }
     :char('?') => @mode = :briefing
+    :char('w') => @mode = :writing(Line {})
     :char('a') => @mode = :accusing
     else => @game.cross_off(seat_for(key) else return false)
   }
@@ -156,4 +190,38 @@ fn App.move_reader(edit self, scraps_down: Int, bits_along: Int) {
   index = (@game.selected + scraps_down).floor_mod(scrap_count)
   @game.drop_reader(index, @game.reader.at + bits_along)
   @mode = :paused
+}
+
+fn App.press_on_line(edit self, line: Line, key: Key) {
+  proved require @mode is :writing(_)
+
+  match key {
+    :char(typed) => @mode = :writing(line.with_more("{typed}"))
+    :backspace => @mode = :writing(line.without_last())
+    :escape => @mode = :paused
+    :enter => if clues.parse(line.typed) is some(clue) {
+      @ruling = @game.write(clue)
+      @mode = :paused
+    } else {
+      @mode = :writing(Line { ..line, is_no_clue: true })
+    }
+    else => {}
+  }
+}
+
+// A paste may have line breaks or tabs, which count as spaces.
+fn Line.with_more(self, text: Str) -> Line {
+  var typed = @typed
+  for char in text.chars {
+    if typed.char_count() >= longest_line { break }
+    typed.push_char(if char is '\t'..='\r' { ' ' } else { char })
+  }
+
+  Line { typed }
+}
+
+fn Line.without_last(self) -> Line {
+  var typed = @typed
+  _ = typed.pop()
+  Line { typed }
 }

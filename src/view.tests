@@ -179,6 +179,7 @@ type Input = key(u8) | click(u8, u8) | wait
 fn Player.give(edit self, input: Input) -> Text {
   keys = [
     "\x1b[A", "\x1b[B", "\x1b[C", "\x1b[D", "[", "]", "]]]]]]]]]", " ", "\r", "?", "a", "1", "n",
+    "w", "\x1b", "\x7f", "wkept a hen\r",
   ]
   match input {
     :key(pick) => @press(keys[pick % keys.size])
@@ -194,13 +195,17 @@ test "no keys or clicks break the screen" (inputs: List<Input>) {
   var player = Player.new()
   for input in inputs.first_items(25) {
     screen = player.give(input)
-    expect screen.contains("q quit") or screen.contains("Who did it?")
+    expect screen.contains(match player.app.mode {
+      :writing(_) => "Clue: the thief"
+      :accusing => "Who did it?"
+      else => "q quit"
+    })
   }
 }
 
 test "nothing changes the game while the window is too small to show it" (inputs: List<Input>) {
   var player = Player.new()
-  before = player.press(each("", " ", "?", "a", "a1"))
+  before = player.press(each("", " ", "?", "a", "a1", "wkept"))
   player.resize(each((79, 24), (80, 23)))
   for input in inputs.first_items(25) { expect player.give(input).contains("at least 80 by 24") }
 
@@ -250,7 +255,7 @@ fn notebook_on(desk_screen: Str) -> List<Text> {
 // Goes by the words alone, and calls none of the game's logic.
 fn Listed.is_cleared_by(self, clue: Str) -> Bool {
   word = @traits.get(clue.cut(' ').0) else panic("{clue} doesn't begin with a heading")
-  clue.ends_with(" {word}.") == clue.contains(" NO ")
+  clue.trim_suffix("*").ends_with(" {word}.") == clue.contains(" NO ")
 }
 
 test "the notebook and the line-up on the screen leave one suspect, whose number wins" (
@@ -309,7 +314,7 @@ test "the whole desk, partway through a case" {
     "   |▅▆▅▃▅▆▅▃▅▅▃▆▆▃▃▃▆▁▁|▁▁▅▅▆▁▁▁▁▁▒▒▃▆▅▆▅▃▃▅▅▅▅▆▃▅▃▃▃▅▅▆▁▁▁▁▁▁▁|",
     "   |▆▅▁▁▁▁▁▁▁▅|▅▆▅▅▆▃▆▅▆▃▆▃▆▅▅▅▅▆▃▆▅▒▒▒▒▒▆▃▃▁▁▁▁▒▒▒▁▃▃▁▁▁▁▁|",
     "",
-    "   Suspect           HAD     DRANK   KEPT    WORE       Notebook",
+    "   Suspect           HAD     DRANK   KEPT    WORE       Notebook  w write clue",
     " 1 Miss Abara        CAGE    RUM     RAT     SILK       KEPT NO CAT.",
     " 2 Mr. Eastlake   x  CAGE    MEAD    CAT     SILK",
     " 3 Mme. Fontaine  x  CAGE    MEAD    CAT     MINK",
@@ -525,4 +530,121 @@ test "the whole briefing" {
     " ← → move the reader a bit, [ ] further, and ↑ ↓ to another scrap. Or click.",
     " Enter go to the desk  q quit",
   ]
+}
+
+const refused = "What you've read doesn't prove that."
+
+fn Player.write(edit self, text: Str) -> Text { @press("w{text}\r") }
+
+// The row above the line-up, which has the line or its answer.
+fn prompt_on(screen: Str) -> Text { screen.lines()[13].trim() }
+
+test "a clue whose full stop is torn can be written in, once, and counts toward my pay" {
+  var player = Player.new(101)
+  var screen = player.press("\x1b[B" + "\r".repeat(58))
+  expect screen.contains("Reward $826") and notebook_on(screen) == ["HAD NO CAKE."]
+  expect prompt_on(player.write(" kept  a hen")) == "That's proved. It goes in your notebook."
+  for known in ["KEPT A HEN.", "had no cake"] {
+    expect prompt_on(player.write(known)) == "You have that clue already."
+  }
+
+  expect player.write("q a5").contains("That's no clue.") and not player.session.has_quit()
+  expect player.app.game.accused is none and not player.app.game.is_crossed_off.has(true)
+
+  screen = player.press("\x1b")
+  notebook = notebook_on(screen)
+  expect screen.contains("Reward $826") and notebook == ["HAD NO CAKE.", "KEPT A HEN.*"]
+  left = line_up_on(screen).filter(listed => not notebook.any(clue => listed.is_cleared_by(clue)))
+  expect left.map(listed => listed.key) == ["4", "5", "8"]
+  expect player.press("a5").contains("earned $275.")
+}
+
+test "a true clue that I can't prove is refused just as a false one is" {
+  var player = Player.new(7), other = Player.new(7)
+  keys = "\x1b[B" + "\r".repeat(59)
+  expect player.press(keys).contains("DRANK NO wine.") and other.press(keys).contains("Reward $823")
+
+  var screen = player.write("drank no wine")
+  expect prompt_on(screen) == refused and screen.contains("Reward $793")
+  _ = other.write("drank no mead")
+  expect other.frame().runs() == player.frame().runs()
+
+  // This is plain on the first scrap, but unread.
+  screen = other.write("had no cake")
+  expect prompt_on(screen) == refused and screen.contains("Reward $763")
+  expect notebook_on(screen) == ["WORE NO SILK."] and other.press("a7").contains("earned $109.")
+}
+
+test "three sure letters can prove a clue, which loses its mark when I read it whole" {
+  var player = Player.new(7)
+  expect player.press("\x1b[A]]]]]]" + "\x1b[C".repeat(3)).contains("▼ bit 123")
+  expect player.press("\r\r\r").lines()[12].contains("nO ")
+  var screen = player.write("kept no hen")
+  expect prompt_on(screen) == refused and screen.contains("Reward $961")
+
+  expect prompt_on(player.press("\r")) == ""
+  screen = player.write("kept no hen")
+  expect notebook_on(screen) == ["KEPT NO HEN.*"] and screen.contains("Reward $958")
+  expect player.press("a").contains("The right name would earn $191.")
+
+  screen = player.press("x\x1b[H" + "\r".repeat(56))
+  expect notebook_on(screen) == ["KEPT NO HEN."] and screen.contains("Reward $790")
+  expect screen.lines()[12].contains("KEPT A hen")
+  screen = player.write("kept a hen")
+  expect prompt_on(screen) == refused and screen.contains("Reward $760")
+}
+
+test "the run that proves a clue may take several drops" {
+  var player = Player.new(7)
+  _ = player.press("\x1b[A]]]]]]" + "\x1b[C".repeat(8) + "\r\r\r")
+  expect prompt_on(player.write("kept no hen")) == refused
+  _ = player.press("\x1b[H]]]]]]" + "\x1b[C".repeat(3) + "\r\r")
+  expect notebook_on(player.write("kept no hen")) == ["KEPT NO HEN.*"]
+}
+
+test "w stops the reader, and while the line is open keys are only text and clicks do nothing" {
+  var player = Player.new()
+  before = lines_of(player.press(" "))
+  _ = player.press("wq a1?[n\x1b[B\x1b[1;2C\x1b[H\t")
+  player.wait(3)
+  screen = lines_of(player.click(6, 11))
+  expect screen[13] == " Clue: the thief q a1?[n" and player.frame().cursor == some((24, 13))
+  expect screen[..13] == before[..13] and screen[15..23] == before[15..23]
+  expect not player.session.has_quit()
+
+  _ = player.press("\x1b")
+  player.wait(3)
+  expect player.screen().contains("1 letter read   Reward $997")
+}
+
+test "the line takes thirty characters, and Backspace deletes one" {
+  var player = Player.new()
+  char = each("x", "é", "猫")
+  expect prompt_on(player.press("w\x7f" + char.repeat(33))) == "Clue: the thief {char.repeat(30)}"
+  expect prompt_on(player.press(each("\x7f", "\x08"))) == "Clue: the thief {char.repeat(29)}"
+}
+
+test "text that's no clue costs nothing, and can be corrected" {
+  var player = Player.new(101)
+  _ = player.press("\x1b[B" + "\r".repeat(58))
+  expect player.write("").contains("That's no clue.")
+  expect player.press("kept a hem\r").contains("That's no clue.")
+  expect not player.press("\x7f").contains("That's no clue.")
+  screen = player.press("n\r")
+  expect notebook_on(screen).has("KEPT A HEN.*") and screen.contains("Reward $826")
+}
+
+test "a clue can be pasted, and a paste submits nothing" {
+  var player = Player.new()
+  screen = player.press("w\x1b[200~KEPT A HEN.\r{"x".repeat(99)}\x1b[201~")
+  expect prompt_on(screen) == "Clue: the thief KEPT A HEN. {"x".repeat(18)}"
+}
+
+test "Esc closes the line for nothing, even if another key follows at once" {
+  var player = Player.new()
+  before = player.screen()
+  _ = player.press("wkept a hen")
+  expect player.press("\x1b{each("", "3", "q", " ", "\r", "[", "]", "\x1b[D", "[3", "[[")}")
+    == before
+  expect prompt_on(player.press("w")) == "Clue: the thief"
 }
