@@ -3,6 +3,7 @@ import random { Rng }
 import ./bits
 import ./clues { Clue, Suspect }
 import ./code
+import ./piecing
 import ./scrap { Scrap }
 
 pub const suspect_count = 8
@@ -80,6 +81,12 @@ fn clues_on(piece: Scrap) -> List<Clue> {
   }
 
   clues.found_in(readings)
+}
+
+// The clues that a player can prove after reading every scrap. The whole ones are among them.
+pub fn provable_clues(scraps: [Scrap]) -> List<Clue> {
+  readings = scraps.map(piece => piece.read_from(0))
+  clues.all_clues.filter(clue => readings.any(of_scrap => piecing.proves(of_scrap, clue)))
 }
 
 // A surviving clue that the suspect doesn't fit. Only the culprit has none.

@@ -125,3 +125,19 @@ test "every clue that was written is true, even those that didn't survive" (numb
   expect told.size == 8 and written.count("THIEF") == 8
   expect dealt.suspects[dealt.culprit].fits_all(told)
 }
+
+test "104 of the first 150 cases have a clue that can only be pieced together" {
+  cases = List.filled_by(150, index => deal(index + 1))
+  expect cases.count(
+    dealt => provable_clues(dealt.scraps).size > surviving_clues(dealt.scraps).size
+  ) == 104
+}
+
+// A scrap is clues and prices, with spaces between. Since a clue ends in its only full stop and a
+// sentence has no digits, a piece can't reach from one of those into the next.
+test "nothing that the dealer writes around a clue proves another" {
+  clue = each(clues.all_clues)
+  prices = stocks.map(stock => "{stock} 10-1").join(" ")
+  piece = Scrap.new("X 10+1 {report(clue)} {report(clue)} {prices}")
+  expect provable_clues([piece]) == [clue]
+}

@@ -1,6 +1,6 @@
 // The screens that come before and after the desk: the briefing and the verdict.
 import extra/tui { Frame, Style }
-import ./clues { Clue }
+import ./clues
 import ./game { Game, rank }
 import ./mystery { Mystery, Seat }
 import ./scrap { Scrap }
@@ -112,13 +112,18 @@ pub fn draw_verdict(edit frame: Frame, game: Game, accused: Seat) {
     }
   }
 
-  draw_evidence(edit frame, 20, mystery.surviving_clues(dealt.scraps))
+  draw_evidence(edit frame, 20, dealt.scraps)
 }
 
-fn draw_evidence(edit frame: Frame, top: Int, evidence: [Clue]) {
+fn draw_evidence(edit frame: Frame, top: Int, scraps: [Scrap]) {
+  whole = mystery.surviving_clues(scraps)
+  pieced = mystery.provable_clues(scraps).filter(clue => not whole.has(clue))
   frame.put(1, top, "Survived:", Style {})
-  for index, clue in evidence {
-    style = tape_view.trust_style(:sure)
-    frame.put(12 + 17 * (index % 4), top + index / 4, clue.statement(), style)
+  for index, entry in clues.entries(whole, pieced) {
+    frame.put(12 + 17 * (index % 4), top + index / 4, entry, tape_view.trust_style(:sure))
+  }
+
+  if not pieced.is_empty() {
+    frame.put(12, top + 2, "A starred clue was damaged, but enough was left to prove it.", faint)
   }
 }

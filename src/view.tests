@@ -1,6 +1,6 @@
 import ./code
 import ./game { ScrapIndex }
-import ./helpers { Glyph, glyphs_on, marked_row, marked_up }
+import ./helpers { Glyph, glyphs_on, marked_row, marked_up, proved_by_rule }
 import ./scrap { Reading }
 
 // A Session runs the view with no terminal.
@@ -252,6 +252,17 @@ fn notebook_on(desk_screen: Str) -> List<Text> {
   desk_screen.lines()[15..23].map(line => columns_of(line, 56, 80)).filter(clue => clue != "")
 }
 
+fn evidence_on(verdict: Str) -> List<Text> {
+  verdict.lines()[20..22]
+    .flat_map(line => [12, 29, 46, 63].map(at => columns_of(line, at, at + 17)))
+    .filter(clue => clue != "")
+}
+
+// The sentences that what I've read proves, by the slow model.
+fn Player.provable(self) -> List<Text> {
+  @app.game.notes.flat_map(readings => proved_by_rule(readings)).sorted()
+}
+
 // Goes by the words alone, and calls none of the game's logic.
 fn Listed.is_cleared_by(self, clue: Str) -> Bool {
   word = @traits.get(clue.cut(' ').0) else panic("{clue} doesn't begin with a heading")
@@ -278,10 +289,14 @@ test "whoever is wrongly accused is cleared by a clue that I could have read" (n
   reader.read_everything()
   desk_screen = reader.screen()
   notebook = notebook_on(desk_screen)
+  pieced = reader.provable().filter(clue => not notebook.has(clue)).map(clue => "{clue}*")
   for listed in line_up_on(desk_screen) {
     var player = Player { app: reader.app, session: ui.Session.new((80, 24)) }
-    lines = player.press("a{listed.key}").lines().map(line => copy line.trim())
-    expect lines[20..22].join(" ").words().list().join(" ") == "Survived: {notebook.join(" ")}"
+    verdict = player.press("a{listed.key}")
+    lines = verdict.lines().map(line => copy line.trim())
+    evidence = evidence_on(verdict)
+    expect evidence[..notebook.size] == notebook and evidence[notebook.size..].sorted() == pieced
+    expect lines[20].starts_with("Survived:") and lines[22].is_empty() == pieced.is_empty()
 
     alibis = notebook.filter(clue => listed.is_cleared_by(clue))
     if not alibis.is_empty() {
@@ -556,7 +571,10 @@ test "a clue whose full stop is torn can be written in, once, and counts toward 
   expect screen.contains("Reward $826") and notebook == ["HAD NO CAKE.", "KEPT A HEN.*"]
   left = line_up_on(screen).filter(listed => not notebook.any(clue => listed.is_cleared_by(clue)))
   expect left.map(listed => listed.key) == ["4", "5", "8"]
-  expect player.press("a5").contains("earned $275.")
+
+  verdict = player.press("a5")
+  expect verdict.contains("earned $275.") and verdict.count("*") == 1
+  expect evidence_on(verdict).size == 4 and evidence_on(verdict)[3] == "KEPT A HEN.*"
 }
 
 test "a true clue that I can't prove is refused just as a false one is" {
