@@ -12,6 +12,12 @@ pub const scrap_count = 4
 // A suspect's position in the line-up.
 pub type Seat = Int where 0 <= it < suspect_count
 
+// Each series has its own numbers. Whole clues solve an ordinary case, and never a cold one.
+pub table Series | first_seed: Int {
+  ordinary       | 0
+  cold           | 1 << 32
+}
+
 type LineUp = List<Suspect> where it.size == suspect_count
 type Scraps = List<Scrap> where it.size == scrap_count
 
@@ -43,6 +49,7 @@ const places: List<Text> = [
 const stocks: List<Text> = ["GM", "GE", "X", "RCA", "PA", "WU", "BO", "NY", "UP", "Z"]
 
 pub type Mystery {
+  pub readonly series: Series,
   pub readonly number: Size,
   pub readonly crime: Text,
   pub readonly suspects: LineUp,
@@ -50,8 +57,8 @@ pub type Mystery {
   pub readonly scraps: Scraps,
 }
   // Rule 4, in terms of what was written and what was damaged, and not of any reader.
-  claim every seat in 0..suspect_count {
-    is_cleared(@suspects[seat], @scraps) == (seat != @culprit)
+  claim if @series is :ordinary {
+    every seat in 0..suspect_count { is_cleared(@suspects[seat], @scraps) == (seat != @culprit) }
   }
 
 pub spec fn survives(clue: Clue, scraps: [Scrap]) -> Bool {
@@ -89,20 +96,23 @@ pub fn provable_clues(scraps: [Scrap]) -> List<Clue> {
   clues.all_clues.filter(clue => readings.any(of_scrap => piecing.proves(of_scrap, clue)))
 }
 
-// A surviving clue that the suspect doesn't fit. Only the culprit has none.
+// A clue that the suspect doesn't fit, and a whole one if possible. Only the culprit has none.
 pub fn Mystery.alibi(self, seat: Seat) -> Clue? {
   claim (result is none) == (seat == @culprit)
-  claim if result is some(clue) { survives(clue, @scraps) and not @suspects[seat].fits(clue) }
+  claim if result is some(clue) {
+    not @suspects[seat].fits(clue) and (@series is :cold or survives(clue, @scraps))
+  }
 
-  surviving_clues(@scraps).first_where(clue => not @suspects[seat].fits(clue))
+  evidence = surviving_clues(@scraps) + provable_clues(@scraps)
+  evidence.first_where(clue => not @suspects[seat].fits(clue))
 }
 
 // The same number always deals the same case. The damage falls at random, so most drafts can't be
 // solved, or are solved too easily, and they're thrown away.
-pub fn deal(number: Size) -> Mystery {
-  claim result.number == number
+pub fn deal(number: Size, series: Series = :ordinary) -> Mystery {
+  claim result.number == number and result.series == series
   claim every seat in 0..suspect_count {
-    result.suspects[seat].fits_all(surviving_clues(result.scraps)) == (seat == result.culprit)
+    result.suspects[seat].fits_all(evidence_for(series, result.scraps)) == (seat == result.culprit)
   }
 
   // No two clues are enough.
@@ -114,7 +124,7 @@ pub fn deal(number: Size) -> Mystery {
     }
   }
 
-  var rng = random.new(number)
+  var rng = random.new(series.first_seed + number)
   crime = "Somebody took {pick(edit rng, loot)} from {pick(edit rng, places)}."
 
   // The culprit is drawn only once, so that throwing drafts away can't favor a seat.
@@ -122,11 +132,35 @@ pub fn deal(number: Size) -> Mystery {
   loop {
     suspects = draft_suspects(edit rng)
     scraps = draft_scraps(edit rng, suspects[culprit])
-    evidence = surviving_clues(scraps)
-    if singles_out(evidence, suspects, culprit) and not is_too_easy(evidence, suspects, culprit) {
-      return Mystery { number, crime, suspects, culprit, scraps }
+    if series is :cold and not needs_piecing(scraps, suspects) { continue }
+
+    evidence = evidence_for(series, scraps)
+    if singles_out(evidence, suspects, culprit)
+        and not is_too_easy(evidence, suspects, culprit)
+        and is_honest(scraps, suspects[culprit]) {
+      return Mystery { series, number, crime, suspects, culprit, scraps }
     }
   }
+}
+
+// The clues that have to solve a case of this series.
+pub fn evidence_for(series: Series, scraps: [Scrap]) -> List<Clue> {
+  match series {
+    :ordinary => surviving_clues(scraps)
+    :cold => provable_clues(scraps)
+  }
+}
+
+fn needs_piecing(scraps: [Scrap], suspects: LineUp) -> Bool {
+  whole = surviving_clues(scraps)
+  suspects.count(suspect => suspect.fits_all(whole)) >= 3
+}
+
+// No draft fails this today. One would if the text around the clues could prove another.
+fn is_honest(scraps: [Scrap], culprit: Suspect) -> Bool {
+  provable_clues(scraps).all(clue => {
+    culprit.fits(clue) and scraps.any(piece => piece.written.contains(clue.statement()))
+  })
 }
 
 fn singles_out(evidence: [Clue], suspects: LineUp, culprit: Seat) -> Bool {

@@ -1,4 +1,5 @@
 import crc
+import ./helpers { proved_by_rule }
 
 // Works as a player would, from the words on the screen, and calls none of the dealer's logic.
 fn could_be_guilty(suspect: Suspect, scraps: [Scrap]) -> Bool {
@@ -76,7 +77,8 @@ test "other numbers deal what they always have, up to the largest that --case ta
 }
 
 test "the suspects can be told apart, and any seat can be guilty" {
-  cases = List.filled_by(60, number => deal(number))
+  series = each(Series.all)
+  cases = List.filled_by(60, number => deal(number, series))
   expect Set.of(cases.map(dealt => dealt.culprit)).size == suspect_count
   for dealt in cases {
     expect Set.of(dealt.suspects.map(suspect => suspect.name)).size == suspect_count
@@ -118,8 +120,11 @@ fn is_smudged_only(piece: Scrap, start: Size, end: Size) -> Bool {
   every at in 0..piece.tape.size { piece.is_smudged(at) == (start <= at < end) }
 }
 
-test "every clue that was written is true, even those that didn't survive" (number: u32) {
-  dealt = deal(number)
+test "every clue that was written is true, even those that didn't survive" (
+  number: u32,
+  series: Series,
+) {
+  dealt = deal(number, series)
   written = dealt.scraps.map(piece => piece.written).join(" ")
   told = clues.all_clues.filter(clue => written.contains(clue.statement()))
   expect told.size == 8 and written.count("THIEF") == 8
@@ -140,4 +145,48 @@ test "nothing that the dealer writes around a clue proves another" {
   prices = stocks.map(stock => "{stock} 10-1").join(" ")
   piece = Scrap.new("X 10+1 {report(clue)} {report(clue)} {prices}")
   expect provable_clues([piece]) == [clue]
+}
+
+test "no draft is thrown away for proving what wasn't written, which would change its case" (
+  seed: u32,
+) {
+  var rng = random.new(seed)
+  culprit = draft_suspects(edit rng)[0]
+  for _ in 0..20 { expect is_honest(draft_scraps(edit rng, culprit), culprit) }
+}
+
+test "a draft isn't honest if it proves a clue that's false, or that wasn't written" {
+  suspect = Suspect { name: "Ada", choices: [0, 1, 2, 0] }
+  expect is_honest([Scrap.new("THIEF KEPT A HEN.")], suspect)
+  expect not is_honest([Scrap.new(each("THIEF KEPT NO HEN.", "THIEF WORE A HAT."))], suspect)
+}
+
+test "a cold case is solved by the clues that can be proved, and not by whole ones or by any two" (
+  number: u32,
+) {
+  dealt = deal(number, :cold)
+  expect dealt.suspects.count(suspect => could_be_guilty(suspect, dealt.scraps)) >= 3
+
+  proved = dealt.scraps.flat_map(piece => proved_by_rule(piece.read_from(0)))
+  evidence = clues.all_clues.filter(clue => proved.has(clue.statement()))
+  for seat, suspect in dealt.suspects {
+    expect suspect.fits_all(evidence) == (seat == dealt.culprit)
+  }
+
+  for a in evidence {
+    for b in evidence {
+      expect dealt.suspects.count(suspect => suspect.fits_all([a, b])) > 1
+    }
+  }
+}
+
+test "an ordinary case gives nothing away about the cold one with its number" {
+  numbers = List.filled_by(40, number => number)
+  expect numbers.count(number => deal(number).culprit == deal(number, :cold).culprit) < 15
+}
+
+test "cold numbers deal what they first did" {
+  numbers = List.filled_by(30, number => number) + [1929, 999_999, 0xffff_ffff]
+  expect crc.crc32(0, numbers.map(number => described(deal(number, :cold))).join("\n"))
+    == 2_984_364_126
 }
