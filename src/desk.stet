@@ -10,6 +10,7 @@ import ./tape_view { Cell }
 pub const columns = 80
 pub const rows = 24
 
+const title_column = 28
 const close_up_row = 2
 const status_row = 7
 const scraps_row = 9
@@ -23,10 +24,7 @@ const heading = Style { bold: true, underline: true }
 const prompt = Style { color: :cyan, bold: true }
 
 pub fn draw(edit frame: Frame, game: Game) {
-  frame.put(1, 0, "TORN TICKER TAPE MYSTERY", Style { bold: true })
-  frame.put(28, 0, "Case {game.dealt.number}", faint)
-  tally = "{game.letters_read.with_noun("letter", "letters")} read   Reward ${game.reward()}"
-  frame.put(columns - 1 - tally.size, 0, tally, Style {})
+  draw_header(edit frame, game)
   frame.put(1, 1, game.dealt.crime, Style { italic: true })
 
   draw_close_up(edit frame, game)
@@ -34,6 +32,20 @@ pub fn draw(edit frame: Frame, game: Game) {
   draw_scraps(edit frame, game)
   draw_suspects(edit frame, game)
   draw_notebook(edit frame, game)
+}
+
+// The game's name gives way if a long title and a long tally need its room.
+fn draw_header(edit frame: Frame, game: Game) {
+  tally = "{game.letters_read.with_noun("letter", "letters")} read   Reward ${game.reward()}"
+  tally_column = columns - 1 - tally.size
+  title = game.dealt.title()
+  has_room = title_column + title.size < tally_column
+  if has_room {
+    frame.put(1, 0, "TORN TICKER TAPE MYSTERY", Style { bold: true })
+  }
+
+  frame.put(if has_room { title_column } else { 1 }, 0, title, faint)
+  frame.put(tally_column, 0, tally, Style {})
 }
 
 // This goes just above the line-up, while the player is asked who did it.

@@ -3,7 +3,7 @@ part proofs/game
 
 import ./clues { Clue }
 import ./code { Symbol }
-import ./mystery { Mystery, Seat, scrap_count, suspect_count }
+import ./mystery { Mystery, Seat, Series, scrap_count, suspect_count }
 import ./piecing
 import ./scrap { Reader, Reading, Scrap }
 
@@ -48,7 +48,9 @@ pub type Game {
     }
   }
 
-pub fn Game.new(number: CaseNumber) -> Game { Game { dealt: mystery.deal(number) } }
+pub fn Game.new(number: CaseNumber, series: Series = :ordinary) -> Game {
+  Game { dealt: mystery.deal(number, series) }
+}
 
 pub fn Game.piece(self) -> read Scrap { @dealt.scraps[@selected] }
 

@@ -12,7 +12,7 @@ import ./bits
 import ./clues
 import ./code
 import ./game { CaseNumber }
-import ./mystery
+import ./mystery { Series }
 import ./view { App }
 
 // Torn Ticker Tape Mystery, a detective game in Fibonacci codes.
@@ -27,6 +27,7 @@ type Command =
 
 data Play {
   case: CaseNumber?,  // deal this case, and not a random one
+  cold: Bool,         // deal a cold case, which whole clues can't solve
 }
 
 data Read {
@@ -45,8 +46,12 @@ Read is cli.Cli { from as "--from BIT" }
 // How long the game has to put the terminal back after a signal such as SIGTERM.
 const time_to_stop = 5s
 
+fn series_of(is_cold: Bool) -> Series {
+  if is_cold { :cold } else { :ordinary }
+}
+
 fn play(options: Play) -> u8 {
-  var app = App.new(options.case else u32(1 + Random.below(999_999)))
+  var app = App.new(options.case else u32(1 + Random.below(999_999)), series_of(options.cold))
   (ending, received) = terminal.full_screen(time_to_stop, screen => with ScreenIo = screen.io() {
     ui.run(edit app, (edit draft, edit provider) => with ui.View = edit provider {
       view.show(edit draft)
@@ -134,7 +139,7 @@ fn check(options: Check) -> u8 {
 
 fn main() -> u8 {
   options = cli.read<Options>("ticker") catch e { return cli.report(e) }
-  match options.command else :play(Play { case: none }) {
+  match options.command else :play(Play { case: none, cold: false }) {
     :play(chosen) => play(chosen)
     :clues(piece) => list_clues(piece else "")
     :punch(text) => punch(text)

@@ -82,9 +82,10 @@ test "clues takes a piece's small letters as capitals, and its spaces as they st
 test "--case takes just the numbers that a game can have" with scenarios {
   with_tool(() => {
     message = "ticker: --case must be from 0 to 4294967295 (see --help)\n"
-    expect run_command("play --case {each(-1, 4_294_967_296)}")
+    play = each("play", "play --cold")
+    expect run_command("{play} --case {each(-1, 4_294_967_296)}")
       == CommandResult { exit_code: 2, stderr: message }
-    expect run_command("play --case {each(0, 4_294_967_295)}").stderr.contains("the terminal")
+    expect run_command("{play} --case {each(0, 4_294_967_295)}").stderr.contains("the terminal")
   })
 }
 

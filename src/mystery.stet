@@ -13,9 +13,9 @@ pub const scrap_count = 4
 pub type Seat = Int where 0 <= it < suspect_count
 
 // Each series has its own numbers. Whole clues solve an ordinary case, and never a cold one.
-pub table Series | first_seed: Int {
-  ordinary       | 0
-  cold           | 1 << 32
+pub table Series | title: Str  | first_seed: Int {
+  ordinary       | "Case"      | 0
+  cold           | "Cold case" | 1 << 32
 }
 
 type LineUp = List<Suspect> where it.size == suspect_count
@@ -60,6 +60,8 @@ pub type Mystery {
   claim if @series is :ordinary {
     every seat in 0..suspect_count { is_cleared(@suspects[seat], @scraps) == (seat != @culprit) }
   }
+
+pub fn Mystery.title(self) -> Text { "{@series.title} {@number}" }
 
 pub spec fn survives(clue: Clue, scraps: [Scrap]) -> Bool {
   any piece in scraps { piece.is_legible(clue.statement()) }

@@ -81,8 +81,9 @@ pub fn draw_verdict(edit frame: Frame, game: Game, accused: Seat) {
   dealt = game.dealt
   culprit = dealt.suspects[dealt.culprit]
   suspect = dealt.suspects[accused]
+  title = dealt.title().upper_ascii()
   if game.is_won() {
-    frame.put(1, 0, "CASE {dealt.number} CLOSED", Style { color: :green, bold: true })
+    frame.put(1, 0, "{title} CLOSED", Style { color: :green, bold: true })
     frame.put(1, 2, "{culprit.name} goes quietly. \"I tore that tape up myself!\"", Style {})
     fitting = game.fitting_count()
     if fitting > 1 {
@@ -91,7 +92,7 @@ pub fn draw_verdict(edit frame: Frame, game: Game, accused: Seat) {
     }
   } else {
     alibi = dealt.alibi(accused) else panic("only the culprit has no alibi")
-    frame.put(1, 0, "CASE {dealt.number} BUNGLED", Style { color: :red, bold: true })
+    frame.put(1, 0, "{title} BUNGLED", Style { color: :red, bold: true })
     frame.put(1, 2, "{suspect.name} walks free, because the thief {alibi.statement()}", Style {})
     frame.put(1, 3, "It was {culprit.name}, who is halfway to Havana.", Style {})
   }

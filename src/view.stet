@@ -4,7 +4,7 @@ import extra/tui { Frame, Key, Style }
 import ./clues
 import ./desk
 import ./game { CaseNumber, Game, Ruling }
-import ./mystery { Seat, scrap_count }
+import ./mystery { Seat, Series, scrap_count }
 import ./pages
 
 // How long the running reader takes over a symbol.
@@ -30,7 +30,9 @@ pub type App {
   // The verdict shows just when somebody has been accused, and it's about them.
   claim if @mode is :verdict(seat) { @game.accused == some(seat) } else { @game.accused is none }
 
-pub fn App.new(case_number: CaseNumber) -> App { App { game: Game.new(case_number) } }
+pub fn App.new(case_number: CaseNumber, series: Series = :ordinary) -> App {
+  App { game: Game.new(case_number, series) }
+}
 
 // This runs again after every key or timer, so it changes the state only inside a handler.
 pub fn show(edit app: App) {
@@ -135,9 +137,10 @@ fn App.press(edit self, key: Key) -> Bool {
     @game.is_won() == (old @mode is :accusing and seat_for(key) == some(old @game.dealt.culprit))
   }
 
-  // After a verdict, n deals the next number, and 0 follows the last.
+  // After a verdict, n deals the next number of the series, and 0 follows the last.
   claim if old @mode is :verdict(_) and key is :char('n') {
     @game.dealt.number == (old @game.dealt.number + 1) % 4_294_967_296
+      and @game.dealt.series == old @game.dealt.series
   }
 
   match @mode {
@@ -151,7 +154,8 @@ fn App.press(edit self, key: Key) -> Bool {
       @mode = :paused
     }
     :verdict(_) => if key is :char('n') {
-      self = App { game: Game.new(CaseNumber.wrap(@game.dealt.number + 1)), mode: :paused }
+      next = CaseNumber.wrap(@game.dealt.number + 1)
+      self = App { game: Game.new(next, @game.dealt.series), mode: :paused }
     }
   }
 

@@ -6,8 +6,9 @@ import ./scrap { Reading }
 // A Session runs the view with no terminal.
 type Player { app: App, session: ui.Session }
 
-fn Player.new(number: CaseNumber = 1929) -> Player {
-  Player { app: App { game: Game.new(number), mode: :paused }, session: ui.Session.new((80, 24)) }
+fn Player.new(number: CaseNumber = 1929, series: Series = :ordinary) -> Player {
+  app = App { game: Game.new(number, series), mode: :paused }
+  Player { app, session: ui.Session.new((80, 24)) }
 }
 
 fn Player.frame(edit self) -> Frame {
@@ -567,10 +568,8 @@ test "a clue whose full stop is torn can be written in, once, and counts toward 
   expect player.app.game.accused is none and not player.app.game.is_crossed_off.has(true)
 
   screen = player.press("\x1b")
-  notebook = notebook_on(screen)
-  expect screen.contains("Reward $826") and notebook == ["HAD NO CAKE.", "KEPT A HEN.*"]
-  left = line_up_on(screen).filter(listed => not notebook.any(clue => listed.is_cleared_by(clue)))
-  expect left.map(listed => listed.key) == ["4", "5", "8"]
+  expect screen.contains("Reward $826") and notebook_on(screen) == ["HAD NO CAKE.", "KEPT A HEN.*"]
+  expect suspects_left_on(screen).map(listed => listed.key) == ["4", "5", "8"]
 
   verdict = player.press("a5")
   expect verdict.contains("earned $275.") and verdict.count("*") == 1
@@ -665,4 +664,61 @@ test "Esc closes the line for nothing, even if another key follows at once" {
   expect player.press("\x1b{each("", "3", "q", " ", "\r", "[", "]", "\x1b[D", "[3", "[[")}")
     == before
   expect prompt_on(player.press("w")) == "Clue: the thief"
+}
+
+fn suspects_left_on(desk_screen: Str) -> List<Listed> {
+  notebook = notebook_on(desk_screen)
+  line_up_on(desk_screen).filter(listed => not notebook.any(clue => listed.is_cleared_by(clue)))
+}
+
+// Reads everything, and writes each clue that's proved. Returns the desk.
+fn Player.solve_cold_case(edit self) -> Text {
+  @read_everything()
+  expect suspects_left_on(@screen()).size >= 3
+  for clue in @provable() { _ = @write(clue) }
+
+  @screen()
+}
+
+test "the last cold case is solved by piecing, pays in full, and is followed by cold case 0" {
+  var player = Player.new(4_294_967_295, :cold), first = Player.new(0, :cold)
+  screen = player.solve_cold_case()
+  left = suspects_left_on(screen)
+  reward = 1000 - 3 * player.app.game.letters_read
+  expect left.size == 1 and screen.contains("Reward ${reward}")
+  expect screen.starts_with(" TORN TICKER TAPE MYSTERY   Cold case 4294967295 ")
+
+  verdict = player.press("a{left[0].key}")
+  expect verdict.contains("COLD CASE 4294967295 CLOSED") and verdict.contains("earned ${reward}.")
+  expect player.press("n") == first.screen() and first.screen().contains("Cold case 0 ")
+  expect player.app.game.dealt == mystery.deal(0, :cold)
+}
+
+test "in a cold case, one suspect is left, and each other has an alibi that I could prove" (
+  number: u32,
+) {
+  var solver = Player.new(number, :cold)
+  desk_screen = solver.solve_cold_case()
+  notebook = notebook_on(desk_screen)
+  expect suspects_left_on(desk_screen).size == 1
+  for listed in line_up_on(desk_screen) {
+    var player = Player { app: solver.app, session: ui.Session.new((80, 24)) }
+    verdict = player.press("a{listed.key}")
+    lines = verdict.lines().map(line => copy line.trim())
+    expect evidence_on(verdict).sorted() == notebook.sorted()
+
+    alibis = notebook.filter(clue => listed.is_cleared_by(clue))
+    expect lines[0] == "COLD CASE {number} {if alibis.is_empty() { "CLOSED" } else { "BUNGLED" }}"
+    expect alibis.is_empty() or alibis.any(alibi => {
+      lines[2] == "{listed.name} walks free, because the thief {alibi.trim_suffix("*")}"
+    })
+  }
+}
+
+test "a long tally doesn't run into a long title" {
+  var player = Player.new(4_294_967_295, :cold)
+  while player.app.game.letters_read < 1000 { player.read_everything() }
+
+  expect player.screen().lines()[0].words().list().join(" ")
+    == "Cold case 4294967295 {player.app.game.letters_read.with_commas()} letters read Reward $100"
 }

@@ -4,7 +4,7 @@ part of game
 // Whatever I've done so far, if I read each scrap from its first bit to its end, then my notebook
 // fits the culprit and nobody else.
 pub fn reading_everything_solves_it(take game: Game) -> Bool {
-  proved require game.accused is none
+  proved require game.accused is none, game.dealt.series is :ordinary
 
   claim terminates
   claim result
