@@ -2,12 +2,12 @@
 import ./bits { Bits }
 import ./clues { Suspect }
 import ./code { Symbol }
-import ./mystery { Mystery, Seat }
+import ./mystery { Mystery, Seat, Series }
 import ./scrap { Reader, Scrap }
 
 pub data Tally { scraps: Size = 0, drops: Size = 0, symbols: Size = 0 }
 
-pub type Fault = misreads_clean_tape | out_of_step(Size) | unsolvable
+pub type Fault = misreads_clean_tape | out_of_step(Size) | unsolvable | too_easy
 
 Fault is Shown {
   fn text(self) -> LogLine {
@@ -15,6 +15,7 @@ Fault is Shown {
       :misreads_clean_tape => "clean tape didn't read as it was written"
       :out_of_step(drop) => "a reader dropped on bit {drop} wasn't in step when it should be"
       :unsolvable => "the surviving clues don't single out the culprit"
+      :too_easy => "the whole clues leave fewer than three suspects, or two clues are enough"
     }
   }
 }
@@ -99,21 +100,38 @@ pub fn Tally.check_scrap(edit self, piece: Scrap) {
   @scraps += 1
 }
 
-fn check_solution(suspects: [Suspect], culprit: Seat, scraps: [Scrap]) {
-  evidence = mystery.surviving_clues(scraps)
+fn check_solution(suspects: [Suspect], culprit: Seat, scraps: [Scrap], series: Series) {
+  evidence = mystery.evidence_for(series, scraps)
   if suspects.filter(suspect => suspect.fits_all(evidence)) != [suspects[culprit]] {
     fail Fault.unsolvable
+  }
+}
+
+fn check_coldness(suspects: [Suspect], scraps: [Scrap]) {
+  whole = mystery.surviving_clues(scraps)
+  if suspects.count(suspect => suspect.fits_all(whole)) < 3 { fail Fault.too_easy }
+
+  provable = mystery.provable_clues(scraps)
+  for a in provable {
+    for b in provable {
+      if suspects.count(suspect => suspect.fits_all([a, b])) < 2 { fail Fault.too_easy }
+    }
   }
 }
 
 pub fn Tally.check_case(edit self, dealt: Mystery) {
   // No dealt case has a fault, so a test can't show that a check was left out.
   claim if succeeds {
-    check_solution(dealt.suspects, dealt.culprit, dealt.scraps) returned _
+    check_solution(dealt.suspects, dealt.culprit, dealt.scraps, dealt.series) returned _
       and every piece in dealt.scraps { Tally.check_drops(_, piece, _) returned _ }
+  }
+
+  claim if succeeds and dealt.series is :cold {
+    check_coldness(dealt.suspects, dealt.scraps) returned _
   }
 
   for piece in dealt.scraps { @check_scrap(piece) }
 
-  check_solution(dealt.suspects, dealt.culprit, dealt.scraps)
+  check_solution(dealt.suspects, dealt.culprit, dealt.scraps, dealt.series)
+  if dealt.series is :cold { check_coldness(dealt.suspects, dealt.scraps) }
 }

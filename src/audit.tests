@@ -41,8 +41,8 @@ test "the audit notices a wrong letter, a missing one and one too many" {
   }
 }
 
-test "a case is checked from every bit of every scrap, to the end" (number: u16) {
-  dealt = mystery.deal(number)
+test "a case is checked from every bit of every scrap, to the end" (number: u16, series: Series) {
+  dealt = mystery.deal(number, series)
   var tally = Tally {}, expected = Tally { scraps: 4 }
   tally.check_case(dealt)
   for piece in dealt.scraps {
@@ -56,8 +56,21 @@ test "a case is checked from every bit of every scrap, to the end" (number: u16)
 }
 
 test "the audit notices clues that point at somebody else, or at several people" {
-  dealt = mystery.deal(7)
-  expect check_solution(dealt.suspects, dealt.culprit, dealt.scraps) succeeds
-  expect check_solution(dealt.suspects, (dealt.culprit + 1) % 8, dealt.scraps) fails :unsolvable
-  expect check_solution(dealt.suspects, dealt.culprit, dealt.scraps[..1]) fails :unsolvable
+  series = each(Series.all)
+  dealt = mystery.deal(7, series)
+  (suspects, culprit, scraps) = (dealt.suspects, dealt.culprit, dealt.scraps)
+  expect check_solution(suspects, culprit, scraps, series) succeeds
+  expect check_solution(suspects, (culprit + 1) % 8, scraps, series) fails :unsolvable
+  expect check_solution(suspects, culprit, scraps[..1], series) fails :unsolvable
+}
+
+test "the audit notices a cold case that whole clues narrow too far, or that two clues solve" {
+  (cold, ordinary) = (mystery.deal(7, :cold), mystery.deal(7))
+  expect check_coldness(cold.suspects, cold.scraps) succeeds
+  expect check_coldness(ordinary.suspects, ordinary.scraps) fails :too_easy
+
+  suspects = List.filled_by(3, pet => Suspect { name: "Ada", choices: [0, 0, pet, 0] })
+  expect check_coldness(suspects, [Scrap.new("THIEF KEPT NO HEN")]) succeeds
+  expect check_coldness(suspects, [Scrap.new("THIEF KEPT NO HEN.")]) fails :too_easy
+  expect check_coldness(suspects, [Scrap.new("THIEF KEPT NO HEN KEPT NO CAT")]) fails :too_easy
 }

@@ -37,6 +37,7 @@ data Read {
 
 data Check {
   scraps: Size = 10_000,  // check at least this many scraps
+  cold: Bool,             // check the cold cases
 }
 
 Options is cli.Cli { command as "COMMAND" }
@@ -124,7 +125,7 @@ fn check(options: Check) -> u8 {
   var tally = audit.Tally {}
   case_count = options.scraps.ceil_div(mystery.scrap_count)
   for number in 1..=case_count {
-    tally.check_case(mystery.deal(number)) catch fault {
+    tally.check_case(mystery.deal(number, series_of(options.cold))) catch fault {
       return io.report(1, "ticker: case {number}: {fault}")
     }
   }

@@ -102,6 +102,19 @@ test "check deals whole cases" with scenarios {
   })
 }
 
+test "check --cold prints the same five lines for the cold series" with scenarios {
+  with_tool(() => {
+    report = """
+      Cases dealt and solved: 2
+      Scraps checked:         8
+      Bits dropped on:        2,718
+      Symbols read:           78,107
+      After every undamaged 011, the reader stayed in step until the next damage.
+      """
+    expect run_command("check --cold --scraps 5") == CommandResult { stdout: "{report}\n" }
+  })
+}
+
 test "the game says so if there's no terminal" with scenarios {
   with_tool(() => {
     played = run_command(each("", "play --case 7"))
