@@ -33,6 +33,7 @@ None.
 - A scrap's line that has grown too long for the window shows the part around the reader, or its start if the reader is on another scrap. `…` marks an end that's cut.
 - Reading is never refused. Reading a letter again costs again, and the reward never falls below $100.
 - When the game asks who did it, any key but a suspect's number takes the question back and does nothing else. A key that arrives together with Esc is lost.
+- The briefing has two pages, and any key but `q` turns the page.
 - A lucky guess wins, but pays less. The right name earns the desk's reward divided by the number of suspects who fit every clue in the notebook, rounded down, and never less than $100. An empty notebook fits all eight, and crossing suspects off makes no difference. The rank goes by what was earned.
 - While the window is under 80 by 24 the game waits: a running reader stops until it's enlarged, and no key counts but those that quit.
 - A code of more than nine bits is no letter, and reads as `#`. Bits at the end that don't finish a code read as nothing.

@@ -17,9 +17,13 @@ const story = """
   a smudge or a tear. Here it was dropped inside the first letter:
   """
 
-pub fn draw_briefing(edit frame: Frame, dealt: Mystery) {
+fn draw_masthead(edit frame: Frame) {
   frame.put(1, 0, "TORN TICKER TAPE MYSTERY", strong)
   frame.put(28, 0, "New York, October 1929", faint)
+}
+
+pub fn draw_briefing(edit frame: Frame, dealt: Mystery) {
+  draw_masthead(edit frame)
   frame.put(1, 2, dealt.crime, Style { italic: true })
   for row, line in story.lines() { frame.put(1, 3 + row, line, Style {}) }
 
@@ -75,6 +79,34 @@ fn draw_legend(edit frame: Frame, top: Int) {
     frame.put(1, top + row, sample, style)
     frame.put(8, top + row, meaning, Style {})
   }
+}
+
+pub fn draw_second_page(edit frame: Frame) {
+  draw_masthead(edit frame)
+  frame.put(1, 2, "Piecing a clue together", strong)
+  piecing = """
+    Only whole clues go in your notebook by themselves. If you can tell what a
+    damaged one said, press w at the desk, type it and press Enter.
+
+    A clue is one of 24 sentences, such as KEPT A HEN or DRANK NO RUM, and the
+    command `ticker clues` lists them. It's proved when an unbroken run of
+    certain letters that you've read holds a piece of it that no other has.
+    So "O H" proves KEPT NO HEN, but " HEN." proves nothing. The run may take
+    several drops. Doubtful and unread letters never count.
+
+    A proved clue goes in free, marked *, and counts toward your pay.
+    Any other is refused, true or not, and takes ${game.refusal_cost} off the reward.
+    A clue that you have already, or text that's no clue, costs nothing.
+    """
+  for row, line in piecing.lines() { frame.put(1, 3 + row, line, Style {}) }
+
+  frame.put(1, 16, "Cold cases", strong)
+  cold = """
+    `ticker play --cold` deals from a second series, with its own numbers. There
+    the whole clues leave at least three suspects, and you have to piece others
+    together to find the culprit. Pay and ranks are the same.
+    """
+  for row, line in cold.lines() { frame.put(1, 17 + row, line, Style {}) }
 }
 
 pub fn draw_verdict(edit frame: Frame, game: Game, accused: Seat) {

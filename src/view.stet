@@ -19,7 +19,7 @@ const longest_line = 30
 // What the player has typed of a clue, and whether they've just been told that it isn't one.
 data Line { typed: Text = "", is_no_clue: Bool = false }
 
-type Mode = briefing | paused | running | writing(Line) | accusing | verdict(Seat)
+type Mode = briefing | second_page | paused | running | writing(Line) | accusing | verdict(Seat)
 
 pub type App {
   game: Game,
@@ -58,6 +58,7 @@ fn show_game(edit app: App, width: Size) {
 fn draw(edit frame: Frame, app: App) {
   match app.mode {
     :briefing => pages.draw_briefing(edit frame, app.game.dealt)
+    :second_page => pages.draw_second_page(edit frame)
     :paused | :running => {
       desk.draw(edit frame, app.game)
       desk.draw_closed_line(edit frame, app.ruling)
@@ -78,7 +79,8 @@ fn draw(edit frame: Frame, app: App) {
 
 fn help(mode: Mode) -> Str {
   match mode {
-    :briefing => "Enter go to the desk  q quit"
+    :briefing => "Enter next page  q quit"
+    :second_page => "Enter go to the desk  q quit"
     :paused => "←→[]↑↓ move  Space read  Enter step  1-8 cross off  a accuse  ? help  q quit"
     :running => "←→[]↑↓ move  Space stop  Enter step  1-8 cross off  a accuse  ? help  q quit"
     :writing(line) if line.is_no_clue => "That's no clue. Correct it, or press Esc."
@@ -144,7 +146,8 @@ fn App.press(edit self, key: Key) -> Bool {
   }
 
   match @mode {
-    :briefing => @mode = :paused
+    :briefing => @mode = :second_page
+    :second_page => @mode = :paused
     :paused | :running => return @press_at_desk(key)
     :writing(line) => @press_on_line(line, key)
     :accusing => if seat_for(key) is some(seat) {

@@ -121,6 +121,7 @@ test "a window that's too small takes no accusation, but q still quits" {
 test "a game opens on the briefing, and ? brings it back" {
   var player = Player { app: App.new(1929), session: ui.Session.new((80, 24)) }
   expect player.screen().contains("October 1929") and player.screen().contains("╰─r──╯╰A─╯╰T─╯")
+  expect player.press("\r").contains("Cold cases")
   expect player.press("\r").contains("0 letters read")
   expect player.press("?").contains("October 1929")
 }
@@ -170,7 +171,7 @@ test "after many short drops, the end of a scrap is still on its line and can be
 
 test "q quits from every screen" {
   var player = Player.new()
-  _ = player.press(each("", " ", "?", "a", "a1") + "q")
+  _ = player.press(each("", " ", "?", "?\r", "a", "a1") + "q")
   expect player.session.has_quit()
 }
 
@@ -206,7 +207,7 @@ test "no keys or clicks break the screen" (inputs: List<Input>) {
 
 test "nothing changes the game while the window is too small to show it" (inputs: List<Input>) {
   var player = Player.new()
-  before = player.press(each("", " ", "?", "a", "a1", "wkept"))
+  before = player.press(each("", " ", "?", "?\r", "a", "a1", "wkept"))
   player.resize(each((79, 24), (80, 23)))
   for input in inputs.first_items(25) { expect player.give(input).contains("at least 80 by 24") }
 
@@ -217,7 +218,7 @@ test "nothing changes the game while the window is too small to show it" (inputs
 test "the whole crime fits on the briefing and on the desk" (number: u16) {
   var player = Player { app: App.new(number), session: ui.Session.new((80, 24)) }
   crime = player.app.game.dealt.crime
-  expect player.screen().contains(crime) and player.press("\r").contains(crime)
+  expect player.screen().contains(crime) and player.press("\r\r").contains(crime)
 }
 
 // This skips the keys, since drawing the desk after each letter is slow.
@@ -544,6 +545,32 @@ test "the whole briefing" {
     " The right name earns the reward divided by the number of suspects who fit",
     " every clue in your notebook, and never less than $100.",
     " ← → move the reader a bit, [ ] further, and ↑ ↓ to another scrap. Or click.",
+    " Enter next page  q quit",
+  ]
+  expect lines_of(player.press("\r")) == [
+    " TORN TICKER TAPE MYSTERY   New York, October 1929",
+    "",
+    " Piecing a clue together",
+    " Only whole clues go in your notebook by themselves. If you can tell what a",
+    " damaged one said, press w at the desk, type it and press Enter.",
+    "",
+    " A clue is one of 24 sentences, such as KEPT A HEN or DRANK NO RUM, and the",
+    " command `ticker clues` lists them. It's proved when an unbroken run of",
+    " certain letters that you've read holds a piece of it that no other has.",
+    ` So "O H" proves KEPT NO HEN, but " HEN." proves nothing. The run may take`,
+    " several drops. Doubtful and unread letters never count.",
+    "",
+    " A proved clue goes in free, marked *, and counts toward your pay.",
+    " Any other is refused, true or not, and takes $30 off the reward.",
+    " A clue that you have already, or text that's no clue, costs nothing.",
+    "",
+    " Cold cases",
+    " `ticker play --cold` deals from a second series, with its own numbers. There",
+    " the whole clues leave at least three suspects, and you have to piece others",
+    " together to find the culprit. Pay and ranks are the same.",
+    "",
+    "",
+    "",
     " Enter go to the desk  q quit",
   ]
 }

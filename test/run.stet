@@ -1,5 +1,5 @@
-// Plays a random case and a numbered one in the built program, PROGRAM, on a terminal of its own.
-// The second is played without color.
+// Plays a random case, a numbered one and a cold one in the built program, PROGRAM, on a terminal
+// of its own. The second is played without color.
 import exec
 import net
 import tasks
@@ -29,7 +29,12 @@ fn play(program: exec.Command, verdict: Str, take settings: List<exec.EnvVar> = 
   var screen = tui.Pane.new(80, 24, 0)
   wait_for(terminal, edit screen, "October 1929")
   terminal.add("\r".bytes)
+  wait_for(terminal, edit screen, "Cold cases")
+  terminal.add("\r".bytes)
   wait_for(terminal, edit screen, "0 letters read")
+  terminal.add("wq\x7fkept a hen\r".bytes)
+  wait_for(terminal, edit screen, "doesn't prove that.")
+  wait_for(terminal, edit screen, "Reward $970")
   terminal.add(" ".bytes)
   wait_for(terminal, edit screen, "In step.")
 
@@ -51,4 +56,5 @@ fn main() {
   program = Env.get("PROGRAM") else panic("PROGRAM isn't set")
   play("{program}", "CASE ")
   play("{program} play --case 7", "CASE 7 CLOSED", [exec.EnvVar { name: "NO_COLOR", value: "1" }])
+  play("{program} play --cold --case 0", "COLD CASE 0 ")
 }
