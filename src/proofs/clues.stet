@@ -22,6 +22,10 @@ proof fn statement_is_listed(clue: Clue) {
   claim statements[index].bytes.last() == some('.')
 }
 
+pub proof fn every_clue_is_listed() {
+  claim every clue: Clue { all_clues.has(clue) } by { statement_is_listed(clue) }
+}
+
 proof fn no_statement_ends_another(a: Int, b: Int) {
   require 0 <= a < statements.size, 0 <= b < statements.size
   claim statements[a].bytes.ends_with(statements[b].bytes) == (a == b)
