@@ -57,8 +57,17 @@ pub type Mystery {
   pub readonly scraps: Scraps,
 }
   // Rule 4, in terms of what was written and what was damaged, and not of any reader.
-  claim if @series is :ordinary {
-    every seat in 0..suspect_count { is_cleared(@suspects[seat], @scraps) == (seat != @culprit) }
+  claim every seat in 0..suspect_count {
+    is_cleared(@suspects[seat], @series, @scraps) == (seat != @culprit)
+  }
+  claim if @series is :cold {
+    @suspects.count(suspect => fits_whole_clues(suspect, @scraps)) >= 3
+  }
+  // Rule 11: the letters that survive can't prove a clue that's false, or that nobody wrote.
+  claim every clue: Clue {
+    if is_provable(clue, @scraps) {
+      was_written(clue, @scraps) and @suspects[@culprit].fits(clue)
+    }
   }
 
 pub fn Mystery.title(self) -> Text { "{@series.title} {@number}" }
@@ -67,8 +76,36 @@ pub spec fn survives(clue: Clue, scraps: [Scrap]) -> Bool {
   any piece in scraps { piece.is_legible(clue.statement()) }
 }
 
-spec fn is_cleared(suspect: Suspect, scraps: [Scrap]) -> Bool {
-  any clue: Clue { survives(clue, scraps) and not suspect.fits(clue) }
+pub spec fn is_provable(clue: Clue, scraps: [Scrap]) -> Bool {
+  opaque
+  any piece in scraps { piecing.is_provable_on(piece, clue) }
+}
+
+pub spec fn was_written(clue: Clue, scraps: [Scrap]) -> Bool {
+  opaque
+  any piece in scraps { piece.written.contains(clue.statement()) }
+}
+
+spec fn is_evidence(clue: Clue, series: Series, scraps: [Scrap]) -> Bool {
+  if series is :cold { is_provable(clue, scraps) } else { survives(clue, scraps) }
+}
+
+spec fn is_cleared(suspect: Suspect, series: Series, scraps: [Scrap]) -> Bool {
+  any clue: Clue { is_evidence(clue, series, scraps) and not suspect.fits(clue) }
+}
+
+pub spec fn fits_whole_clues(suspect: Suspect, scraps: [Scrap]) -> Bool {
+  every clue: Clue { not survives(clue, scraps) or suspect.fits(clue) }
+}
+
+pub proof fn whole_clues_are_provable(scraps: [Scrap]) {
+  claim every clue: Clue { not survives(clue, scraps) or is_provable(clue, scraps) }
+
+  prove every piece in scraps, clue: Clue {
+    if piece.is_legible(clue.statement()) { piecing.is_provable_on(piece, clue) }
+  } by {
+    piecing.whole_clue_is_provable(piece, clue)
+  }
 }
 
 // The clues that a player finds by reading every scrap from its first bit.
@@ -94,19 +131,36 @@ fn clues_on(piece: Scrap) -> List<Clue> {
 
 // The clues that a player can prove after reading every scrap. The whole ones are among them.
 pub fn provable_clues(scraps: [Scrap]) -> List<Clue> {
-  readings = scraps.map(piece => piece.read_from(0))
-  clues.all_clues.filter(clue => readings.any(of_scrap => piecing.proves(of_scrap, clue)))
+  claim every clue: Clue { result.has(clue) == is_provable(clue, scraps) }
+
+  scraps.flat_map(piece => provable_on(piece))
+}
+
+fn provable_on(piece: Scrap) -> List<Clue> {
+  claim every clue: Clue { result.has(clue) == piecing.is_provable_on(piece, clue) }
+
+  readings = piece.read_from(0)
+  prove every clue: Clue {
+    piecing.is_proved_by(readings, clue) == piecing.is_provable_on(piece, clue)
+  } by {
+    piecing.proved_clue_is_provable(piece, readings, clue)
+  }
+
+  proof clues.every_clue_is_listed()
+  clues.all_clues.filter(clue => piecing.proves(readings, clue))
 }
 
 // A clue that the suspect doesn't fit, and a whole one if possible. Only the culprit has none.
 pub fn Mystery.alibi(self, seat: Seat) -> Clue? {
   claim (result is none) == (seat == @culprit)
   claim if result is some(clue) {
-    not @suspects[seat].fits(clue) and (@series is :cold or survives(clue, @scraps))
+    is_evidence(clue, @series, @scraps) and not @suspects[seat].fits(clue)
   }
 
-  evidence = surviving_clues(@scraps) + provable_clues(@scraps)
-  evidence.first_where(clue => not @suspects[seat].fits(clue))
+  proof whole_clues_are_provable(@scraps)
+  suspect = @suspects[seat]
+  surviving_clues(@scraps).first_where(clue => not suspect.fits(clue))
+    else evidence_for(@series, @scraps).first_where(clue => not suspect.fits(clue))
 }
 
 // The same number always deals the same case. The damage falls at random, so most drafts can't be
@@ -119,7 +173,7 @@ pub fn deal(number: Size, series: Series = :ordinary) -> Mystery {
 
   // No two clues are enough.
   claim every a: Clue, b: Clue {
-    if survives(a, result.scraps) and survives(b, result.scraps) {
+    if is_evidence(a, series, result.scraps) and is_evidence(b, series, result.scraps) {
       any seat in 0..suspect_count {
         seat != result.culprit and result.suspects[seat].fits(a) and result.suspects[seat].fits(b)
       }
@@ -140,6 +194,10 @@ pub fn deal(number: Size, series: Series = :ordinary) -> Mystery {
     if singles_out(evidence, suspects, culprit)
         and not is_too_easy(evidence, suspects, culprit)
         and is_honest(scraps, suspects[culprit]) {
+      prove every seat in 0..suspect_count {
+        is_cleared(suspects[seat], series, scraps) == not suspects[seat].fits_all(evidence)
+      }
+
       return Mystery { series, number, crime, suspects, culprit, scraps }
     }
   }
@@ -147,6 +205,8 @@ pub fn deal(number: Size, series: Series = :ordinary) -> Mystery {
 
 // The clues that have to solve a case of this series.
 pub fn evidence_for(series: Series, scraps: [Scrap]) -> List<Clue> {
+  claim every clue: Clue { result.has(clue) == is_evidence(clue, series, scraps) }
+
   match series {
     :ordinary => surviving_clues(scraps)
     :cold => provable_clues(scraps)
@@ -154,12 +214,18 @@ pub fn evidence_for(series: Series, scraps: [Scrap]) -> List<Clue> {
 }
 
 fn needs_piecing(scraps: [Scrap], suspects: LineUp) -> Bool {
+  claim result == (suspects.count(suspect => fits_whole_clues(suspect, scraps)) >= 3)
+
   whole = surviving_clues(scraps)
   suspects.count(suspect => suspect.fits_all(whole)) >= 3
 }
 
 // No draft fails this today. One would if the text around the clues could prove another.
 fn is_honest(scraps: [Scrap], culprit: Suspect) -> Bool {
+  claim result == every clue: Clue {
+    not is_provable(clue, scraps) or was_written(clue, scraps) and culprit.fits(clue)
+  }
+
   provable_clues(scraps).all(clue => {
     culprit.fits(clue) and scraps.any(piece => piece.written.contains(clue.statement()))
   })
