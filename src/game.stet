@@ -41,6 +41,7 @@ pub type Game {
     @dealt.scraps[index].is_truthful(reading)
   }
   claim every index in 0..scrap_count { scrap.is_in_order(@notes[index]) }
+  claim every clue in @written_in { mystery.is_provable(clue, @dealt.scraps) }
   // No sure letter that the reader has passed is missing from the notes.
   claim every symbol: Symbol {
     if @dealt.scraps[@selected].owes(@reader.dropped_on, symbol) and symbol.start < @reader.at {
@@ -112,8 +113,16 @@ fn note(edit notes: List<Reading>, reading: Reading) {
   notes.insert(notes.partition_point(known => known.symbol.start < reading.symbol.start), reading)
 }
 
+spec fn Game.has_read_whole(self, clue: Clue) -> Bool {
+  any index in 0..scrap_count {
+    clues.is_spelled_by(@notes[index], @notes[index].size, clue.statement())
+  }
+}
+
 // The clues that the player has read in sure letters, from verb to full stop.
 pub fn Game.whole_clues(self) -> List<Clue> {
+  claim every clue: Clue { result.has(clue) == @has_read_whole(clue) }
+
   // However I play, these never lie, or clear the culprit.
   claim every clue in result {
     mystery.survives(clue, @dealt.scraps) and @dealt.suspects[@dealt.culprit].fits(clue)
@@ -135,6 +144,7 @@ pub fn Game.whole_clues(self) -> List<Clue> {
     clues.spelled_text_is_legible(@dealt.scraps[index], @notes[index], clue.statement())
   }
 
+  proof mystery.whole_clues_are_provable(@dealt.scraps)
   @notes.flat_map(readings => clues.found_in(readings))
 }
 
@@ -144,7 +154,24 @@ pub fn Game.pieced_clues(self) -> List<Clue> {
   @written_in.filter(clue => not whole.has(clue))
 }
 
-pub fn Game.notebook(self) -> List<Clue> { @whole_clues() + @pieced_clues() }
+pub fn Game.notebook(self) -> List<Clue> {
+  claim every clue: Clue {
+    result.has(clue) == (@has_read_whole(clue) or @written_in.has(clue))
+  }
+
+  // Rule 11: however I play, the notebook never lies, or clears the culprit.
+  claim every clue in result {
+    mystery.was_written(clue, @dealt.scraps) and @dealt.suspects[@dealt.culprit].fits(clue)
+  }
+
+  proof mystery.whole_clues_are_provable(@dealt.scraps)
+  @whole_clues() + @pieced_clues()
+}
+
+// This looks only at what has been read, and not at what was written or who did it.
+pub spec fn Game.has_proved(self, clue: Clue) -> Bool {
+  any index in 0..scrap_count { piecing.is_proved_by(@notes[index], clue) }
+}
 
 // What becomes of a clue that the player writes.
 pub type Ruling = accepted | refused | already_known
@@ -152,12 +179,26 @@ pub type Ruling = accepted | refused | already_known
 pub fn Game.write(edit self, clue: Clue) -> Ruling {
   proved require @accused is none
 
+  claim result
+    == if (old self).has_read_whole(clue) or (old @written_in).has(clue) {
+      :already_known
+    } else if (old self).has_proved(clue) {
+      :accepted
+    } else {
+      :refused
+    }
+
+  claim @written_in == if result is :accepted { old @written_in + [clue] } else { old @written_in }
+  claim @reward() == if result is :refused { max(old @reward() - 30, 100) } else { old @reward() }
+  claim @dealt == old @dealt and @notes == old @notes and @accused is none
+
   if @notebook().has(clue) { return :already_known }
   if not @notes.any(readings => piecing.proves(readings, clue)) {
     @refusals += 1
     return :refused
   }
 
+  proof proved_clue_is_provable(self, clue)
   @written_in.push(clue)
   :accepted
 }
@@ -190,7 +231,16 @@ pub fn Game.fitting_count(self) -> Size {
   claim result >= 1
   claim (result == 1) == @fits_culprit_alone(@notebook())
 
+  // Rule 4: however I read, whole clues alone never solve a cold case.
+  claim if @dealt.series is :cold and @written_in.is_empty() { result >= 3 }
+
   notebook = @notebook()
+  prove if @written_in.is_empty() {
+    every suspect in @dealt.suspects {
+      not mystery.fits_whole_clues(suspect, @dealt.scraps) or suspect.fits_all(notebook)
+    }
+  }
+
   @dealt.suspects.count(suspect => suspect.fits_all(notebook))
 }
 

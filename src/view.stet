@@ -109,6 +109,9 @@ fn App.handle(edit self, event: tui.Event, width: Size) -> Bool {
     old @mode is :accusing and event is :key(key, :plain) and seat_for(key) == some(seat)
   }
 
+  // While the line is open, only Enter can change the game.
+  claim if old @mode is :writing(_) and event is not :key(:enter, :plain) { @game == old @game }
+
   match event {
     :key(key, :plain) => @press(key)
     // Esc and a quick next key arrive as one event, which is usually that key with Alt.
