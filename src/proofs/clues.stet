@@ -23,7 +23,7 @@ proof fn statement_is_listed(clue: Clue) {
 }
 
 pub proof fn every_clue_is_listed() {
-  claim every clue: Clue { all_clues.has(clue) } by { statement_is_listed(clue) }
+  claim every clue: Clue { all_clues.has(clue) }
 }
 
 proof fn no_statement_ends_another(a: Int, b: Int) {

@@ -11,6 +11,14 @@ pub fn reading_everything_solves_it(take game: Game) -> Bool {
 
   read_every_scrap(edit game)
   (whole, notebook) = (game.whole_clues(), game.notebook())
+
+  // The whole clues clear everyone else.
+  prove every seat in 0..suspect_count {
+    seat == game.dealt.culprit or not game.dealt.suspects[seat].fits_all(whole)
+  }
+
+  // The notebook has them all, so it clears those too.
+  prove every clue in whole { notebook.has(clue) }
   every seat in 0..suspect_count {
     game.dealt.suspects[seat].fits_all(whole) == (seat == game.dealt.culprit)
       and game.dealt.suspects[seat].fits_all(notebook) == (seat == game.dealt.culprit)
@@ -29,9 +37,7 @@ pub fn reading_and_piecing_solves_it(take game: Game) -> Bool {
   reward = game.reward()
   provable = mystery.provable_clues(game.dealt.scraps)
   spec dealt = game.dealt
-  spec notes = game.notes
   for done, clue in provable {
-    invariant game.accused is none and game.dealt == dealt and game.notes == notes
     invariant game.reward() == reward
     invariant every earlier in provable[..done] {
       game.has_read_whole(earlier) or game.written_in.has(earlier)
@@ -45,13 +51,10 @@ pub fn reading_and_piecing_solves_it(take game: Game) -> Bool {
 
   proof mystery.whole_clues_are_provable(game.dealt.scraps)
   notebook = game.notebook()
-  prove every clue in provable { notebook.has(clue) }
   prove every clue: Clue {
     not mystery.is_provable(clue, dealt.scraps) or notebook.has(clue)
   }
 
-  prove game.reward() == reward
-  prove dealt.suspects[dealt.culprit].fits_all(notebook)
   prove every seat in 0..suspect_count {
     seat == dealt.culprit or not dealt.suspects[seat].fits_all(notebook)
   }
@@ -119,6 +122,7 @@ pub proof fn only_sure_letters_count(a: Game, b: Game, clue: Clue) {
     if piecing.is_proved_by(a.notes[index], clue) {
       piecing.sure_letters_are_enough(a.notes[index], b.notes[index], clue)
     } else if piecing.is_proved_by(b.notes[index], clue) {
+      // The same holds the other way around.
       piecing.sure_letters_are_enough(b.notes[index], a.notes[index], clue)
     }
   }

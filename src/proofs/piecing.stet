@@ -26,11 +26,7 @@ proof fn tells_are_right() {
   claim every tell in tells { tell.is_right() }
 }
 
-proof fn tells_are_complete(clue: Clue) {
-  claim has_all_tells(tells, clue)
-
-  clues.every_clue_is_listed()
-}
+proof fn tells_are_complete(clue: Clue) { claim has_all_tells(tells, clue) }
 
 proof fn part_is_spelled(readings: [Reading], text: [u8], start: Int, end: Int) {
   require 0 <= start < end <= text.size, clues.is_spelled_by(readings, readings.size, text)
@@ -95,7 +91,6 @@ pub proof fn whole_clue_is_provable(piece: Scrap, clue: Clue) {
   claim is_provable_on(piece, clue)
 
   tells_are_complete(clue)
-  prove clue.statement().bytes[0..clue.statement().size] == clue.statement().bytes
 }
 
 pub spec fn has_sure_letters_of(readings: [Reading], others: [Reading]) -> Bool {
@@ -125,8 +120,6 @@ proof fn run_is_kept(fewer: [Reading], more: [Reading], last: Int, text: [u8]) {
   claim any end in 1..=more.size {
     clues.spells(more, end - text.size, text) and more[end - 1] == fewer[last - 1]
   }
-
-  prove more.has(fewer[last - 1])
 
   if text.size > 1 { run_is_kept(fewer, more, last - 1, text[..text.size - 1]) }
 }
