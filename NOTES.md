@@ -1,7 +1,8 @@
 # Notes
 
 ## Open questions
-None.
+- Carrying on was asked for after any letter on the line, with the next letter certain. That would break rule 3 where a doubtful letter ends inside a written one, or the next letter is damaged. Rule 3 is kept there, as "Other rules" says. Should the status line say why the reader didn't carry on? For now it has its usual words about 011.
+- Does `#` count as a letter to carry on from? It's no letter of the alphabet, but it's a mark on the line and was paid for, so for now it does.
 
 ## What must always hold
 1. Clean tape read from the start gives back exactly what was written.
@@ -16,12 +17,16 @@ None.
 10. Any case that I'm dealt, I can ask for again by its series and number, and each number deals the case that it always has.
 11. Every clue in my notebook, pieced or whole, was written on a scrap and fits the culprit.
 12. Whether a clue that I write is accepted depends only on the certain letters that I've read. A refusal never tells me whether it was true.
+13. Moving the reader reads nothing and costs nothing.
+14. A certain letter that I've read stays on its scrap's line until the case is over.
 
 ## Other rules
 - Damage is visible. A smudge is a stain over some bits, any of which may have flipped, and a tear is a seam where an unknown number of bits are gone.
 - An ordinary case takes at least three whole clues, though two may be enough with pieced ones. In a cold case the whole clues leave at least three suspects, and no two of the clues that can be proved are enough.
 - Every clue was true when it was written. A smudge on a clue's key word may leave it alone or turn it into another of the same kind, so the word says nothing either way.
-- A letter is certain only after the reader has passed a clean 011 in this drop. So the first letter of a drop is always doubtful, even if it's right, and so is the one after a smudge or a tear that touches a code's last three bits.
+- A letter is certain only if the reader has passed a clean 011 in this drop, or has carried on. So the first letter of any other drop is doubtful, even if it's right, and so is the one after a smudge or a tear that touches a code's last three bits.
+- The reader carries on, in step at once, when it's put just after a letter that's still on the scrap's line, certain or doubtful, and the tape shows that a code begins there. That takes a clean 011 and then only whole, clean spaces, with no tear just before the reader. So it starts in doubt across a tear, after a code whose end is damaged, and after a doubtful space that's out of step or has no such 011 behind it.
+- A damaged letter is doubtful even if the reader has just carried on.
 - A doubtful letter is small wherever it's shown, the status line included.
 - Under the close-up a space is an empty bracket, so the bracket takes its underline. The status line prints no `#`, only that the code is too long, so it underlines nothing then. Headings are underlined too, but the reader didn't print those.
 - A clue goes in the notebook by itself when all of it, from its verb to its full stop, has been read in certain letters. That may take several drops, and the word THIEF needn't be among them.
@@ -30,7 +35,7 @@ None.
 - The line takes 30 characters, typed or pasted, and drops any more. Capitals, extra spaces and one final full stop don't matter. A key that arrives together with Esc closes the line, and is lost.
 - While the line is open, `q` doesn't quit, even if the window is too small. Ctrl-C does.
 - The verdict lists the whole clues, and then, marked `*`, the others that reading everything would prove. An alibi is a pieced clue only if no whole one clears the suspect.
-- A scrap's line that has grown too long for the window shows the part around the reader, or its start if the reader is on another scrap. `…` marks an end that's cut.
+- A scrap's line that has grown too long for the window shows the part around the reader, or its start if the reader is on another scrap. `…` marks an end that's cut, and the letters beyond it are still on the line.
 - Reading is never refused. Reading a letter again costs again, and the reward never falls below $100.
 - When the game asks who did it, any key but a suspect's number takes the question back and does nothing else. A key that arrives together with Esc is lost.
 - The briefing has two pages, and any key but `q` turns the page.
