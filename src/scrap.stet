@@ -107,6 +107,18 @@ pub fn Reader.new(at: Size) -> Reader {
   Reader { at, dropped_on: proof_only(at) }
 }
 
+// Puts a reader back on a bit. It's in step if one that ran there from the scrap's start would be,
+// unless a tear comes just before the bit. Otherwise it starts in doubt, like any other drop.
+pub fn Reader.resume(scrap: Scrap, at: Size) -> Reader {
+  var from_start = Reader.new(0)
+  while from_start.at < at {
+    if from_start.next(scrap) is none { break }
+  }
+
+  is_in_step = from_start.at == at and from_start.is_in_step and not scrap.is_torn_before(at)
+  if is_in_step { from_start } else { Reader.new(at) }
+}
+
 // Reads one symbol, or returns none if the scrap ends first.
 pub inline fn Reader.next(edit self, scrap: Scrap) -> Reading? {
   proved require @is_on(scrap)

@@ -57,3 +57,38 @@ test "a smudge moves with the tape when a tear comes before it" {
   scrap.tear(0, 5)
   expect scrap.is_smudged(15) and not scrap.is_smudged(20)
 }
+
+// The bits on which a reader that's put back is in step.
+fn resuming_bits(scrap: Scrap) -> List<Int> {
+  var found = List<Int>()
+  for at in 0..=scrap.tape.size {
+    reader = Reader.resume(scrap, at)
+    expect reader.at == at
+    if reader.is_in_step { found.push(at) }
+  }
+
+  found
+}
+
+test "a reader resumes in step just where a letter ends, once there has been a 011" {
+  expect resuming_bits(Scrap.new("THE CAT SAT")) == List.filled_by(11, i => Int(start_of(i + 1)))
+
+  // This is 11 011 11 11 0011.
+  expect resuming_bits(Scrap.new(" E  T")) == [5, 7, 9, 13]
+}
+
+test "a reader resumes after a smudged letter only if its 011 is clean" {
+  // This is 0011 11 1011.
+  var scrap = Scrap.new("T A")
+  scrap.smudge(0, 1, 1)
+  expect resuming_bits(scrap) == [4, 6, 10]
+  scrap.smudge(each(1..4), 1, 0)
+  expect resuming_bits(scrap) == [10]
+}
+
+test "a reader doesn't resume across a tear, which may have taken the start of a letter" {
+  // This leaves 0011|011 0011, which reads as TET.
+  var scrap = Scrap.new("TAT")
+  scrap.tear(4, 1)
+  expect resuming_bits(scrap) == [7, 11]
+}
