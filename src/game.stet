@@ -55,10 +55,13 @@ pub fn Game.new(number: CaseNumber, series: Series = :ordinary) -> Game {
 
 pub fn Game.piece(self) -> read Scrap { @dealt.scraps[@selected] }
 
-// Lifts the reader and drops it on a bit, or on the nearest end if that's off the scrap.
+// Lifts the reader and drops it on a bit, or on the nearest end if that's off the scrap. Just after
+// a letter that's in the notes, it carries on from there.
 pub fn Game.drop_reader(edit self, index: ScrapIndex, bit: Int) {
+  at = bit.clamp(0, @dealt.scraps[index].tape.size - 1)
+  is_after_letter = @notes[index].any(noted => noted.symbol.end == at)
   @selected = index
-  @reader = Reader.new(bit.clamp(0, @dealt.scraps[index].tape.size - 1))
+  @reader = if is_after_letter { Reader.resume(@dealt.scraps[index], at) } else { Reader.new(at) }
   @run.clear()
 }
 

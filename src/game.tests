@@ -120,3 +120,73 @@ test "ranks" {
   expect [0, 449, 450, 700, 820].map(score => copy rank(score))
     == ["Back on Traffic Duty", "Patrolman", "Gumshoe", "Inspector", "Legend of Wall Street"]
 }
+
+// Whether a clean 011 and then only clean spaces lead up to a bit, with no tear among them or just
+// after. This is a slow model that looks back along the tape, and never runs the reader.
+fn looks_like_a_start(piece: Scrap, at: Size) -> Bool {
+  var clean = ""
+  for bit in 0..at {
+    clean.add(piece.tape.digits(bit, bit + 1))
+    if piece.is_smudged(bit) or piece.is_torn_before(bit + 1) { clean.clear() }
+  }
+
+  (_, some(ones)) = clean.cut_last('0') else return false
+  ones.size >= 2 and ones.size % 2 == 0
+}
+
+test "a drop is free, and is in step just after a noted letter where the tape shows a start" (
+  number: u32,
+  series: Series,
+  moves: List<Move>,
+) {
+  var game = Game.new(number, series)
+  game.play(moves)
+  (notes, letters_read, reward) = (game.notes, game.letters_read, game.reward())
+  for index in 0..scrap_count {
+    for at in 0..game.dealt.scraps[index].tape.size {
+      game.drop_reader(index, at)
+      is_after_letter = notes[index].any(noted => noted.symbol.end == at)
+      expect game.reader.is_in_step == (is_after_letter and looks_like_a_start(game.piece(), at))
+      expect game.reader.at == at and game.run.is_empty()
+    }
+  }
+
+  expect game.notes == notes and game.letters_read == letters_read and game.reward() == reward
+}
+
+fn sure_ones(readings: [Reading]) -> List<Reading> {
+  readings.filter(reading => reading.trust is :sure)
+}
+
+test "after any first letter, carrying on loses no sure letter and makes none up" (
+  number: u32,
+  index: ScrapIndex,
+) {
+  unread = Game.new(number)
+  piece = unread.dealt.scraps[index]
+  true_letters = sure_ones(piece.read_from(0))
+  for at in 0..piece.tape.size {
+    var game = copy unread
+    game.drop_reader(index, at)
+    if not game.step() { break }
+    game.drop_reader(index, game.reader.at)
+    for _ in 0..3 { _ = game.step() }
+
+    expect sure_ones(game.run).all(reading => true_letters.has(reading))
+    expect sure_ones(piece.read_from(at).first_items(4)).all(reading => game.run.has(reading))
+  }
+}
+
+test "lifting the reader after every letter gives the same notes, for the same price" (
+  number: u32,
+  series: Series,
+) {
+  var steady = Game.new(number, series), restless = copy steady
+  steady.read_everything()
+  for index in 0..scrap_count {
+    restless.drop_reader(index, 0)
+    while restless.step() { restless.drop_reader(index, restless.reader.at) }
+  }
+
+  expect restless.notes == steady.notes and restless.letters_read == steady.letters_read
+}

@@ -312,18 +312,20 @@ fn lines_of(screen: Str) -> List<Text> { screen.lines().map(line => copy line.tr
 
 // Reads a clue, goes back over some of it with a reader that's in doubt, and crosses two people
 // off.
-fn Player.investigate(edit self) -> Text { @press("\x1b[B]]]]]{"\r".repeat(24)}[[[\x1b[D\r\r23") }
+fn Player.investigate(edit self) -> Text {
+  @press("\x1b[B]]]]]{"\r".repeat(24)}[[[{"\x1b[D".repeat(3)}\r\r\r23")
+}
 
 test "the whole desk, partway through a case" {
   var player = Player.new()
   expect lines_of(player.investigate()) == [
-    " TORN TICKER TAPE MYSTERY   Case 1929             26 letters read   Reward $922",
+    " TORN TICKER TAPE MYSTERY   Case 1929             27 letters read   Reward $919",
     " Somebody took the closing bell from the Hotel Meridian.",
     "                                        ▼ bit 154",
     "▄▄▄▄▄▄▄▄▄▄▄▄▄▄▄▄▄▄▄▄▄▄▄▄▄▄▄▄▄▄▄▄▄▄▄▄▄▄▄▄▄▄▄▄▄▄▄▄▄▄▄▄▄▄▄▄▄▄▄▄▄▄▄▄▄▄▄▄▄▄▄▄▄▄▄▄▄▄▄▄",
     "01011110011000011000110111010111100010110110010011001111100111000111100101110110",
     "▀▀▀▀▀▀▀▀▀▀▀▀▀▀▀▀▀▀▀▀▀▀▀▀▀▀▀▀▀▀▀▀▀▀▀▀▀▀▀▀▀▀▀▀▀▀▀▀▀▀▀▀▀▀▀▀▀▀▀▀▀▀▀▀▀▀▀▀▀▀▀▀▀▀▀▀▀▀▀▀",
-    "─.──╯╰╯╰T─╯╰─H──╯╰─I─╯╰E╯╰─F──╯╰╯╰──k──╯╰E╯╰──P──╯╰T─╯╰╯╰─N─╯╰─O──╯╰╯╰─C──╯╰A─╯╰",
+    "─.──╯╰╯╰T─╯╰─H──╯╰─I─╯╰E╯    ╰╯╰╯╰──k──╯╰E╯╰──P──╯╰T─╯╰╯╰─N─╯╰─O──╯╰╯╰─C──╯╰A─╯╰",
     " 0001011 = 5+13 = 18 → k                  Doubtful, but 011 puts it in step.",
     "",
     "   |▆▁▁▒▒▒▁▁▁▆|▁▁▁▁▁▁▁▆▅▅▆▅▃▆▃▆▆▅▆▃▆▅▅▆▅▃▅▆▅▃▅▅▃▃▅▆▃▃▃▃▁▁▁▁▁▁▁▁|",
@@ -353,7 +355,7 @@ test "the whole verdict, after a wrong guess" {
     " Mr. Eastlake walks free, because the thief KEPT A RAT.",
     " It was Miss Abara, who is halfway to Havana.",
     "",
-    " You read 26 letters and earned $0. Rank: Back on Traffic Duty.",
+    " You read 27 letters and earned $0. Rank: Back on Traffic Duty.",
     "",
     " What each scrap said, and what was left of it",
     "  PA 409+7 UP 353-9 THIEF KEPT A RAT. THIEF DRANK NO WINE. WU 340-1",
@@ -748,4 +750,11 @@ test "a long tally doesn't run into a long title" {
 
   expect player.screen().lines()[0].words().list().join(" ")
     == "Cold case 4294967295 {player.app.game.letters_read.with_commas()} letters read Reward $100"
+}
+
+test "going back to the end of an earlier letter reads the next again, in step" {
+  var player = Player.new()
+  screen = player.press("\x1b[B]]]]]{"\r".repeat(24)}[[[\x1b[D\r\r")
+  expect lines_of(screen)[7] == " 0001011 = 5+13 = 18 → K                  In step."
+  expect screen.contains("26 letters read   Reward $922")
 }
