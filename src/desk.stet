@@ -126,6 +126,8 @@ fn draw_status(edit frame: Frame, game: Game) {
     if is_at_end { frame.put(1, status_row + 1, ending, faint) }
   } else if is_at_end {
     frame.put(1, status_row, ending, faint)
+  } else if game.reader.is_in_step {
+    frame.put(1, status_row, "In step. Carry on from here.", faint)
   } else {
     frame.put(1, status_row, "The reader will be in step once it has passed a clean 011.", faint)
   }

@@ -758,3 +758,94 @@ test "going back to the end of an earlier letter reads the next again, in step" 
   expect lines_of(screen)[7] == " 0001011 = 5+13 = 18 → K                  In step."
   expect screen.contains("26 letters read   Reward $922")
 }
+
+const carry_on = "In step. Carry on from here."
+const in_doubt = "The reader will be in step once it has passed a clean 011."
+
+fn status_on(screen: Str) -> Text { screen.lines()[7].trim() }
+
+test "I can glance at another scrap and carry on, or go back to an earlier letter" {
+  var player = Player.new(101)
+  var screen = player.press("\x1b[B" + "\r".repeat(13) + "\x1b[B\x1b[A")
+  expect screen.contains("▼ bit 56") and screen.contains("Reward $961")
+  expect status_on(screen) == carry_on
+
+  screen = player.press("\r\r\r\r")
+  expect marked_row(player.frame(), 10).contains("EF HAD NO CAKE.")
+  expect notebook_on(screen) == ["HAD NO CAKE."] and screen.contains("Reward $949")
+
+  screen = player.press("\x1b[H]\x1b[D\x1b[D")
+  expect screen.contains("▼ bit 18") and status_on(screen) == carry_on
+  screen = player.press("\r")
+  expect marked_row(player.frame(), 6).contains("╰╯╰─H──╯╰A─╯")
+  expect marked_row(player.frame(), 7).starts_with(" 000011 = 8 → H ")
+  expect notebook_on(screen) == ["HAD NO CAKE."] and screen.contains("Reward $946")
+}
+
+test "a click carries on, from a scrap's line or from the close-up" {
+  var player = Player.new(7)
+  line = player.press("\r".repeat(12) + "\x1b[H").lines()[9]
+  (before, some(_)) = line.cut_text("WORE P") else panic("it wasn't read")
+  var screen = player.click(before.char_count() + 6, 9)
+  expect screen.contains("▼ bit 56") and status_on(screen) == carry_on
+  if each(false, true) {
+    expect status_on(player.press("]")) == in_doubt
+    expect player.click(20, 4) == screen
+  }
+
+  screen = player.press("\r\r\r\r")
+  expect notebook_on(screen) == ["WORE PINK."] and screen.contains("Reward $952")
+}
+
+test "I can carry on from a doubtful letter that ends in a clean 011, and piece a clue together" {
+  var player = Player.new(7)
+  expect player.press("\x1b[A]]]]]]" + "\x1b[C".repeat(3)).contains("▼ bit 123")
+  expect status_on(player.press("\r")).contains("→ n ")
+  expect status_on(player.press("\x1b[C")) == in_doubt
+  expect status_on(player.press("\x1b[D")) == carry_on
+  expect player.press("\r\r\r").lines()[12].contains("nO H")
+  screen = player.write("kept no hen")
+  expect notebook_on(screen) == ["KEPT NO HEN.*"] and screen.contains("Reward $988")
+}
+
+test "a drop just after a letter that I haven't read starts in doubt" {
+  var player = Player.new(7)
+  screen = player.press("\x1b[A]]]]]]]" + "\x1b[D".repeat(4))
+  expect screen.contains("▼ bit 136") and status_on(screen) == in_doubt
+  expect player.press("\r\r").contains("Reward $994")
+  expect marked_row(player.frame(), 12).contains("[h]E")
+}
+
+test "I can carry on in a cold case" {
+  var player = Player.new(4_294_967_295, :cold)
+  var screen = player.press("\x1b[B" + "\r".repeat(47) + "\x1b[A\x1b[B")
+  expect screen.contains("▼ bit 233") and not notebook_on(screen).has("KEPT NO RAT.")
+  screen = player.press("\r".repeat(7))
+  expect notebook_on(screen).has("KEPT NO RAT.") and screen.contains("Reward $838")
+}
+
+test "back after the last letter of a scrap, I'm told that it ends" {
+  var player = Player.new(101)
+  screen = player.press("\x1b[B" + "\r".repeat(58) + "\x1b[D\x1b[C")
+  expect player.app.game.reader.is_in_step and status_on(screen) == "The scrap ends here."
+}
+
+// Bits 133 and 134 are the last of an O and the first of a space, and HEN follows.
+test "a space that was read out of step doesn't make the false letter after it certain" {
+  var player = Player.new(7)
+  player.app.game.drop_reader(3, 133)
+  screen = player.press("\r\x1b[C\x1b[D")
+  expect screen.contains("▼ bit 135") and status_on(screen) == in_doubt
+  _ = player.press("\r\r")
+  expect marked_row(player.frame(), 12).contains("[ l]E")
+}
+
+test "a letter that's no longer on the line is nothing to carry on from" {
+  var player = Player.new(7)
+  player.app.game.drop_reader(3, 134)
+  expect status_on(player.press("\r\x1b[C\x1b[D")) == carry_on
+
+  // A space that's read from bit 133 replaces that one.
+  screen = player.press("\x1b[D".repeat(3) + "\r\x1b[C")
+  expect screen.contains("▼ bit 136") and status_on(screen) == in_doubt
+}

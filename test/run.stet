@@ -38,7 +38,7 @@ fn play(program: exec.Command, verdict: Str, take settings: List<exec.EnvVar> = 
   terminal.add(" ".bytes)
   wait_for(terminal, edit screen, "In step.")
 
-  // The first letter of a drop is always doubtful.
+  // The first letter of a game is always doubtful.
   first_scrap = screen.frame(0).runs()[9]
   if not first_scrap.any(run => run.style.underline) { panic("no doubt is underlined") }
 
