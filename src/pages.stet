@@ -107,6 +107,10 @@ pub fn draw_second_page(edit frame: Frame) {
     together to find the culprit. Pay and ranks are the same.
     """
   for row, line in cold.lines() { frame.put(1, 17 + row, line, Style {}) }
+
+  frame.put(1, 21, "To carry on,", strong)
+  frame.append(" put the reader just after a letter that you've read, and it's", Style {})
+  frame.put(1, 22, "in step at once, if clean tape shows that the next one begins there.", Style {})
 }
 
 pub fn draw_verdict(edit frame: Frame, game: Game, accused: Seat) {

@@ -571,8 +571,8 @@ test "the whole briefing" {
     " the whole clues leave at least three suspects, and you have to piece others",
     " together to find the culprit. Pay and ranks are the same.",
     "",
-    "",
-    "",
+    " To carry on, put the reader just after a letter that you've read, and it's",
+    " in step at once, if clean tape shows that the next one begins there.",
     " Enter go to the desk  q quit",
   ]
 }
