@@ -23,6 +23,7 @@ pub type Game {
   // The reader on the selected scrap, and what it has printed since it was dropped there.
   pub readonly reader: Reader = Reader.new(0),
   pub readonly run: List<Reading> = [],
+  run_start: ProofOnly<Size> = proof_only(0),
   // The best that has been read of each scrap, in order and without overlaps.
   pub readonly notes: [List<Reading>; scrap_count] = [[], [], [], []],
   pub readonly letters_read: Size = 0,
@@ -44,10 +45,19 @@ pub type Game {
   claim every clue in @written_in { mystery.is_provable(clue, @dealt.scraps) }
   // No sure letter that the reader has passed is missing from the notes.
   claim every symbol: Symbol {
-    if @dealt.scraps[@selected].owes(@reader.dropped_on, symbol) and symbol.start < @reader.at {
+    if @dealt.scraps[@selected].owes(@reader.dropped_on, symbol)
+        and @run_start <= symbol.start < @reader.at {
       @notes[@selected].has(Reading { symbol, trust: :sure })
     }
   }
+  // Rule 14: what I've been sure of stays in my notes.
+  claim every method { @keeps_sure_letters_of(old self) }
+
+pub spec fn Game.keeps_sure_letters_of(self, earlier: Game) -> Bool {
+  every index in 0..scrap_count, known in earlier.notes[index] {
+    known.trust is not :sure or @notes[index].has(known)
+  }
+}
 
 pub fn Game.new(number: CaseNumber, series: Series = :ordinary) -> Game {
   Game { dealt: mystery.deal(number, series) }
@@ -58,11 +68,21 @@ pub fn Game.piece(self) -> read Scrap { @dealt.scraps[@selected] }
 // Lifts the reader and drops it on a bit, or on the nearest end if that's off the scrap. Just after
 // a letter that's in the notes, it carries on from there.
 pub fn Game.drop_reader(edit self, index: ScrapIndex, bit: Int) {
+  claim @selected == index and @reader.at == bit.clamp(0, @dealt.scraps[index].tape.size - 1)
+  claim @reader.is_in_step
+    == (@dealt.scraps[index].is_clean_start(@reader.at)
+      and any noted in @notes[index] { noted.symbol.end == @reader.at })
+
+  // Rule 13: this reads nothing and costs nothing.
+  claim @run.is_empty() and @notes == old @notes and @letters_read == old @letters_read
+  claim @reward() == old @reward()
+
   at = bit.clamp(0, @dealt.scraps[index].tape.size - 1)
   is_after_letter = @notes[index].any(noted => noted.symbol.end == at)
   @selected = index
   @reader = if is_after_letter { Reader.resume(@dealt.scraps[index], at) } else { Reader.new(at) }
   @run.clear()
+  @run_start = proof_only(at)
 }
 
 // Reads one symbol and charges for it. Returns false if there's none left, or the case is closed.
@@ -71,18 +91,28 @@ pub fn Game.step(edit self) -> Bool {
     and @accused == old @accused
     and @selected == old @selected
     and @reader.dropped_on == old @reader.dropped_on
+    and @run_start == old @run_start
 
   claim if result {
     old @reader.at < @reader.at <= @dealt.scraps[@selected].tape.size
   }
 
-  // What I've been sure of stays in my notes, and reading stops only when there's no more to learn.
-  claim every index in 0..scrap_count, known in old @notes[index] {
-    known.trust is not :sure or @notes[index].has(known)
+  // A reader that's in step is sure of the next letter unless it meets damage, and that's noted.
+  claim if result {
+    @run.last() is some(reading)
+      and (reading.trust is :sure)
+        == (old @reader.is_in_step
+          and @dealt.scraps[@selected].is_undamaged(old @reader.at - 1, @reader.at))
+      and (reading.trust is not :sure or @notes[@selected].has(reading))
   }
 
+  // Reading stops only when there's no more to learn.
   claim if not result and @accused is none {
-    @dealt.scraps[@selected].is_all_read(@reader.dropped_on, @notes[@selected])
+    every symbol: Symbol {
+      if @dealt.scraps[@selected].owes(@reader.dropped_on, symbol) and @run_start <= symbol.start {
+        @notes[@selected].has(Reading { symbol, trust: :sure })
+      }
+    }
   }
 
   if @accused is not none { return false }

@@ -96,6 +96,7 @@ pub fn Reading.overlaps(self, other: Reading) -> Bool {
 pub type Reader {
   pub readonly at: Size,
   pub readonly is_in_step: Bool = false,
+  // One that has resumed in step counts as dropped on bit 0.
   pub readonly dropped_on: ProofOnly<Size>,
 }
   claim if @is_in_step { @at >= 3 }
@@ -110,8 +111,19 @@ pub fn Reader.new(at: Size) -> Reader {
 // Puts a reader back on a bit. It's in step if one that ran there from the scrap's start would be,
 // unless a tear comes just before the bit. Otherwise it starts in doubt, like any other drop.
 pub fn Reader.resume(scrap: Scrap, at: Size) -> Reader {
+  claim never panics
+  claim terminates
+  claim result.at == at and result.is_on(scrap)
+  claim result.is_in_step == scrap.is_clean_start(at)
+  claim result.dropped_on == if result.is_in_step { 0 } else { at }
+
   var from_start = Reader.new(0)
   while from_start.at < at {
+    invariant from_start.is_on(scrap) and from_start.dropped_on == 0
+    invariant if scrap.is_clean_start(at) { from_start.at <= at }
+    decreases scrap.tape.size - from_start.at
+
+    proof clean_start_is_reached(scrap, from_start, at)
     if from_start.next(scrap) is none { break }
   }
 

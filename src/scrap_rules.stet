@@ -79,6 +79,11 @@ spec fn Scrap.ends_letter(self, at: Int) -> Bool {
   any index in 1..=@written.size { origin(@tears, at - 1) + 1 == code.start_of(@written, index) }
 }
 
+// Whether a written letter ended just before `at`, with no damage since a 011 and no tear after it.
+pub spec fn Scrap.is_clean_start(self, at: Int) -> Bool {
+  @follows_clean_011(0, at, at) and @ends_letter(at) and every tear in @tears { tear.at != at }
+}
+
 // Whether the reader's state is true of this scrap. It is of any scrap, if it has just been
 // dropped.
 pub spec fn Reader.is_on(self, scrap: Scrap) -> Bool {

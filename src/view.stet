@@ -112,6 +112,16 @@ fn App.handle(edit self, event: tui.Event, width: Size) -> Bool {
   // While the line is open, only Enter can change the game.
   claim if old @mode is :writing(_) and event is not :key(:enter, :plain) { @game == old @game }
 
+  // Rule 13: no click reads or costs anything, and no key but Space and Enter.
+  claim if old @mode is not :verdict(_) and event is not :key(:enter | :char(' '), :plain) {
+    @game.notes == old @game.notes
+      and @game.letters_read == old @game.letters_read
+      and @game.reward() == old @game.reward()
+  }
+
+  // Rule 14: until the case is over, no key or click loses a certain letter.
+  claim if old @mode is not :verdict(_) { @game.keeps_sure_letters_of(old @game) }
+
   match event {
     :key(key, :plain) => @press(key)
     // Esc and a quick next key arrive as one event, which is usually that key with Alt.

@@ -138,6 +138,64 @@ proof fn owed_letter_is_reached(scrap: Scrap, reader: Reader, owed: Symbol) {
   }
 }
 
+proof fn clean_start_is_reached(scrap: Scrap, reader: Reader, at: Int) {
+  require reader.is_on(scrap), reader.dropped_on == 0, reader.at < at
+
+  claim if scrap.is_clean_start(at) { stops_by(scrap.tape, reader.at, at) }
+
+  if scrap.is_clean_start(at) {
+    if reader.is_in_step and scrap.is_undamaged(reader.at - 1, at) {
+      prove every index in 1..=scrap.written.size, ended in 1..=scrap.written.size {
+        if origin(scrap.tears, at - 1) + 1 == code.start_of(scrap.written, index)
+            and origin(scrap.tears, reader.at - 1) + 1 == code.start_of(scrap.written, ended) {
+          reader.at <= at - 2 and code.has_pair(scrap.tape, at - 2)
+        }
+      } by {
+        pair_ends_later_letter(scrap, reader.at, ended, at, index)
+      }
+    } else {
+      prove every zero in 0..at - 2 {
+        if scrap.has_011(zero) and scrap.is_undamaged(zero, at) {
+          reader.at <= zero and code.has_pair(scrap.tape, zero + 1)
+        }
+      }
+    }
+  }
+}
+
+// Between the ends of two letters on undamaged tape, there's the pair that closes the second.
+proof fn pair_ends_later_letter(scrap: Scrap, at: Int, ended: Int, end: Int, index: Int) {
+  require 1 <= at < end <= scrap.tape.size, scrap.is_undamaged(at - 1, end)
+  require 0 <= ended <= scrap.written.size,
+    origin(scrap.tears, at - 1) + 1 == code.start_of(scrap.written, ended)
+  require 1 <= index <= scrap.written.size,
+    origin(scrap.tears, end - 1) + 1 == code.start_of(scrap.written, index)
+
+  claim at <= end - 2 and code.has_pair(scrap.tape, end - 2)
+
+  undamaged_bits_are_punched(scrap, at - 1, end)
+  code.starts_rise(scrap.written, index, ended)
+  code.starts_rise(scrap.written, ended, index - 1)
+  code.code_is_in_place(scrap.written, index - 1)
+}
+
+// So I can carry on after any certain letter, unless a tear comes next.
+pub proof fn clean_start_follows_sure_letter(scrap: Scrap, symbol: Symbol) {
+  require scrap.owes(0, symbol), not scrap.is_torn_before(symbol.end)
+
+  claim scrap.is_clean_start(symbol.end)
+}
+
+// The same goes for a doubtful letter that ends in a clean 011.
+pub proof fn clean_start_follows_011(scrap: Scrap, end: Size) {
+  require end >= 3, scrap.has_011(end - 3), scrap.is_undamaged(end - 3, end)
+  require not scrap.is_torn_before(end)
+
+  claim scrap.is_clean_start(end)
+
+  clean_011_ends_letter(scrap, end - 3)
+}
+
 // Text that survived goes on with the letter that's owed just after it.
 pub proof fn shows_one_more(scrap: Scrap, text: [u8], start: Int, next: Symbol) {
   require scrap.shows(text, start, next.start), scrap.owes(0, next)
