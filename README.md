@@ -13,6 +13,8 @@ A detective game for the terminal. Eight suspects, four scraps of torn and smudg
 
 Capitals are certain, and small letters may be lies: that `wine` was written as `MEAD`. The game underlines all that's doubtful, including digits, marks and spaces, and a clue goes in your notebook by itself only if its full stop is certain too. Each letter that you read takes $3 off the reward, so choose where to drop. In unread tape, words stand tall and stock prices lie flat.
 
+You can carry on where you left off. Put the reader on the bit just after any letter on a scrap's line, by keys or by a click, and it's in step at once: "In step. Carry on from here." Certain letters never lie, so it still starts in doubt where the tape doesn't show that a code begins: across a tear, after a code whose end is damaged, or after a space that doesn't follow in step from a clean `011`.
+
 Evidence pays. The right name earns the reward divided by the number of suspects who fit every clue in your notebook, and never less than $100. So a lucky guess with nothing read wins $125.
 
 A damaged clue can be pieced together. Press `w` and type it. It's *proved* if an unbroken run of certain letters that you've read on one scrap holds a piece of its sentence that none of the other 23 has. So `O H` proves `KEPT NO HEN.`, but ` HEN.` proves nothing. A proved clue goes in your notebook free, marked `*`. Any other is refused, true or not, and takes $30 off the reward.
@@ -55,6 +57,8 @@ Proved, of the writer and the reader that the program runs:
 - **The reader follows the code.** From any bit of any tape, each symbol runs through the next two ones, and reads as the letter that its Fibonacci numbers add up to. It never crashes or hangs.
 - **It falls into step.** Wherever it's dropped, it gives every letter between an undamaged `011` and the next damage, and calls it certain.
 - **A certain letter is true.** It's the one that was written on those bits, and no other letter is called certain. That goes for your notes too, however many drops they took.
+- **You can carry on.** A drop is in step just when it follows a letter in your notes, at the end of a written letter, with no damage since a `011` and no tear next. Unless a tear is next, that covers every certain letter, and every doubtful one that ends in a clean `011`. The next letter is then certain unless it's damaged.
+- **Moving is free, and certain letters stay.** During a case, no click, and no key but Space and Enter, reads a letter or changes your notes or the reward. Each certain letter that you read goes in your notes, and nothing takes it out before the case is over.
 - **The notebook never lies.** Each clue in it, whole or pieced, was written on a scrap and fits the culprit. One that goes in by itself survived whole: it follows a clean `011`, with no damage from there to its full stop.
 - **A written clue is judged by your certain letters alone.** If you don't have it already, it's accepted just when they prove it. Two players with the same certain letters have proved the same clues, whatever else is on their tape. A refusal takes $30 off the reward, down to $100, and the other answers cost nothing.
 - **Reading is enough for an ordinary case.** Whatever you've done already, if you read each scrap from its first bit to its end, the whole clues fit the culprit and nobody else. Everyone else has an alibi among them.
