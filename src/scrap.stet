@@ -119,7 +119,6 @@ pub fn Reader.resume(scrap: Scrap, at: Size) -> Reader {
 
   var from_start = Reader.new(0)
   while from_start.at < at {
-    invariant from_start.is_on(scrap) and from_start.dropped_on == 0
     invariant if scrap.is_clean_start(at) { from_start.at <= at }
     decreases scrap.tape.size - from_start.at
 

@@ -154,6 +154,7 @@ proof fn clean_start_is_reached(scrap: Scrap, reader: Reader, at: Int) {
         pair_ends_later_letter(scrap, reader.at, ended, at, index)
       }
     } else {
+      // The 011 is still ahead of the reader.
       prove every zero in 0..at - 2 {
         if scrap.has_011(zero) and scrap.is_undamaged(zero, at) {
           reader.at <= zero and code.has_pair(scrap.tape, zero + 1)
