@@ -52,13 +52,16 @@ Whole clues solve an ordinary case. In a *cold* case they leave at least three s
 
 ## What's proved, and what isn't
 
+Your *notes* are the letters that you've read, as they stand on the scraps' lines. Your *notebook* is the list of clues.
+
 Proved, of the writer and the reader that the program runs:
 - **Clean tape reads back.** The writer accepts just the texts in the alphabet, and reading its tape from the start gives the text back.
 - **The reader follows the code.** From any bit of any tape, each symbol runs through the next two ones, and reads as the letter that its Fibonacci numbers add up to. It never crashes or hangs.
 - **It falls into step.** Wherever it's dropped, it gives every letter between an undamaged `011` and the next damage, and calls it certain.
-- **A certain letter is true.** It's the one that was written on those bits, and no other letter is called certain. That goes for your notes too, however many drops they took.
-- **You can carry on.** A drop is in step just when it follows a letter in your notes, at the end of a written letter, with no damage since a `011` and no tear next. Unless a tear is next, that covers every certain letter, and every doubtful one that ends in a clean `011`. The next letter is then certain unless it's damaged.
-- **Moving is free, and certain letters stay.** During a case, no click, and no key but Space and Enter, reads a letter or changes your notes or the reward. Each certain letter that you read goes in your notes, and nothing takes it out before the case is over.
+- **A certain letter is true.** It's the one that was written on those bits. That goes for your notes too, however many drops they took.
+- **You can carry on.** Just after a letter in your notes, the reader is in step at once if that letter is certain or ends in a clean `011`, unless a tear comes next. The same goes after any other letter in your notes, if a written letter really ends there and there's no damage since a `011`. The next letter is then certain unless it's damaged. Every other drop starts in doubt.
+- **Moving is free.** During a case, no click, and no key but Space and Enter, itself reads a letter or changes your notes or the reward. A running reader does charge for each letter. It isn't proved that only Space starts it, and it's neither proved nor tested that a move stops it.
+- **Certain letters stay.** Each one that you read goes in your notes, and nothing takes it out before the case is over. If a scrap's line outgrows the window, some may be out of sight beyond a `…`.
 - **The notebook never lies.** Each clue in it, whole or pieced, was written on a scrap and fits the culprit. One that goes in by itself survived whole: it follows a clean `011`, with no damage from there to its full stop.
 - **A written clue is judged by your certain letters alone.** If you don't have it already, it's accepted just when they prove it. Two players with the same certain letters have proved the same clues, whatever else is on their tape. A refusal takes $30 off the reward, down to $100, and the other answers cost nothing.
 - **Reading is enough for an ordinary case.** Whatever you've done already, if you read each scrap from its first bit to its end, the whole clues fit the culprit and nobody else. Everyone else has an alibi among them.
@@ -80,5 +83,5 @@ Only tested:
 - **What's drawn.** The proofs stop at the game's state, and at the one function that makes a letter a capital. Tests read the screen as a player would: they solve cases from the line-up and the notebook, check each alibi, and compare the status line and the stains with the tape. They also check that just the doubtful characters are underlined, and that what you're offered is what you're paid, and which clues are marked `*`.
 - **How a clue is worded.** The proofs take a clue's sentence as given. A test holds all 24 against what they mean. Which clue a typed line stands for is only tested too.
 - **The dealer's other habits.** The clues that didn't survive were true too, a smudged word says nothing either way, no draft is thrown away for proving a false clue, and a number of either series deals the case that it always has.
-- **The keys and the commands,** apart from what's said above, and that the game waits while the window is too small. Of each case that `check` takes up, it's proved that it tests the solution and the reader on each scrap, and never reports success after a fault. How many cases it takes up, and what those checks compare, are only tested.
+- **The keys and the commands,** apart from what's said above. That includes which bit a key or a click puts the reader on, and that the game waits while the window is too small. Of each case that `check` takes up, it's proved that it tests the solution and the reader on each scrap, and never reports success after a fault. How many cases it takes up, and what those checks compare, are only tested.
 - **Speed.** A script runs `check` on 10,000 scraps of each series, and `read` on a million lines.
