@@ -22,3 +22,27 @@ NOTES.md or the ticket allows each of these, but a player could lose by them. Ea
 
 ### A gap in the checks
 Nothing checks that a move or a click stops a running reader. It does today. In a copy where neither stopped it, the 140 tests passed. In a copy where each *started* it, so that moving cost money, the 172 claims were still proved, though one test failed.
+
+## 2027-01-06, a second look at the same code (47f16bb)
+
+**I found one small bug.**
+
+### `q` ends the game at "Who did it?", where it should take the question back
+- **Input:** `ticker play --case 7`, at 80 by 24. Press Enter twice to reach the desk, and 20 times more, which puts `WORE PINK.` in the notebook. Press `a`, and then `q`.
+- **The right answer:** the desk again, with that notebook and $940. NOTES.md says that "any key but a suspect's number takes the question back and does nothing else", though it names `q` as an exception in the briefing. README.md says "Any other key takes the question back", among what's proved. The question's help line doesn't offer `q`.
+- **What it did:** it exited at once with code 0, and the notes and the notebook were lost. `q` is just below `1` and `2`, so a slip can do it.
+
+The test "q quits from every screen" expects this, and is older than the rule in NOTES.md. If the owner wants `q` to quit there, then those two sentences are wrong instead. Ctrl-C and Ctrl-Z do follow the rule, and only take the question back.
+
+### What else I tried
+All of it was on the built program, and I found no other bug.
+- 268 keys and other events, which include all of ASCII with and without Esc before it, at the question, on the clue's line and at the verdict.
+- 800 whole games of both series, one after another by `n`, across 999999, 2147483647 and 4294967295. Each read everything, wrote proved, unproved and repeated clues, and accused rightly or wrongly. A separate model that saw only the screen agreed on the notebook, the offer, the pay, the alibi and the verdict's clues. Each new case began with a clear desk.
+- SIGHUP, SIGINT, SIGQUIT and SIGTERM while reading, typing and accusing. Each put the terminal back, and closing the terminal ends the game.
+- Ctrl-Z and `fg`, and SIGSTOP, with the reader running. The time away costs nothing. Resizing and crossing off don't change its pace.
+- Shrinking the window on five screens, pressing keys, and enlarging it. Each came back as it was. Windows of up to 5000 by 2000, with clicks in them.
+- The old mouse encoding, the wheel, a drag, the right button, the keypad's Enter, three forms of Home, and a paste at the desk. Doubt is still underlined under four other values of TERM, `LANG=C` and `NO_COLOR`.
+- 10,000 letters read in one case.
+- The commands with a full disk or closed output. `read` on 1.2 GB, on UTF-16 and on a byte-order mark that arrives in two pieces, and `--steps` on five million symbols.
+
+One quibble, which costs nothing: a key that has no use at the desk, such as `z`, clears the answer to a written clue. NOTES.md keeps it until a key "that the desk takes".
