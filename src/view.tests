@@ -849,3 +849,39 @@ test "a letter that's no longer on the line is nothing to carry on from" {
   screen = player.press("\x1b[D".repeat(3) + "\r\x1b[C")
   expect screen.contains("▼ bit 136") and status_on(screen) == in_doubt
 }
+
+test "q takes the question back, and I keep my notebook" {
+  var player = Player.new(7)
+  before = player.press("\r".repeat(20))
+  expect notebook_on(before) == ["WORE PINK."] and before.contains("Reward $940")
+  screen = player.press("aq")
+  expect not player.session.has_quit() and screen == before
+
+  verdict = player.press("a7")
+  expect verdict.contains("CASE 7 CLOSED") and verdict.contains("earned $235.")
+  _ = player.press("q")
+  expect player.session.has_quit()
+}
+
+test "q does nothing while the window is too small to show the question" {
+  var player = Player.new(7)
+  desk_screen = player.screen()
+  _ = player.press("a")
+  player.resize((60, 20))
+  _ = player.press("q")
+  expect not player.session.has_quit()
+
+  player.resize((80, 24))
+  expect player.screen().contains("Who did it?")
+  expect player.press("q") == desk_screen and not player.session.has_quit()
+  _ = player.press("q")
+  expect player.session.has_quit()
+}
+
+test "Ctrl-C quits while the window is too small to show the question" {
+  var player = Player.new(7)
+  _ = player.press("a")
+  player.resize((60, 20))
+  _ = player.press("\x03")
+  expect player.session.has_quit()
+}
