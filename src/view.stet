@@ -36,6 +36,9 @@ pub fn App.new(case_number: CaseNumber, series: Series = :ordinary) -> App {
 
 // This runs again after every key or timer, so it changes the state only inside a handler.
 pub fn show(edit app: App) {
+  // A slip of the finger never ends the game while I'm naming a suspect or typing a clue.
+  claim if old app.mode is :accusing | :writing(_) { ui.quit never called }
+
   if app.mode is not :writing(_) and ui.is_pressed(:char('q')) { ui.quit() }
   ui.with_size((width, height) => {
     if width < desk.columns or height < desk.rows {
@@ -103,6 +106,12 @@ fn seat_for(key: Key) -> Seat? {
 fn App.handle(edit self, event: tui.Event, width: Size) -> Bool {
   // The question is open for one key, so it can't take a later one that was meant for the desk.
   claim if old @mode is :accusing and event is :key(_, _) | :unknown(_) { @mode is not :accusing }
+
+  // Rule 15: any key but a suspect's number takes the question back, and does nothing else.
+  claim if old @mode is :accusing and event is :key(_, _) | :unknown(_) {
+    event is :key(:char('1'..='8'), :plain)
+      or result and @mode is :paused and @game == old @game and @ruling == old @ruling
+  }
 
   // Nothing spends my guess but a number, when I'm asked who did it.
   claim if old @game.accused is none and @game.accused is some(seat) {

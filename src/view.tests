@@ -885,3 +885,47 @@ test "Ctrl-C quits while the window is too small to show the question" {
   _ = player.press("\x03")
   expect player.session.has_quit()
 }
+
+// Each key of a keyboard, by itself and with Shift, Alt or Ctrl.
+fn keystrokes() -> List<tui.Event> {
+  var keys: List<Key> = [
+    :enter,
+    :tab,
+    :backspace,
+    :escape,
+    :up,
+    :down,
+    :left,
+    :right,
+    :home,
+    :end,
+    :page_up,
+    :page_down,
+    :insert,
+    :delete,
+    :function(1),
+    :char('é'),
+  ]
+  for byte in u8(' ')..=u8('~') { keys.push(:char(Char(byte))) }
+
+  [tui.Mods.plain, :shift, :alt, :ctrl].flat_map(mods => keys.map(key => tui.Event.key(key, mods)))
+}
+
+fn Player.send(edit self, event: tui.Event) -> Frame {
+  @session.send_event(event)
+  @frame()
+}
+
+// This goes through the whole view, where a shortcut could take a key before `handle` sees it.
+test "any key but a suspect's number takes the question back, and does nothing else" {
+  var player = Player.new(7)
+  _ = player.press("\r\r\r3")
+  before = player.frame().runs()
+  others = keystrokes().filter(event => event is not :key(:char('1'..='8'), :plain))
+  wrong = others.first_where(event => {
+    player.session.send_keys("a")
+    player.send(event).runs() != before or player.session.has_quit()
+  })
+
+  expect wrong == none
+}
