@@ -34,11 +34,11 @@
 - A clue is proved when an unbroken run of certain letters that I've read on one scrap holds a piece of its sentence that none of the other 23 has. The run may take several drops. If I write a proved clue, it goes in after the whole ones, marked `*` until I read it whole.
 - Any other of the 24 is refused, and takes $30 off the reward each time. A clue that I have already costs nothing. Those answers close the line, and show until the next key or click that the desk takes. Other text, even an empty line, costs nothing and leaves the line open.
 - The line takes 30 characters, typed or pasted, and drops any more. Capitals, extra spaces and one final full stop don't matter. A key that arrives together with Esc closes the line, and is lost.
-- While the line is open, `q` doesn't quit, even if the window is too small. Ctrl-C does.
+- While the line or the question is open, `q` doesn't quit, even if the window is too small. Ctrl-C does, unless I can see the question.
 - The verdict lists the whole clues, and then, marked `*`, the others that reading everything would prove. An alibi is a pieced clue only if no whole one clears the suspect.
 - A scrap's line that has grown too long for the window shows the part around the reader, or its start if the reader is on another scrap. `…` marks an end that's cut, and the letters beyond it are still on the line.
 - Reading is never refused. Reading a letter again costs again, and the reward never falls below $100.
-- When the game asks who did it, any key but a suspect's number takes the question back and does nothing else. A key that arrives together with Esc is lost.
+- When the game asks who did it, a key that arrives together with Esc takes the question back, and is lost.
 - The briefing has two pages, and any key but `q` turns the page.
 - A lucky guess wins, but pays less. The right name earns the desk's reward divided by the number of suspects who fit every clue in the notebook, rounded down, and never less than $100. An empty notebook fits all eight, and crossing suspects off makes no difference. The rank goes by what was earned.
 - While the window is under 80 by 24 the game waits: a running reader stops until it's enlarged, and no key counts but those that quit.

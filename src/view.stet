@@ -39,7 +39,7 @@ pub fn show(edit app: App) {
   // A slip of the finger never ends the game while I'm naming a suspect or typing a clue.
   claim if old app.mode is :accusing | :writing(_) { ui.quit never called }
 
-  if app.mode is not :writing(_) and ui.is_pressed(:char('q')) { ui.quit() }
+  if app.mode is not :accusing | :writing(_) and ui.is_pressed(:char('q')) { ui.quit() }
   ui.with_size((width, height) => {
     if width < desk.columns or height < desk.rows {
       // The game waits, since it mustn't cost the player anything that they can't see.

@@ -169,9 +169,9 @@ test "after many short drops, the end of a scrap is still on its line and can be
   expect player.click(78, 9).contains("The scrap ends here.")
 }
 
-test "q quits from every screen" {
+test "q quits from the briefing, the desk and the verdict" {
   var player = Player.new()
-  _ = player.press(each("", " ", "?", "?\r", "a", "a1") + "q")
+  _ = player.press(each("", " ", "?", "?\r", "aq", "a1") + "q")
   expect player.session.has_quit()
 }
 
