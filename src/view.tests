@@ -929,3 +929,34 @@ test "any key but a suspect's number takes the question back, and does nothing e
 
   expect wrong == none
 }
+
+fn bit_on(screen: Str) -> Int {
+  screen.lines()[2].trim().strip_prefix("▼ bit ")?.to_int() else panic("no bit is shown")
+}
+
+test "a glance at a shorter scrap keeps my place" {
+  var player = Player.new(366)
+  expect bit_on(player.press("\x1b[B" + "\r".repeat(57) + "\x1b[A")) == 297
+  var screen = player.press("\r3\x1b[B")
+  expect bit_on(screen) == 303 and status_on(screen) == carry_on
+
+  screen = player.press("\r")
+  expect notebook_on(screen) == ["DRANK NO RUM.", "WORE NO MINK."]
+  expect screen.contains("Reward $826")
+}
+
+test "a move on a shorter scrap starts from the reader and sets the aim, even if it goes nowhere" {
+  var player = Player.new(366)
+  (key, bit) = each(("\x1b[D", 296), ("\x1b[C", 297))
+  expect bit_on(player.press("\x1b[B" + "\r".repeat(57) + "\x1b[A" + key)) == bit
+  screen = player.press("\x1b[B")
+  expect bit_on(screen) == bit and player.app.game.selected == 1 and screen.contains("Reward $829")
+}
+
+test "going round all the scraps brings me back to my place" {
+  var player = Player.new(7)
+  expect bit_on(player.press("\x1b[B\x1b[B" + "\r".repeat(58))) == 309
+  for bit in [299, 309, 309, 309] { expect bit_on(player.press("\x1b[B")) == bit }
+
+  expect status_on(player.screen()) == carry_on and player.screen().contains("Reward $826")
+}
