@@ -1,4 +1,6 @@
 // What the screen shows, and what each key does.
+part proofs/view
+
 import extra/term_ui as ui
 import extra/tui { Frame, Key, Style }
 import ./clues

@@ -960,3 +960,60 @@ test "going round all the scraps brings me back to my place" {
 
   expect status_on(player.screen()) == carry_on and player.screen().contains("Reward $826")
 }
+
+// What I may do between two glances, and how far it moves the reader, if it's a move.
+table Errand     | keys: Str        | bits_along: Int? {
+  left           | "\x1b[D"         | -1
+  right          | "\x1b[C"         | 1
+  far_left       | "["              | -20
+  far_right      | "]"              | 20
+  home           | "\x1b[H"         | -999
+  click_reader   | "\x1b[<0;41;5M"  | 0
+  click_off_tape | "\x1b[<0;11;17M" | none
+  step           | "\r"             | none
+  run            | " "              | none
+  cross_off      | "3"              | none
+  stray_key      | "z"              | none
+  ask_for_help   | "?\r\r"          | none
+  think_again    | "ax"             | none
+  write_clue     | "wkept a hen\r"  | none
+}
+
+// Presses ↑ or ↓, and expects the reader as near to `aim` as the next scrap allows.
+fn Player.glance(edit self, is_down: Bool, aim: Int) {
+  index = (@app.game.selected + if is_down { 1 } else { 3 }) % 4
+  bit = bit_on(@press(if is_down { "\x1b[B" } else { "\x1b[A" }))
+  expect @app.game.selected == index and bit == min(aim, @app.game.piece().tape.size - 1)
+}
+
+// This starts near the end of the longest scrap, so that the others are often too short.
+test "↑ and ↓ aim for where my last move or letter left me, whatever else I've done" (
+  number: u32,
+  bits_left: u8,
+  glances: u8,
+  is_down: Bool,
+) {
+  var player = Player.new(number)
+  sizes = player.app.game.dealt.scraps.map(piece => piece.tape.size)
+  longest = sizes.find_max_by(size => size) else panic("a case has scraps")
+  for errand in Errand.all {
+    var aim = sizes[longest] - 1 - bits_left % 40
+    player.app.game.drop_reader(longest, aim)
+    for _ in 0..=glances % 4 { player.glance(is_down, aim) }
+
+    (from, letters_read) = (player.app.game.reader.at, player.app.game.letters_read)
+    _ = player.press(errand.keys)
+    player.wait(1)
+    if errand.bits_along is some(bits) {
+      aim = (from + bits).clamp(0, sizes[player.app.game.selected] - 1)
+    } else if player.app.game.letters_read > letters_read {
+      aim = player.app.game.reader.at
+    }
+
+    for _ in 0..scrap_count { player.glance(not is_down, aim) }
+  }
+
+  // A new case aims for bit 0.
+  _ = player.press("a1n")
+  player.glance(is_down, 0)
+}
