@@ -24,6 +24,8 @@ pub type Game {
   pub readonly reader: Reader = Reader.new(0),
   pub readonly run: List<Reading> = [],
   run_start: ProofOnly<Size> = proof_only(0),
+  // The bit that a change of scrap aims for.
+  pub readonly aim: Size = 0,
   // The best that has been read of each scrap, in order and without overlaps.
   pub readonly notes: [List<Reading>; scrap_count] = [[], [], [], []],
   pub readonly letters_read: Size = 0,
@@ -36,6 +38,8 @@ pub type Game {
   // Rule 10: I can ask for this case again.
   claim @dealt.number <= CaseNumber.max_value()
   claim @reader.is_on(@dealt.scraps[@selected])
+  // The reader is on that bit, or on the last of a scrap that's too short for it.
+  claim @reader.at == @aim or @reader.at == min(@aim, @dealt.scraps[@selected].tape.size - 1)
   // Rule 3, for all that the desk shows.
   claim every reading in @run { @dealt.scraps[@selected].is_truthful(reading) }
   claim every index in 0..scrap_count, reading in @notes[index] {
@@ -69,6 +73,7 @@ pub fn Game.piece(self) -> read Scrap { @dealt.scraps[@selected] }
 // a letter that's in the notes, it carries on from there.
 pub fn Game.drop_reader(edit self, index: ScrapIndex, bit: Int) {
   claim @selected == index and @reader.at == bit.clamp(0, @dealt.scraps[index].tape.size - 1)
+  claim @aim == @reader.at
   claim @reader.is_in_step
     == (@dealt.scraps[index].is_clean_start(@reader.at)
       and any noted in @notes[index] { noted.symbol.end == @reader.at })
@@ -83,6 +88,17 @@ pub fn Game.drop_reader(edit self, index: ScrapIndex, bit: Int) {
   @reader = if is_after_letter { Reader.resume(@dealt.scraps[index], at) } else { Reader.new(at) }
   @run.clear()
   @run_start = proof_only(at)
+  @aim = at
+}
+
+// Drops the reader on a scrap, as near to the aim as it can get, and keeps the aim for the next.
+pub fn Game.change_scrap(edit self, index: ScrapIndex) {
+  claim @selected == index and @aim == old @aim
+  claim @reader.at == min(@aim, @dealt.scraps[index].tape.size - 1)
+
+  aim = @aim
+  @drop_reader(index, aim)
+  @aim = aim
 }
 
 // Reads one symbol and charges for it. Returns false if there's none left, or the case is closed.
@@ -96,6 +112,8 @@ pub fn Game.step(edit self) -> Bool {
   claim if result {
     old @reader.at < @reader.at <= @dealt.scraps[@selected].tape.size
   }
+
+  claim @aim == if result { @reader.at } else { old @aim }
 
   // A reader that's in step is sure of the next letter unless it meets damage, and that's noted.
   claim if result {
@@ -117,6 +135,7 @@ pub fn Game.step(edit self) -> Bool {
 
   if @accused is not none { return false }
   reading = @reader.next(@dealt.scraps[@selected]) else return false
+  @aim = @reader.at
   @run.push(reading)
   @letters_read += 1
   prove every known in @notes[@selected] {

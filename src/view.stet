@@ -194,13 +194,13 @@ fn App.press_at_desk(edit self, key: Key) -> Bool {
 
   @ruling = none
   match key {
-    :left => @move_reader(0, -1)
-    :right => @move_reader(0, 1)
-    :page_up | :char('[') => @move_reader(0, -stride)
-    :page_down | :char(']') => @move_reader(0, stride)
-    :home => @move_reader(0, -@game.reader.at)
-    :up => @move_reader(-1, 0)
-    :down => @move_reader(1, 0)
+    :left => @move_reader(-1)
+    :right => @move_reader(1)
+    :page_up | :char('[') => @move_reader(-stride)
+    :page_down | :char(']') => @move_reader(stride)
+    :home => @move_reader(-@game.reader.at)
+    :up => @change_scrap(-1)
+    :down => @change_scrap(1)
     :char(' ') => @mode = if @mode is :paused and @game.step() { :running } else { :paused }
     :enter => {
       _ = @game.step()
@@ -215,11 +215,17 @@ fn App.press_at_desk(edit self, key: Key) -> Bool {
   true
 }
 
-fn App.move_reader(edit self, scraps_down: Int, bits_along: Int) {
+fn App.move_reader(edit self, bits_along: Int) {
   proved require @mode is :paused | :running
 
-  index = (@game.selected + scraps_down).floor_mod(scrap_count)
-  @game.drop_reader(index, @game.reader.at + bits_along)
+  @game.drop_reader(@game.selected, @game.reader.at + bits_along)
+  @mode = :paused
+}
+
+fn App.change_scrap(edit self, scraps_down: Int) {
+  proved require @mode is :paused | :running
+
+  @game.change_scrap((@game.selected + scraps_down).floor_mod(scrap_count))
   @mode = :paused
 }
 

@@ -10,7 +10,13 @@ pub fn glancing_keeps_my_place(take app: App, keys: [Key], width: Size) -> Bool 
   claim result
 
   (index, bit) = (app.game.selected, app.game.reader.at)
-  for key in keys { _ = app.handle(:key(key, :plain), width) }
+  for key in keys {
+    invariant app.mode is :paused | :running
+    invariant bit == min(app.game.aim, app.game.dealt.scraps[index].tape.size - 1)
+    invariant app.game.selected != index or app.game.reader.at == bit
+
+    _ = app.handle(:key(key, :plain), width)
+  }
 
   app.game.selected != index or app.game.reader.at == bit
 }
