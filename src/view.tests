@@ -1017,3 +1017,40 @@ test "↑ and ↓ aim for where my last move or letter left me, whatever else I'
   _ = player.press("a1n")
   player.glance(is_down, 0)
 }
+
+// The last two are clicks, on a scrap's line and on the close-up.
+const moves: List<Text> = [
+  "\x1b[C", "\x1b[D", "[", "]", "\x1b[5~", "\x1b[6~", "\x1b[1;2C", "\x1b[1;2D", "\x1b[H", "\x1b[A",
+  "\x1b[B", "\x1b[<0;7;12M", "\x1b[<0;38;5M",
+]
+
+test "every move stops a running reader, by a key or a click" {
+  var player = Player.new(7)
+  _ = player.press(" ")
+  player.wait(2)
+  expect player.screen().contains("3 letters read") and player.app.mode is :running
+
+  _ = player.press(each(moves))
+  player.wait(8)
+  expect player.screen().contains("3 letters read   Reward $991")
+}
+
+test "only Space starts the reader, and only at the desk" {
+  var player = Player.new(7)
+  opening = each("", "?", "?\r", "a", "a1", "wkept a hen")
+  _ = player.press(opening)
+  before = player.app
+  clicks = [4, 9, 11, 16].map(row => {
+    tui.Event.mouse(tui.MouseEvent { act: :press(:left), column: 45, row, mods: :plain })
+  })
+
+  starters = (keystrokes() + clicks).filter(event => {
+    player = Player { app: before, session: ui.Session.new((80, 24)) }
+    _ = player.send(event)
+    letters_read = player.app.game.letters_read
+    player.wait(1)
+    player.app.game.letters_read > letters_read
+  })
+
+  expect starters == if opening == "" { [:key(:char(' '), :plain)] } else { [] }
+}
