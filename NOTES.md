@@ -21,6 +21,7 @@
 14. A certain letter that I've read stays on its scrap's line until the case is over.
 15. When I can see that I'm asked who did it, any key but a suspect's number takes the question back and does nothing else.
 16. If I leave a scrap that has more to read, and come back by ↑ and ↓ alone, I'm on the bit that I left.
+17. Only Space starts the reader running, and every move, by a key or a click, stops it.
 
 ## Other rules
 - Damage is visible. A smudge is a stain over some bits, any of which may have flipped, and a tear is a seam where an unknown number of bits are gone.

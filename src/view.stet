@@ -104,6 +104,16 @@ fn seat_for(key: Key) -> Seat? {
   Seat.of(Int(typed) - Int('1'))
 }
 
+spec fn is_move(event: tui.Event, game: Game, width: Size) -> Bool {
+  match event {
+    :key(:left | :right, :plain | :shift) => true
+    :key(:up | :down | :home | :page_up | :page_down | :char('[' | ']'), :plain) => true
+    :mouse(click) =>
+      click.act is :press(:left) and desk.spot_at(game, width, click.column, click.row) is not none
+    else => false
+  }
+}
+
 // Returns whether the event was taken.
 fn App.handle(edit self, event: tui.Event, width: Size) -> Bool {
   // The question is open for one key, so it can't take a later one that was meant for the desk.
@@ -132,6 +142,16 @@ fn App.handle(edit self, event: tui.Event, width: Size) -> Bool {
 
   // Rule 14: until the case is over, no key or click loses a certain letter.
   claim if old @mode is not :verdict(_) { @game.keeps_sure_letters_of(old @game) }
+
+  // Rule 17: only Space starts the reader. Nothing else moves it and leaves it running.
+  claim if @mode is :running and event is not :key(:char(' '), :plain) {
+    old @mode is :running
+      and @game.selected == old @game.selected
+      and @game.reader.at == old @game.reader.at
+  }
+
+  // Every move stops it, even one that goes nowhere.
+  claim if old @mode is :running and is_move(event, old @game, width) { @mode is :paused }
 
   match event {
     :key(key, :plain) => @press(key)
