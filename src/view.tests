@@ -1054,3 +1054,11 @@ test "only Space starts the reader, and only at the desk" {
 
   expect starters == if opening == "" { [:key(:char(' '), :plain)] } else { [] }
 }
+
+test "the answer to my clue outlasts a stray key, and goes when I move" {
+  var player = Player.new(7)
+  screen = player.write("kept a cat")
+  expect prompt_on(screen) == refused and screen.contains("Reward $970")
+  expect player.press("z") == screen
+  expect prompt_on(player.press("\x1b[C")) == ""
+}
