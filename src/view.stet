@@ -116,6 +116,9 @@ spec fn is_move(event: tui.Event, game: Game, width: Size) -> Bool {
 
 // Returns whether the event was taken.
 fn App.handle(edit self, event: tui.Event, width: Size) -> Bool {
+  // An event that isn't taken changes nothing.
+  claim result or identical(self, old self)
+
   // The question is open for one key, so it can't take a later one that was meant for the desk.
   claim if old @mode is :accusing and event is :key(_, _) | :unknown(_) { @mode is not :accusing }
 

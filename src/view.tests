@@ -1062,3 +1062,30 @@ test "the answer to my clue outlasts a stray key, and goes when I move" {
   expect player.press("z") == screen
   expect prompt_on(player.press("\x1b[C")) == ""
 }
+
+// Ctrl-C counts, since it quits.
+fn has_use_at_desk(event: tui.Event) -> Bool {
+  match event {
+    :key(:char(typed), :plain) => "[] 12345678aw?q".contains("{typed}")
+    :key(key, :plain) =>
+      key is :left | :right | :up | :down | :home | :page_up | :page_down | :enter
+    else => event is :key(:left | :right, :shift) | :key(:char('c'), :ctrl)
+  }
+}
+
+test "a key that has no use at the desk changes nothing on the screen" {
+  var player = Player.new(7)
+  _ = player.press(each("\r\rwkept a cat\r", " "))
+  before = player.frame().runs()
+  strays = keystrokes().filter(event => not has_use_at_desk(event))
+  wrong = strays.first_where(event => player.send(event).runs() != before)
+  expect wrong == none and not player.session.has_quit()
+}
+
+test "any key or click that the desk takes clears the answer to my clue" {
+  var player = Player.new(7)
+  for keys in moves + ["\r", " ", "1", "8", "?\r\r", "ax", "w\x1b"] {
+    expect prompt_on(player.write("kept a cat")) == refused
+    expect prompt_on(player.press(keys)) == ""
+  }
+}
