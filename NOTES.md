@@ -36,6 +36,7 @@
 - A clue goes in the notebook by itself when all of it, from its verb to its full stop, has been read in certain letters. That may take several drops, and the word THIEF needn't be among them.
 - A clue is proved when an unbroken run of certain letters that I've read on one scrap holds a piece of its sentence that none of the other 23 has. The run may take several drops. If I write a proved clue, it goes in after the whole ones, marked `*` until I read it whole.
 - Any other of the 24 is refused, and takes $30 off the reward each time. A clue that I have already costs nothing. Those answers close the line, and show until the next key or click that the desk takes. Other text, even an empty line, costs nothing and leaves the line open.
+- A key that has no use at the desk changes nothing on the screen.
 - The line takes 30 characters, typed or pasted, and drops any more. Capitals, extra spaces and one final full stop don't matter. A key that arrives together with Esc closes the line, and is lost.
 - While the line or the question is open, `q` doesn't quit, even if the window is too small. Ctrl-C does, unless I can see the question.
 - The verdict lists the whole clues, and then, marked `*`, the others that reading everything would prove. An alibi is a pieced clue only if no whole one clears the suspect.

@@ -215,7 +215,6 @@ fn App.press(edit self, key: Key) -> Bool {
 fn App.press_at_desk(edit self, key: Key) -> Bool {
   proved require @mode is :paused | :running
 
-  @ruling = none
   match key {
     :left => @move_reader(-1)
     :right => @move_reader(1)
@@ -235,6 +234,7 @@ fn App.press_at_desk(edit self, key: Key) -> Bool {
     else => @game.cross_off(seat_for(key) else return false)
   }
 
+  @ruling = none
   true
 }
 
