@@ -1089,3 +1089,22 @@ test "any key or click that the desk takes clears the answer to my clue" {
     expect prompt_on(player.press(keys)) == ""
   }
 }
+
+fn underlined_rows(frame: Frame) -> List<Int> {
+  rows = frame.runs()
+  List.filled_by(rows.size, row => row).filter(row => rows[row].any(run => run.style.underline))
+}
+
+fn bold_on(frame: Frame, row: Int) -> List<Text> {
+  frame.runs()[row].filter(run => run.style.bold).map(run => copy run.text)
+}
+
+test "headings are bold, and aren't underlined" {
+  var player = Player.new(7)
+  expect underlined_rows(player.frame()) == []
+  expect bold_on(player.frame(), 14) == ["Suspect", "HAD", "DRANK", "KEPT", "WORE", "Notebook"]
+
+  _ = player.press("a7")
+  expect underlined_rows(player.frame()) == [9, 12, 15, 18]
+  expect bold_on(player.frame(), 7) == ["What each scrap said, and what was left of it"]
+}
