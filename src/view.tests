@@ -1108,3 +1108,25 @@ test "headings are bold, and aren't underlined" {
   expect underlined_rows(player.frame()) == [9, 12, 15, 18]
   expect bold_on(player.frame(), 7) == ["What each scrap said, and what was left of it"]
 }
+
+// Other tests say which characters are underlined within these rows.
+test "on every screen, only the rows for the reader's letters have an underline" (
+  number: u32,
+  series: Series,
+  is_all_read: Bool,
+  accused: Seat,
+) {
+  var player = Player.new(number, series)
+  if is_all_read { player.read_everything() }
+  for keys in ["", " ", "?", "\r", "\r", "wkept a", "\r", " hen\r", "a", "{accused + 1}"] {
+    _ = player.press(keys)
+    allowed: List<Int> = match player.app.mode {
+      :briefing => [11, 15]  // The example, and the legend's sample.
+      :second_page => []
+      :paused | :running | :writing(_) | :accusing => [6, 7, 9, 10, 11, 12]
+      :verdict(_) => [9, 12, 15, 18]
+    }
+
+    expect underlined_rows(player.frame()).filter(row => not allowed.has(row)) == []
+  }
+}
