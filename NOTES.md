@@ -32,7 +32,8 @@
 - ↑ and ↓ aim for the bit where the last other move, click that dropped the reader, or letter read left it, even if it didn't budge. Nothing else changes the aim, which is bit 0 in a new case. On a scrap that's too short, the reader sits on the last bit, and any other move starts from there.
 - A damaged letter is doubtful even if the reader has just carried on.
 - A doubtful letter is small wherever it's shown, the status line included.
-- Under the close-up a space is an empty bracket, so the bracket takes its underline. The status line prints no `#`, only that the code is too long, so it underlines nothing then. Headings are underlined too, but the reader didn't print those.
+- Under the close-up a space is an empty bracket, so the bracket takes its underline. The status line prints no `#`, only that the code is too long, so it underlines nothing then.
+- Headings are bold, with no underline.
 - A clue goes in the notebook by itself when all of it, from its verb to its full stop, has been read in certain letters. That may take several drops, and the word THIEF needn't be among them.
 - A clue is proved when an unbroken run of certain letters that I've read on one scrap holds a piece of its sentence that none of the other 23 has. The run may take several drops. If I write a proved clue, it goes in after the whole ones, marked `*` until I read it whole.
 - Any other of the 24 is refused, and takes $30 off the reward each time. A clue that I have already costs nothing. Those answers close the line, and show until the next key or click that the desk takes. Other text, even an empty line, costs nothing and leaves the line open.

@@ -20,7 +20,7 @@ const suspects_row = 14
 const notebook_column = 56
 
 const faint = Style { dim: true }
-const heading = Style { bold: true, underline: true }
+const heading = Style { bold: true }
 const prompt = Style { color: :cyan, bold: true }
 
 pub fn draw(edit frame: Frame, game: Game) {

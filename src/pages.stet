@@ -141,7 +141,7 @@ pub fn draw_verdict(edit frame: Frame, game: Game, accused: Seat) {
     strong,
   )
 
-  frame.put(1, 7, "What each scrap said, and what was left of it", Style { underline: true })
+  frame.put(1, 7, "What each scrap said, and what was left of it", strong)
   for index, piece in dealt.scraps {
     frame.put(2, 8 + 3 * index, piece.written, Style {})
     for column, cell in tape_view.overview(piece, piece.read_from(0)) {
