@@ -1,8 +1,7 @@
 # Notes
 
 ## Open questions
-- Carrying on was asked for after any letter on the line, with the next letter certain. That would break rule 3 where a doubtful letter ends inside a written one, or the next letter is damaged. Rule 3 is kept there, as "Other rules" says. Should the status line say why the reader didn't carry on? For now it has its usual words about 011.
-- Does `#` count as a letter to carry on from? It's no letter of the alphabet, but it's a mark on the line and was paid for, so for now it does.
+None.
 
 ## What must always hold
 1. Clean tape read from the start gives back exactly what was written.
@@ -28,9 +27,9 @@
 - An ordinary case takes at least three whole clues, though two may be enough with pieced ones. In a cold case the whole clues leave at least three suspects, and no two of the clues that can be proved are enough.
 - Every clue was true when it was written. A smudge on a clue's key word may leave it alone or turn it into another of the same kind, so the word says nothing either way.
 - A letter is certain only if the reader has passed a clean 011 in this drop, or has carried on. So the first letter of any other drop is doubtful, even if it's right, and so is the one after a smudge or a tear that touches a code's last three bits.
-- The reader carries on, in step at once, when it's put just after a letter that's still on the scrap's line, certain or doubtful, and the tape shows that a code begins there. That takes a clean 011 and then only whole, clean spaces, with no tear just before the reader. So it starts in doubt across a tear, after a code whose end is damaged, and after a doubtful space that's out of step or has no such 011 behind it.
+- The reader carries on, in step at once, when it's put just after a letter that's still on the scrap's line, certain or doubtful, and the tape shows that a code begins there. That takes a clean 011 and then only whole, clean spaces, with no tear just before the reader. So it starts in doubt across a tear, after a code whose end is damaged, and after a doubtful space that's out of step or has no such 011 behind it. There the status line has its usual words about 011. `#` counts as a letter to carry on from.
 - ↑ and ↓ aim for the bit where the last other move, click that dropped the reader, or letter read left it, even if it didn't budge. Nothing else changes the aim, which is bit 0 in a new case. On a scrap that's too short, the reader sits on the last bit, and any other move starts from there.
-- A damaged letter is doubtful even if the reader has just carried on.
+- A damaged letter is doubtful even if the reader has just carried on, and "In step. Carry on from here." may show just before one.
 - A doubtful letter is small wherever it's shown, the status line included.
 - Under the close-up a space is an empty bracket, so the bracket takes its underline. The status line prints no `#`, only that the code is too long, so it underlines nothing then.
 - Headings are bold, with no underline.
