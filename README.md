@@ -60,7 +60,7 @@ Proved, of the writer and the reader that the program runs:
 - **It falls into step.** Wherever it's dropped, it gives every letter between an undamaged `011` and the next damage, and calls it certain.
 - **A certain letter is true.** It's the one that was written on those bits. That goes for your notes too, however many drops they took.
 - **You can carry on.** Just after a letter in your notes, the reader is in step at once if that letter is certain or ends in a clean `011`, unless a tear comes next. The same goes after any other letter in your notes, if a written letter really ends there and there's no damage since a `011`. The next letter is then certain unless it's damaged. Every other drop starts in doubt.
-- **Moving is free.** During a case, no click, and no key but Space and Enter, itself reads a letter or changes your notes or the reward. A running reader does charge for each letter, but no click or key other than Space starts it, and every move, by a key or a click, stops it.
+- **Moving is free.** During a case, no click, and no key but Space and Enter, itself reads a letter or changes your notes or the reward. A running reader does charge for each letter, but no click or key other than Space starts it, and every move, by a key or a click, stops it. That a stopped reader reads nothing as time passes is only tested.
 - **A glance keeps your place.** If you leave a scrap that has more to read, and come back by ↑ and ↓ alone, you're on the bit that you left.
 - **Certain letters stay.** Each one that you read goes in your notes, and nothing takes it out before the case is over. If a scrap's line outgrows the window, some may be out of sight beyond a `…`.
 - **The notebook never lies.** Each clue in it, whole or pieced, was written on a scrap and fits the culprit. One that goes in by itself survived whole: it follows a clean `011`, with no damage from there to its full stop.
