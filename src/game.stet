@@ -216,6 +216,7 @@ pub fn Game.notebook(self) -> List<Clue> {
     mystery.was_written(clue, @dealt.scraps) and @dealt.suspects[@dealt.culprit].fits(clue)
   }
 
+  // A whole clue is provable too, so the dealer's checks cover both kinds.
   proof mystery.whole_clues_are_provable(@dealt.scraps)
   @whole_clues() + @pieced_clues()
 }

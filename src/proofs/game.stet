@@ -75,7 +75,6 @@ fn read_every_scrap(edit game: Game) {
   claim game.accused is none and game.dealt == old game.dealt and game.is_all_read()
 
   for index in 0..scrap_count {
-    invariant game.accused is none and game.dealt == old game.dealt
     invariant every done in 0..index { game.dealt.scraps[done].is_all_read(0, game.notes[done]) }
 
     game.drop_reader(index, 0)

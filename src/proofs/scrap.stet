@@ -40,6 +40,8 @@ proof fn next_symbol_was_written(scrap: Scrap, symbol: Symbol, index: Int) {
   spec moved = first - symbol.start
   undamaged_bits_are_punched(scrap, symbol.start - 1, symbol.end)
   code.code_is_in_place(scrap.written, index)
+
+  // The written code ends within the symbol, and in two ones, so the symbol ends there too.
   prove after <= symbol.end + moved
   prove clean[after - 2] and clean[after - 1]
   prove after == symbol.end + moved
@@ -252,6 +254,7 @@ proof fn last_letter_is_owed(scrap: Scrap, text: [u8], first: Int, start: Int, e
   spec last = Symbol { start: middle, end, letter: text[text.size - 1] }
   prove scrap.was_written_at([last.letter], index, middle, end)
   if text.size > 1 {
+    // The rest of the text was written just before that letter.
     prove scrap.was_written_at(text[..text.size - 1], first, start, middle)
   }
 }
