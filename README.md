@@ -48,7 +48,7 @@ Whole clues solve an ordinary case. In a *cold* case they leave at least three s
     LE BUTLER
     $ out/ticker check
 
-`punch` takes capitals, digits, spaces and ``.,'?!:;-+/$%&()="``. Put `--` before a text that begins with `-`. `read` skips ASCII white space, and a byte-order mark at the very start. `read --steps` shows each symbol on its own line. `check` deals 10,000 scraps, drops the reader on every bit of each and compares it with what was written. That's 94 million symbols, and takes about a second. `check --cold` does the same for cold cases, in about three.
+`punch` takes capitals, digits, spaces and ``.,'?!:;-+/$%&()="``. Put `--` before a text that begins with `-`. `read` skips ASCII white space (space, tab, line feed, vertical tab, form feed and carriage return), and one UTF-8 byte-order mark at the very start. `read --steps` shows each symbol on its own line. `check` deals 10,000 scraps, drops the reader on every bit of each and compares it with what was written. That's 94 million symbols, and takes about a second. `check --cold` does the same for cold cases, in about three.
 
 ## What's proved, and what isn't
 

@@ -122,7 +122,7 @@ fn App.handle(edit self, event: tui.Event, width: Size) -> Bool {
   // The question is open for one key, so it can't take a later one that was meant for the desk.
   claim if old @mode is :accusing and event is :key(_, _) | :unknown(_) { @mode is not :accusing }
 
-  // Rule 15: any key but a suspect's number takes the question back, and does nothing else.
+  // Rule 6: any key but a suspect's number takes the question back, and does nothing else.
   claim if old @mode is :accusing and event is :key(_, _) | :unknown(_) {
     event is :key(:char('1'..='8'), :plain)
       or result and @mode is :paused and @game == old @game and @ruling == old @ruling
@@ -146,7 +146,7 @@ fn App.handle(edit self, event: tui.Event, width: Size) -> Bool {
   // Rule 14: until the case is over, no key or click loses a certain letter.
   claim if old @mode is not :verdict(_) { @game.keeps_sure_letters_of(old @game) }
 
-  // Rule 17: only Space starts the reader. Nothing else moves it and leaves it running.
+  // Rule 13: only Space starts the reader. Nothing else moves it and leaves it running.
   claim if @mode is :running and event is not :key(:char(' '), :plain) {
     old @mode is :running
       and @game.selected == old @game.selected

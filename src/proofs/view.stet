@@ -1,4 +1,4 @@
-// Rule 16 as a player meets it. This is code only because it has to edit a game.
+// Rule 15 as a player meets it. This is code only because it has to edit a game.
 part of view
 
 // If I leave a scrap from any of its bits, and come back by ↑ and ↓ alone, I'm on that bit.
