@@ -1,4 +1,4 @@
-import ./helpers { proved_by_rule }
+import ./helpers { proved_by_rule, read_everything, read_scrap }
 
 type Move = drop(ScrapIndex, u16) | read(u8) | write(Clue)
 
@@ -12,13 +12,6 @@ fn Game.play(edit self, moves: [Move]) {
   }
 }
 
-fn Game.read_everything(edit self) {
-  for index in 0..scrap_count {
-    @drop_reader(index, 0)
-    while @step() {}
-  }
-}
-
 test "however I play, the notebook never lies, and reading on solves the case" (
   number: u8,
   moves: List<Move>,
@@ -28,7 +21,7 @@ test "however I play, the notebook never lies, and reading on solves the case" (
   game.play(moves)
   expect culprit.fits_all(game.notebook())
 
-  game.read_everything()
+  read_everything(edit game)
   found = game.whole_clues()
   expect game.dealt.suspects.filter(suspect => suspect.fits_all(found)) == [culprit]
 
@@ -83,8 +76,8 @@ test "each letter costs three points, down to a hundred" {
   for _ in 0..10 { _ = game.step() }
   expect game.reward() == 970
 
-  game.read_everything()
-  game.read_everything()
+  read_everything(edit game)
+  read_everything(edit game)
   game.accuse(game.dealt.culprit)
   expect game.score() == 100
 }
@@ -93,10 +86,7 @@ test "each letter costs three points, down to a hundred" {
 // the desk's reward, how many suspects the notebook fits, and what was earned.
 fn win_case_7(scraps: [ScrapIndex]) -> (Size, Int, Size, Int) {
   var game = Game.new(7)
-  for index in scraps {
-    game.drop_reader(index, 0)
-    while game.step() {}
-  }
+  for index in scraps { read_scrap(edit game, index) }
 
   game.accuse(6)
   (game.letters_read, game.reward(), game.fitting_count(), game.score())
@@ -182,7 +172,7 @@ test "lifting the reader after every letter gives the same notes, for the same p
   series: Series,
 ) {
   var steady = Game.new(number, series), restless = copy steady
-  steady.read_everything()
+  read_everything(edit steady)
   for index in 0..scrap_count {
     restless.drop_reader(index, 0)
     while restless.step() { restless.drop_reader(index, restless.reader.at) }

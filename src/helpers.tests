@@ -1,7 +1,19 @@
 // What the tests of several modules share.
 import extra/tui { Frame }
 import ./clues
+import ./game { Game, ScrapIndex }
+import ./mystery { scrap_count }
 import ./scrap { Reading }
+
+// Reads a scrap from its first bit to its end.
+pub fn read_scrap(edit game: Game, index: ScrapIndex) {
+  game.drop_reader(index, 0)
+  while game.step() {}
+}
+
+pub fn read_everything(edit game: Game) {
+  for index in 0..scrap_count { read_scrap(edit game, index) }
+}
 
 // Reads the underlines back from a frame, whose text leaves them out.
 pub data Glyph { mark: Char, is_underlined: Bool }

@@ -1,14 +1,19 @@
 import ./code
 import ./game { ScrapIndex }
-import ./helpers { Glyph, glyphs_on, marked_row, marked_up, proved_by_rule }
+import ./helpers {
+  Glyph, glyphs_on, marked_row, marked_up, proved_by_rule, read_everything, read_scrap,
+}
 import ./scrap { Reading }
 
 // A Session runs the view with no terminal.
 type Player { app: App, session: ui.Session }
 
+// Takes up a game as it stands, in a new window of 80 by 24.
+fn Player.of(take app: App) -> Player { Player { app, session: ui.Session.new((80, 24)) } }
+
+// Begins a case at the desk, past the briefing.
 fn Player.new(number: CaseNumber = 1929, series: Series = :ordinary) -> Player {
-  app = App { game: Game.new(number, series), mode: :paused }
-  Player { app, session: ui.Session.new((80, 24)) }
+  Player.of(App { game: Game.new(number, series), mode: :paused })
 }
 
 fn Player.frame(edit self) -> Frame {
@@ -119,7 +124,7 @@ test "a window that's too small takes no accusation, but q still quits" {
 }
 
 test "a game opens on the briefing, and ? brings it back" {
-  var player = Player { app: App.new(1929), session: ui.Session.new((80, 24)) }
+  var player = Player.of(App.new(1929))
   expect player.screen().contains("October 1929") and player.screen().contains("╰─r──╯╰A─╯╰T─╯")
   expect player.press("\r").contains("Cold cases")
   expect player.press("\r").contains("0 letters read")
@@ -216,19 +221,9 @@ test "nothing changes the game while the window is too small to show it" (inputs
 }
 
 test "the whole crime fits on the briefing and on the desk" (number: u16) {
-  var player = Player { app: App.new(number), session: ui.Session.new((80, 24)) }
+  var player = Player.of(App.new(number))
   crime = player.app.game.dealt.crime
   expect player.screen().contains(crime) and player.press("\r\r").contains(crime)
-}
-
-// This skips the keys, since drawing the desk after each letter is slow.
-fn Player.read_scrap(edit self, index: ScrapIndex) {
-  @app.game.drop_reader(index, 0)
-  while @app.game.step() {}
-}
-
-fn Player.read_everything(edit self) {
-  for index in 0..scrap_count { @read_scrap(index) }
 }
 
 // A suspect as the desk lists them. `traits` has the word under each heading, such as KEPT.
@@ -271,14 +266,17 @@ fn Listed.is_cleared_by(self, clue: Str) -> Bool {
   clue.trim_suffix("*").ends_with(" {word}.") == clue.contains(" NO ")
 }
 
+fn suspects_left_on(desk_screen: Str) -> List<Listed> {
+  notebook = notebook_on(desk_screen)
+  line_up_on(desk_screen).filter(listed => not notebook.any(clue => listed.is_cleared_by(clue)))
+}
+
 test "the notebook and the line-up on the screen leave one suspect, whose number wins" (
   number: u32,
 ) {
   var player = Player.new(number)
-  player.read_everything()
-  screen = player.screen()
-  notebook = notebook_on(screen)
-  left = line_up_on(screen).filter(listed => not notebook.any(clue => listed.is_cleared_by(clue)))
+  read_everything(edit player.app.game)
+  left = suspects_left_on(player.screen())
   expect left.size == 1
 
   verdict = player.press("a{left[0].key}")
@@ -286,25 +284,37 @@ test "the notebook and the line-up on the screen leave one suspect, whose number
     and verdict.contains("{left[0].name} goes quietly")
 }
 
-test "whoever is wrongly accused is cleared by a clue that I could have read" (number: u32) {
-  var reader = Player.new(number)
-  reader.read_everything()
-  desk_screen = reader.screen()
-  notebook = notebook_on(desk_screen)
-  pieced = reader.provable().filter(clue => not notebook.has(clue)).map(clue => "{clue}*")
-  for listed in line_up_on(desk_screen) {
-    var player = Player { app: reader.app, session: ui.Session.new((80, 24)) }
+// Accuses each suspect in a copy of the game, whose notebook has to have solved the case. Expects a
+// loss just when a clue there clears them, with such a clue as their alibi. Returns the verdicts.
+fn accuse_everyone(edit solver: Player, title: Str) -> List<Text> {
+  desk_screen = solver.screen()
+  expect suspects_left_on(desk_screen).size == 1
+  line_up_on(desk_screen).map(listed => {
+    var player = Player.of(solver.app)
     verdict = player.press("a{listed.key}")
+    lines = verdict.lines().map(line => copy line.trim())
+    alibis = notebook_on(desk_screen).filter(clue => listed.is_cleared_by(clue))
+    expect lines[0] == "{title} {if alibis.is_empty() { "CLOSED" } else { "BUNGLED" }}"
+    expect alibis.is_empty() or alibis.any(alibi => {
+      lines[2] == "{listed.name} walks free, because the thief {alibi.trim_suffix("*")}"
+    })
+
+    verdict
+  })
+}
+
+test "whoever is wrongly accused is cleared by a clue that I could have read" (number: u32) {
+  var solver = Player.new(number)
+  read_everything(edit solver.app.game)
+  notebook = notebook_on(solver.screen())
+  expect notebook.all(clue => not clue.ends_with("*"))
+
+  pieced = solver.provable().filter(clue => not notebook.has(clue)).map(clue => "{clue}*")
+  for verdict in accuse_everyone(edit solver, "CASE {number}") {
     lines = verdict.lines().map(line => copy line.trim())
     evidence = evidence_on(verdict)
     expect evidence[..notebook.size] == notebook and evidence[notebook.size..].sorted() == pieced
     expect lines[20].starts_with("Survived:") and lines[22].is_empty() == pieced.is_empty()
-
-    alibis = notebook.filter(clue => listed.is_cleared_by(clue))
-    if not alibis.is_empty() {
-      expect lines[0] == "CASE {number} BUNGLED"
-      expect alibis.any(alibi => lines[2] == "{listed.name} walks free, because the thief {alibi}")
-    }
   }
 }
 
@@ -506,12 +516,11 @@ test "what I'm offered and paid follows from the reward, line-up and notebook on
 ) {
   var player = Player.new(number)
   for index in 0..scrap_count {
-    if is_read[index] { player.read_scrap(index) }
+    if is_read[index] { read_scrap(edit player.app.game, index) }
   }
 
   screen = player.press("a")
-  notebook = notebook_on(screen)
-  left = line_up_on(screen).count(listed => not notebook.any(clue => listed.is_cleared_by(clue)))
+  left = suspects_left_on(screen).size
   reward = screen.lines()[0].cut('$').1?.trim().to_int() else panic("no reward is shown")
   due = max(reward / left, 100)
   expect screen.contains("The right name would earn ${due}.")
@@ -695,14 +704,9 @@ test "Esc closes the line for nothing, even if another key follows at once" {
   expect prompt_on(player.press("w")) == "Clue: the thief"
 }
 
-fn suspects_left_on(desk_screen: Str) -> List<Listed> {
-  notebook = notebook_on(desk_screen)
-  line_up_on(desk_screen).filter(listed => not notebook.any(clue => listed.is_cleared_by(clue)))
-}
-
 // Reads everything, and writes each clue that's proved. Returns the desk.
 fn Player.solve_cold_case(edit self) -> Text {
-  @read_everything()
+  read_everything(edit @app.game)
   expect suspects_left_on(@screen()).size >= 3
   for clue in @provable() { _ = @write(clue) }
 
@@ -727,26 +731,15 @@ test "in a cold case, one suspect is left, and each other has an alibi that I co
   number: u32,
 ) {
   var solver = Player.new(number, :cold)
-  desk_screen = solver.solve_cold_case()
-  notebook = notebook_on(desk_screen)
-  expect suspects_left_on(desk_screen).size == 1
-  for listed in line_up_on(desk_screen) {
-    var player = Player { app: solver.app, session: ui.Session.new((80, 24)) }
-    verdict = player.press("a{listed.key}")
-    lines = verdict.lines().map(line => copy line.trim())
+  notebook = notebook_on(solver.solve_cold_case())
+  for verdict in accuse_everyone(edit solver, "COLD CASE {number}") {
     expect evidence_on(verdict).sorted() == notebook.sorted()
-
-    alibis = notebook.filter(clue => listed.is_cleared_by(clue))
-    expect lines[0] == "COLD CASE {number} {if alibis.is_empty() { "CLOSED" } else { "BUNGLED" }}"
-    expect alibis.is_empty() or alibis.any(alibi => {
-      lines[2] == "{listed.name} walks free, because the thief {alibi.trim_suffix("*")}"
-    })
   }
 }
 
 test "a long tally doesn't run into a long title" {
   var player = Player.new(4_294_967_295, :cold)
-  while player.app.game.letters_read < 1000 { player.read_everything() }
+  while player.app.game.letters_read < 1000 { read_everything(edit player.app.game) }
 
   expect player.screen().lines()[0].words().list().join(" ")
     == "Cold case 4294967295 {player.app.game.letters_read.with_commas()} letters read Reward $100"
@@ -1045,7 +1038,7 @@ test "only Space starts the reader, and only at the desk" {
   })
 
   starters = (keystrokes() + clicks).filter(event => {
-    player = Player { app: before, session: ui.Session.new((80, 24)) }
+    player = Player.of(before)
     _ = player.send(event)
     letters_read = player.app.game.letters_read
     player.wait(1)
@@ -1117,7 +1110,7 @@ test "on every screen, only the rows for the reader's letters have an underline"
   accused: Seat,
 ) {
   var player = Player.new(number, series)
-  if is_all_read { player.read_everything() }
+  if is_all_read { read_everything(edit player.app.game) }
   for keys in ["", " ", "?", "\r", "\r", "wkept a", "\r", " hen\r", "a", "{accused + 1}"] {
     _ = player.press(keys)
     allowed: List<Int> = match player.app.mode {
