@@ -4,6 +4,10 @@ import ./helpers {
   Glyph, glyphs_on, marked_row, marked_up, proved_by_rule, read_everything, read_scrap,
 }
 import ./scrap { Reading }
+import ./view_tests/keys {
+  backspace, click_at, ctrl_c, ctrl_h, down, enter, esc, home, keystrokes, left, left_by, moves,
+  pasted, read_letters, read_second_scrap_of_101, right, right_by, shift_right, space, tab, up,
+}
 
 // A Session runs the view with no terminal.
 type Player { app: App, session: ui.Session }
@@ -43,25 +47,25 @@ fn Player.wait(edit self, symbols: Size) {
 
 test "the keys carry the reader to any bit of any scrap" {
   var player = Player.new()
-  expect player.press("]]\x1b[C\x1b[C\x1b[D[").contains("▼ bit 21")
-  expect player.press("\x1b[1;2C\x1b[A").contains("▼ bit 41") and player.app.game.selected == 3
-  expect player.press("\x1b[B\x1b[H").contains("▼ bit 0") and player.app.game.selected == 0
+  expect player.press("]]" + right + right + left + "[").contains("▼ bit 21")
+  expect player.press(shift_right + up).contains("▼ bit 41") and player.app.game.selected == 3
+  expect player.press(down + home).contains("▼ bit 0") and player.app.game.selected == 0
   expect player.app.game.letters_read == 0
 }
 
 test "Space runs the reader a symbol at a time, and stops it" {
   var player = Player.new()
-  expect player.press(" ").contains("1 letter read")
+  expect player.press(space).contains("1 letter read")
   player.wait(4)
-  expect player.press(" ").contains("5 letters read")
+  expect player.press(space).contains("5 letters read")
   player.wait(4)
-  expect player.press("\r").contains("6 letters read")
+  expect player.press(enter).contains("6 letters read")
 }
 
 test "the reader stops at the end of a scrap, and its clues are in the notebook" {
   var player = Player.new()
   for _ in 0..scrap_count {
-    _ = player.press("\x1b[B\x1b[H ")
+    _ = player.press(down + home + space)
     player.wait(80)
     expect player.screen().contains("The scrap ends here.") and player.app.mode is :paused
   }
@@ -74,7 +78,7 @@ test "the reader stops at the end of a scrap, and its clues are in the notebook"
 
 test "the last letter of a scrap gets its sum and its remark, and the scrap is said to end" {
   var player = Player.new(101)
-  expect lines_of(player.press("\x1b[B" + "\r".repeat(58)))[7..9]
+  expect lines_of(player.press(read_second_scrap_of_101))[7..9]
     == [" 001010011 = 3+8+34 = 45 → -              In step.", " The scrap ends here."]
 }
 
@@ -93,7 +97,7 @@ test "a number crosses a suspect off, and accuses them only after a" {
 test "Esc takes the question back, even if another key follows at once" {
   var player = Player.new()
   expect player.press("a").contains("Who did it?")
-  expect not player.press("\x1b{each("3", " ", "\r", "[", "]", "\x1b[D", "[3", "[[", "[ ")}")
+  expect not player.press(esc + each("3", space, enter, "[", "]", left, "[3", "[[", "[ "))
     .contains("Who did it?")
   _ = player.press("5")
   expect player.app.game.accused is none and player.app.game.is_crossed_off[4]
@@ -107,7 +111,7 @@ test "a small window is asked to grow" {
 
 test "a running reader waits while the window is too small, and then goes on" {
   var player = Player.new()
-  expect player.press(" ").contains("1 letter read")
+  expect player.press(space).contains("1 letter read")
   player.resize((79, 24))
   player.wait(8)
   player.resize((80, 24))
@@ -126,8 +130,8 @@ test "a window that's too small takes no accusation, but q still quits" {
 test "a game opens on the briefing, and ? brings it back" {
   var player = Player.of(App.new(1929))
   expect player.screen().contains("October 1929") and player.screen().contains("╰─r──╯╰A─╯╰T─╯")
-  expect player.press("\r").contains("Cold cases")
-  expect player.press("\r").contains("0 letters read")
+  expect player.press(enter).contains("Cold cases")
+  expect player.press(enter).contains("0 letters read")
   expect player.press("?").contains("October 1929")
 }
 
@@ -136,7 +140,7 @@ test "the number beside the culprit's name wins, and every other loses" {
   number = each(1..=8)
   culprit = player.app.game.dealt.suspects[player.app.game.dealt.culprit].name
   is_right = player.screen().contains(" {number} {culprit}")
-  verdict = player.press("\ra{number}")
+  verdict = player.press(enter + "a{number}")
   expect verdict.contains(if is_right { "{culprit} goes quietly" } else { "It was {culprit}" })
   expect verdict.contains("You read 1 letter and earned ${if is_right { 124 } else { 0 }}.")
   expect player.press("a1 ") == verdict
@@ -169,14 +173,14 @@ test "a click drops the reader on a scrap's overview, or on a bit in the close-u
 
 test "after many short drops, the end of a scrap is still on its line and can be clicked" {
   var player = Player.new(7)
-  screen = player.press("\r\x1b[C".repeat(50) + "]")
+  screen = player.press((enter + right).repeat(50) + "]")
   expect screen.lines()[9].ends_with("|")
   expect player.click(78, 9).contains("The scrap ends here.")
 }
 
 test "q quits from the briefing, the desk and the verdict" {
   var player = Player.new()
-  _ = player.press(each("", " ", "?", "?\r", "aq", "a1") + "q")
+  _ = player.press(each("", space, "?", "?" + enter, "aq", "a1") + "q")
   expect player.session.has_quit()
 }
 
@@ -184,9 +188,24 @@ type Input = key(u8) | click(u8, u8) | wait
 
 // Returns the screen that follows.
 fn Player.give(edit self, input: Input) -> Text {
-  keys = [
-    "\x1b[A", "\x1b[B", "\x1b[C", "\x1b[D", "[", "]", "]]]]]]]]]", " ", "\r", "?", "a", "1", "n",
-    "w", "\x1b", "\x7f", "wkept a hen\r",
+  keys: List<Text> = [
+    up,
+    down,
+    right,
+    left,
+    "[",
+    "]",
+    right_by(180),
+    space,
+    enter,
+    "?",
+    "a",
+    "1",
+    "n",
+    "w",
+    esc,
+    backspace,
+    "wkept a hen" + enter,
   ]
   match input {
     :key(pick) => @press(keys[pick % keys.size])
@@ -212,7 +231,7 @@ test "no keys or clicks break the screen" (inputs: List<Input>) {
 
 test "nothing changes the game while the window is too small to show it" (inputs: List<Input>) {
   var player = Player.new()
-  before = player.press(each("", " ", "?", "?\r", "a", "a1", "wkept"))
+  before = player.press(each("", space, "?", "?" + enter, "a", "a1", "wkept"))
   player.resize(each((79, 24), (80, 23)))
   for input in inputs.first_items(25) { expect player.give(input).contains("at least 80 by 24") }
 
@@ -223,7 +242,7 @@ test "nothing changes the game while the window is too small to show it" (inputs
 test "the whole crime fits on the briefing and on the desk" (number: u16) {
   var player = Player.of(App.new(number))
   crime = player.app.game.dealt.crime
-  expect player.screen().contains(crime) and player.press("\r\r").contains(crime)
+  expect player.screen().contains(crime) and player.press(enter + enter).contains(crime)
 }
 
 // A suspect as the desk lists them. `traits` has the word under each heading, such as KEPT.
@@ -276,12 +295,12 @@ test "the notebook and the line-up on the screen leave one suspect, whose number
 ) {
   var player = Player.new(number)
   read_everything(edit player.app.game)
-  left = suspects_left_on(player.screen())
-  expect left.size == 1
+  remaining = suspects_left_on(player.screen())
+  expect remaining.size == 1
 
-  verdict = player.press("a{left[0].key}")
+  verdict = player.press("a{remaining[0].key}")
   expect verdict.contains("CASE {number} CLOSED")
-    and verdict.contains("{left[0].name} goes quietly")
+    and verdict.contains("{remaining[0].name} goes quietly")
 }
 
 // Accuses each suspect in a copy of the game, whose notebook has to have solved the case. Expects a
@@ -323,7 +342,7 @@ fn lines_of(screen: Str) -> List<Text> { screen.lines().map(line => copy line.tr
 // Reads a clue, goes back over some of it with a reader that's in doubt, and crosses two people
 // off.
 fn Player.investigate(edit self) -> Text {
-  @press("\x1b[B]]]]]{"\r".repeat(24)}[[[{"\x1b[D".repeat(3)}\r\r\r23")
+  @press(down + right_by(100) + read_letters(24) + left_by(63) + read_letters(3) + "23")
 }
 
 test "the whole desk, partway through a case" {
@@ -389,7 +408,7 @@ test "the whole verdict, after a wrong guess" {
 
 test "an underlined full stop shows why a clue in capitals isn't in the notebook" {
   var player = Player.new(101)
-  expect notebook_on(player.press("\x1b[B" + "\r".repeat(58))) == ["HAD NO CAKE."]
+  expect notebook_on(player.press(read_second_scrap_of_101)) == ["HAD NO CAKE."]
   expect marked_row(player.frame(), 10)
     == " » |[ i]EF HAD NO CAKE. THIEF KEPT A HEN[.]|[ 1]19-5 NY 304-[cej]CA 46-▁|"
 }
@@ -473,13 +492,13 @@ test "a character is underlined if it's doubtful, and only then, on the desk and
 
 test "the reader's marker leaves an underline as it is" {
   var player = Player.new(101)
-  _ = player.press("\x1b[B\r\r\r\x1b[H" + "\x1b[C".repeat(each(0, 2, 7)))
+  _ = player.press(down + read_letters(3) + home + right_by(each(0, 2, 7)))
   expect marked_row(player.frame(), 10).starts_with(" » |[ i]E")
 }
 
 test "a doubtful space is underlined under the close-up, and as a word in the status line" {
   var player = Player.new(101)
-  _ = player.press("\x1b[B\r")
+  _ = player.press(down + enter)
   expect marked_row(player.frame(), 6).trim() == "[╰╯]"
   expect marked_row(player.frame(), 7).starts_with(" 11 = 1 → [space]  ")
 }
@@ -489,7 +508,7 @@ test "the briefing's example underlines its doubtful letters, and the legend say
   row = player.press("?").lines().find_where(line => line.contains("╰")) else panic("no example")
   expect marked_row(player.frame(), row)
     == "  ╰[a]─╯╰─H──╯╰E╯╰╯╰──K──╯╰E╯╰──P──╯╰T─╯╰╯╰A─╯╰╯╰─[r]──╯╰A─╯╰T─╯╰──.──╯"
-  expect [2, 3, 4].map(down => marked_row(player.frame(), row + down)) == [
+  expect [2, 3, 4].map(below => marked_row(player.frame(), row + below)) == [
     " THIEF  Capitals are certain. A clue goes in your notebook when all of it is",
     "        certain, so its full stop has to be certain too.",
     " [thief]  Anything underlined is doubtful, even a space. That rat was a cat.",
@@ -520,14 +539,14 @@ test "what I'm offered and paid follows from the reward, line-up and notebook on
   }
 
   screen = player.press("a")
-  left = suspects_left_on(screen).size
+  fitting = suspects_left_on(screen).size
   reward = screen.lines()[0].cut('$').1?.trim().to_int() else panic("no reward is shown")
-  due = max(reward / left, 100)
+  due = max(reward / fitting, 100)
   expect screen.contains("The right name would earn ${due}.")
 
   verdict = player.press("{player.app.game.dealt.culprit + 1}")
   expect verdict.contains("earned ${due}. Rank: {game.rank(due)}.")
-  expect verdict.contains("still fitted {left} suspects") == (left > 1)
+  expect verdict.contains("still fitted {fitting} suspects") == (fitting > 1)
 }
 
 test "the whole briefing" {
@@ -558,7 +577,7 @@ test "the whole briefing" {
     " ← → move the reader a bit, [ ] further, and ↑ ↓ to another scrap. Or click.",
     " Enter next page  q quit",
   ]
-  expect lines_of(player.press("\r")) == [
+  expect lines_of(player.press(enter)) == [
     " TORN TICKER TAPE MYSTERY   New York, October 1929",
     "",
     " Piecing a clue together",
@@ -588,14 +607,14 @@ test "the whole briefing" {
 
 const refused = "What you've read doesn't prove that."
 
-fn Player.write(edit self, text: Str) -> Text { @press("w{text}\r") }
+fn Player.write(edit self, text: Str) -> Text { @press("w{text}" + enter) }
 
 // The row above the line-up, which has the line or its answer.
 fn prompt_on(screen: Str) -> Text { screen.lines()[13].trim() }
 
 test "a clue whose full stop is torn can be written in, once, and counts toward my pay" {
   var player = Player.new(101)
-  var screen = player.press("\x1b[B" + "\r".repeat(58))
+  var screen = player.press(read_second_scrap_of_101)
   expect screen.contains("Reward $826") and notebook_on(screen) == ["HAD NO CAKE."]
   expect prompt_on(player.write(" kept  a hen")) == "That's proved. It goes in your notebook."
   for known in ["KEPT A HEN.", "had no cake"] {
@@ -605,7 +624,7 @@ test "a clue whose full stop is torn can be written in, once, and counts toward 
   expect player.write("q a5").contains("That's no clue.") and not player.session.has_quit()
   expect player.app.game.accused is none and not player.app.game.is_crossed_off.has(true)
 
-  screen = player.press("\x1b")
+  screen = player.press(esc)
   expect screen.contains("Reward $826") and notebook_on(screen) == ["HAD NO CAKE.", "KEPT A HEN.*"]
   expect suspects_left_on(screen).map(listed => listed.key) == ["4", "5", "8"]
 
@@ -616,7 +635,7 @@ test "a clue whose full stop is torn can be written in, once, and counts toward 
 
 test "a true clue that I can't prove is refused just as a false one is" {
   var player = Player.new(7), other = Player.new(7)
-  keys = "\x1b[B" + "\r".repeat(59)
+  keys = down + read_letters(59)
   expect player.press(keys).contains("DRANK NO wine.") and other.press(keys).contains("Reward $823")
 
   var screen = player.write("drank no wine")
@@ -632,17 +651,17 @@ test "a true clue that I can't prove is refused just as a false one is" {
 
 test "three sure letters can prove a clue, which loses its mark when I read it whole" {
   var player = Player.new(7)
-  expect player.press("\x1b[A]]]]]]" + "\x1b[C".repeat(3)).contains("▼ bit 123")
-  expect player.press("\r\r\r").lines()[12].contains("nO ")
+  expect player.press(up + right_by(123)).contains("▼ bit 123")
+  expect player.press(read_letters(3)).lines()[12].contains("nO ")
   var screen = player.write("kept no hen")
   expect prompt_on(screen) == refused and screen.contains("Reward $961")
 
-  expect prompt_on(player.press("\r")) == ""
+  expect prompt_on(player.press(enter)) == ""
   screen = player.write("kept no hen")
   expect notebook_on(screen) == ["KEPT NO HEN.*"] and screen.contains("Reward $958")
   expect player.press("a").contains("The right name would earn $191.")
 
-  screen = player.press("x\x1b[H" + "\r".repeat(56))
+  screen = player.press("x" + home + read_letters(56))
   expect notebook_on(screen) == ["KEPT NO HEN."] and screen.contains("Reward $790")
   expect screen.lines()[12].contains("KEPT A hen")
   screen = player.write("kept a hen")
@@ -651,23 +670,23 @@ test "three sure letters can prove a clue, which loses its mark when I read it w
 
 test "the run that proves a clue may take several drops" {
   var player = Player.new(7)
-  _ = player.press("\x1b[A]]]]]]" + "\x1b[C".repeat(8) + "\r\r\r")
+  _ = player.press(up + right_by(128) + read_letters(3))
   expect prompt_on(player.write("kept no hen")) == refused
-  _ = player.press("\x1b[H]]]]]]" + "\x1b[C".repeat(3) + "\r\r")
+  _ = player.press(home + right_by(123) + read_letters(2))
   expect notebook_on(player.write("kept no hen")) == ["KEPT NO HEN.*"]
 }
 
 test "w stops the reader, and while the line is open keys are only text and clicks do nothing" {
   var player = Player.new()
-  before = lines_of(player.press(" "))
-  _ = player.press("wq a1?[n\x1b[B\x1b[1;2C\x1b[H\t")
+  before = lines_of(player.press(space))
+  _ = player.press("wq a1?[n" + down + shift_right + home + tab)
   player.wait(3)
   screen = lines_of(player.click(6, 11))
   expect screen[13] == " Clue: the thief q a1?[n" and player.frame().cursor == some((24, 13))
   expect screen[..13] == before[..13] and screen[15..23] == before[15..23]
   expect not player.session.has_quit()
 
-  _ = player.press("\x1b")
+  _ = player.press(esc)
   player.wait(3)
   expect player.screen().contains("1 letter read   Reward $997")
 }
@@ -675,23 +694,24 @@ test "w stops the reader, and while the line is open keys are only text and clic
 test "the line takes thirty characters, and Backspace deletes one" {
   var player = Player.new()
   char = each("x", "é", "猫")
-  expect prompt_on(player.press("w\x7f" + char.repeat(33))) == "Clue: the thief {char.repeat(30)}"
-  expect prompt_on(player.press(each("\x7f", "\x08"))) == "Clue: the thief {char.repeat(29)}"
+  expect prompt_on(player.press("w" + backspace + char.repeat(33)))
+    == "Clue: the thief {char.repeat(30)}"
+  expect prompt_on(player.press(each(backspace, ctrl_h))) == "Clue: the thief {char.repeat(29)}"
 }
 
 test "text that's no clue costs nothing, and can be corrected" {
   var player = Player.new(101)
-  _ = player.press("\x1b[B" + "\r".repeat(58))
+  _ = player.press(read_second_scrap_of_101)
   expect player.write("").contains("That's no clue.")
-  expect player.press("kept a hem\r").contains("That's no clue.")
-  expect not player.press("\x7f").contains("That's no clue.")
-  screen = player.press("n\r")
+  expect player.press("kept a hem" + enter).contains("That's no clue.")
+  expect not player.press(backspace).contains("That's no clue.")
+  screen = player.press("n" + enter)
   expect notebook_on(screen).has("KEPT A HEN.*") and screen.contains("Reward $826")
 }
 
 test "a clue can be pasted, and a paste submits nothing" {
   var player = Player.new()
-  screen = player.press("w\x1b[200~KEPT A HEN.\r{"x".repeat(99)}\x1b[201~")
+  screen = player.press("w" + pasted("KEPT A HEN." + enter + "x".repeat(99)))
   expect prompt_on(screen) == "Clue: the thief KEPT A HEN. {"x".repeat(18)}"
 }
 
@@ -699,8 +719,7 @@ test "Esc closes the line for nothing, even if another key follows at once" {
   var player = Player.new()
   before = player.screen()
   _ = player.press("wkept a hen")
-  expect player.press("\x1b{each("", "3", "q", " ", "\r", "[", "]", "\x1b[D", "[3", "[[")}")
-    == before
+  expect player.press(esc + each("", "3", "q", space, enter, "[", "]", left, "[3", "[[")) == before
   expect prompt_on(player.press("w")) == "Clue: the thief"
 }
 
@@ -716,12 +735,12 @@ fn Player.solve_cold_case(edit self) -> Text {
 test "the last cold case is solved by piecing, pays in full, and is followed by cold case 0" {
   var player = Player.new(4_294_967_295, :cold), first = Player.new(0, :cold)
   screen = player.solve_cold_case()
-  left = suspects_left_on(screen)
+  remaining = suspects_left_on(screen)
   reward = 1000 - 3 * player.app.game.letters_read
-  expect left.size == 1 and screen.contains("Reward ${reward}")
+  expect remaining.size == 1 and screen.contains("Reward ${reward}")
   expect screen.starts_with(" TORN TICKER TAPE MYSTERY   Cold case 4294967295 ")
 
-  verdict = player.press("a{left[0].key}")
+  verdict = player.press("a{remaining[0].key}")
   expect verdict.contains("COLD CASE 4294967295 CLOSED") and verdict.contains("earned ${reward}.")
   expect player.press("n") == first.screen() and first.screen().contains("Cold case 0 ")
   expect player.app.game.dealt == mystery.deal(0, :cold)
@@ -747,7 +766,7 @@ test "a long tally doesn't run into a long title" {
 
 test "going back to the end of an earlier letter reads the next again, in step" {
   var player = Player.new()
-  screen = player.press("\x1b[B]]]]]{"\r".repeat(24)}[[[\x1b[D\r\r")
+  screen = player.press(down + right_by(100) + read_letters(24) + left_by(61) + read_letters(2))
   expect lines_of(screen)[7] == " 0001011 = 5+13 = 18 → K                  In step."
   expect screen.contains("26 letters read   Reward $922")
 }
@@ -759,17 +778,17 @@ fn status_on(screen: Str) -> Text { screen.lines()[7].trim() }
 
 test "I can glance at another scrap and carry on, or go back to an earlier letter" {
   var player = Player.new(101)
-  var screen = player.press("\x1b[B" + "\r".repeat(13) + "\x1b[B\x1b[A")
+  var screen = player.press(down + read_letters(13) + down + up)
   expect screen.contains("▼ bit 56") and screen.contains("Reward $961")
   expect status_on(screen) == carry_on
 
-  screen = player.press("\r\r\r\r")
+  screen = player.press(read_letters(4))
   expect marked_row(player.frame(), 10).contains("EF HAD NO CAKE.")
   expect notebook_on(screen) == ["HAD NO CAKE."] and screen.contains("Reward $949")
 
-  screen = player.press("\x1b[H]\x1b[D\x1b[D")
+  screen = player.press(home + right_by(20) + left_by(2))
   expect screen.contains("▼ bit 18") and status_on(screen) == carry_on
-  screen = player.press("\r")
+  screen = player.press(enter)
   expect marked_row(player.frame(), 6).contains("╰╯╰─H──╯╰A─╯")
   expect marked_row(player.frame(), 7).starts_with(" 000011 = 8 → H ")
   expect notebook_on(screen) == ["HAD NO CAKE."] and screen.contains("Reward $946")
@@ -777,7 +796,7 @@ test "I can glance at another scrap and carry on, or go back to an earlier lette
 
 test "a click carries on, from a scrap's line or from the close-up" {
   var player = Player.new(7)
-  line = player.press("\r".repeat(12) + "\x1b[H").lines()[9]
+  line = player.press(read_letters(12) + home).lines()[9]
   (before, some(_)) = line.cut_text("WORE P") else panic("it wasn't read")
   var screen = player.click(before.char_count() + 6, 9)
   expect screen.contains("▼ bit 56") and status_on(screen) == carry_on
@@ -786,40 +805,40 @@ test "a click carries on, from a scrap's line or from the close-up" {
     expect player.click(20, 4) == screen
   }
 
-  screen = player.press("\r\r\r\r")
+  screen = player.press(read_letters(4))
   expect notebook_on(screen) == ["WORE PINK."] and screen.contains("Reward $952")
 }
 
 test "I can carry on from a doubtful letter that ends in a clean 011, and piece a clue together" {
   var player = Player.new(7)
-  expect player.press("\x1b[A]]]]]]" + "\x1b[C".repeat(3)).contains("▼ bit 123")
-  expect status_on(player.press("\r")).contains("→ n ")
-  expect status_on(player.press("\x1b[C")) == in_doubt
-  expect status_on(player.press("\x1b[D")) == carry_on
-  expect player.press("\r\r\r").lines()[12].contains("nO H")
+  expect player.press(up + right_by(123)).contains("▼ bit 123")
+  expect status_on(player.press(enter)).contains("→ n ")
+  expect status_on(player.press(right)) == in_doubt
+  expect status_on(player.press(left)) == carry_on
+  expect player.press(read_letters(3)).lines()[12].contains("nO H")
   screen = player.write("kept no hen")
   expect notebook_on(screen) == ["KEPT NO HEN.*"] and screen.contains("Reward $988")
 }
 
 test "a drop just after a letter that I haven't read starts in doubt" {
   var player = Player.new(7)
-  screen = player.press("\x1b[A]]]]]]]" + "\x1b[D".repeat(4))
+  screen = player.press(up + right_by(140) + left_by(4))
   expect screen.contains("▼ bit 136") and status_on(screen) == in_doubt
-  expect player.press("\r\r").contains("Reward $994")
+  expect player.press(read_letters(2)).contains("Reward $994")
   expect marked_row(player.frame(), 12).contains("[h]E")
 }
 
 test "I can carry on in a cold case" {
   var player = Player.new(4_294_967_295, :cold)
-  var screen = player.press("\x1b[B" + "\r".repeat(47) + "\x1b[A\x1b[B")
+  var screen = player.press(down + read_letters(47) + up + down)
   expect screen.contains("▼ bit 233") and not notebook_on(screen).has("KEPT NO RAT.")
-  screen = player.press("\r".repeat(7))
+  screen = player.press(read_letters(7))
   expect notebook_on(screen).has("KEPT NO RAT.") and screen.contains("Reward $838")
 }
 
 test "back after the last letter of a scrap, I'm told that it ends" {
   var player = Player.new(101)
-  screen = player.press("\x1b[B" + "\r".repeat(58) + "\x1b[D\x1b[C")
+  screen = player.press(read_second_scrap_of_101 + left + right)
   expect player.app.game.reader.is_in_step and status_on(screen) == "The scrap ends here."
 }
 
@@ -827,25 +846,25 @@ test "back after the last letter of a scrap, I'm told that it ends" {
 test "a space that was read out of step doesn't make the false letter after it certain" {
   var player = Player.new(7)
   player.app.game.drop_reader(3, 133)
-  screen = player.press("\r\x1b[C\x1b[D")
+  screen = player.press(enter + right + left)
   expect screen.contains("▼ bit 135") and status_on(screen) == in_doubt
-  _ = player.press("\r\r")
+  _ = player.press(read_letters(2))
   expect marked_row(player.frame(), 12).contains("[ l]E")
 }
 
 test "a letter that's no longer on the line is nothing to carry on from" {
   var player = Player.new(7)
   player.app.game.drop_reader(3, 134)
-  expect status_on(player.press("\r\x1b[C\x1b[D")) == carry_on
+  expect status_on(player.press(enter + right + left)) == carry_on
 
   // A space that's read from bit 133 replaces that one.
-  screen = player.press("\x1b[D".repeat(3) + "\r\x1b[C")
+  screen = player.press(left_by(3) + enter + right)
   expect screen.contains("▼ bit 136") and status_on(screen) == in_doubt
 }
 
 test "q takes the question back, and I keep my notebook" {
   var player = Player.new(7)
-  before = player.press("\r".repeat(20))
+  before = player.press(read_letters(20))
   expect notebook_on(before) == ["WORE PINK."] and before.contains("Reward $940")
   screen = player.press("aq")
   expect not player.session.has_quit() and screen == before
@@ -875,33 +894,8 @@ test "Ctrl-C quits while the window is too small to show the question" {
   var player = Player.new(7)
   _ = player.press("a")
   player.resize((60, 20))
-  _ = player.press("\x03")
+  _ = player.press(ctrl_c)
   expect player.session.has_quit()
-}
-
-// Each key of a keyboard, by itself and with Shift, Alt or Ctrl.
-fn keystrokes() -> List<tui.Event> {
-  var keys: List<Key> = [
-    :enter,
-    :tab,
-    :backspace,
-    :escape,
-    :up,
-    :down,
-    :left,
-    :right,
-    :home,
-    :end,
-    :page_up,
-    :page_down,
-    :insert,
-    :delete,
-    :function(1),
-    :char('é'),
-  ]
-  for byte in u8(' ')..=u8('~') { keys.push(:char(Char(byte))) }
-
-  [tui.Mods.plain, :shift, :alt, :ctrl].flat_map(mods => keys.map(key => tui.Event.key(key, mods)))
 }
 
 fn Player.send(edit self, event: tui.Event) -> Frame {
@@ -912,7 +906,7 @@ fn Player.send(edit self, event: tui.Event) -> Frame {
 // This goes through the whole view, where a shortcut could take a key before `handle` sees it.
 test "any key but a suspect's number takes the question back, and does nothing else" {
   var player = Player.new(7)
-  _ = player.press("\r\r\r3")
+  _ = player.press(read_letters(3) + "3")
   before = player.frame().runs()
   others = keystrokes().filter(event => event is not :key(:char('1'..='8'), :plain))
   wrong = others.first_where(event => {
@@ -929,53 +923,53 @@ fn bit_on(screen: Str) -> Int {
 
 test "a glance at a shorter scrap keeps my place" {
   var player = Player.new(366)
-  expect bit_on(player.press("\x1b[B" + "\r".repeat(57) + "\x1b[A")) == 297
-  var screen = player.press("\r3\x1b[B")
+  expect bit_on(player.press(down + read_letters(57) + up)) == 297
+  var screen = player.press(enter + "3" + down)
   expect bit_on(screen) == 303 and status_on(screen) == carry_on
 
-  screen = player.press("\r")
+  screen = player.press(enter)
   expect notebook_on(screen) == ["DRANK NO RUM.", "WORE NO MINK."]
   expect screen.contains("Reward $826")
 }
 
 test "a move on a shorter scrap starts from the reader and sets the aim, even if it goes nowhere" {
   var player = Player.new(366)
-  (key, bit) = each(("\x1b[D", 296), ("\x1b[C", 297))
-  expect bit_on(player.press("\x1b[B" + "\r".repeat(57) + "\x1b[A" + key)) == bit
-  screen = player.press("\x1b[B")
+  (key, bit) = each((left, 296), (right, 297))
+  expect bit_on(player.press(down + read_letters(57) + up + key)) == bit
+  screen = player.press(down)
   expect bit_on(screen) == bit and player.app.game.selected == 1 and screen.contains("Reward $829")
 }
 
 test "going round all the scraps brings me back to my place" {
   var player = Player.new(7)
-  expect bit_on(player.press("\x1b[B\x1b[B" + "\r".repeat(58))) == 309
-  for bit in [299, 309, 309, 309] { expect bit_on(player.press("\x1b[B")) == bit }
+  expect bit_on(player.press(down + down + read_letters(58))) == 309
+  for bit in [299, 309, 309, 309] { expect bit_on(player.press(down)) == bit }
 
   expect status_on(player.screen()) == carry_on and player.screen().contains("Reward $826")
 }
 
 // What I may do between two glances, and how far it moves the reader, if it's a move.
-table Errand     | keys: Str        | bits_along: Int? {
-  left           | "\x1b[D"         | -1
-  right          | "\x1b[C"         | 1
-  far_left       | "["              | -20
-  far_right      | "]"              | 20
-  home           | "\x1b[H"         | -999
-  click_reader   | "\x1b[<0;41;5M"  | 0
-  click_off_tape | "\x1b[<0;11;17M" | none
-  step           | "\r"             | none
-  run            | " "              | none
-  cross_off      | "3"              | none
-  stray_key      | "z"              | none
-  ask_for_help   | "?\r\r"          | none
-  think_again    | "ax"             | none
-  write_clue     | "wkept a hen\r"  | none
+table Errand     | keys: Text            | bits_along: Int? {
+  left           | left                  | -1
+  right          | right                 | 1
+  far_left       | "["                   | -20
+  far_right      | "]"                   | 20
+  home           | home                  | -999
+  click_reader   | click_at(40, 4)       | 0
+  click_off_tape | click_at(10, 16)      | none
+  step           | enter                 | none
+  run            | space                 | none
+  cross_off      | "3"                   | none
+  stray_key      | "z"                   | none
+  ask_for_help   | "?" + enter + enter   | none
+  think_again    | "ax"                  | none
+  write_clue     | "wkept a hen" + enter | none
 }
 
 // Presses ↑ or ↓, and expects the reader as near to `aim` as the next scrap allows.
 fn Player.glance(edit self, is_down: Bool, aim: Int) {
   index = (@app.game.selected + if is_down { 1 } else { 3 }) % 4
-  bit = bit_on(@press(if is_down { "\x1b[B" } else { "\x1b[A" }))
+  bit = bit_on(@press(if is_down { down } else { up }))
   expect @app.game.selected == index and bit == min(aim, @app.game.piece().tape.size - 1)
 }
 
@@ -1011,15 +1005,9 @@ test "↑ and ↓ aim for where my last move or letter left me, whatever else I'
   player.glance(is_down, 0)
 }
 
-// The last two are clicks, on a scrap's line and on the close-up.
-const moves: List<Text> = [
-  "\x1b[C", "\x1b[D", "[", "]", "\x1b[5~", "\x1b[6~", "\x1b[1;2C", "\x1b[1;2D", "\x1b[H", "\x1b[A",
-  "\x1b[B", "\x1b[<0;7;12M", "\x1b[<0;38;5M",
-]
-
 test "every move stops a running reader, by a key or a click" {
   var player = Player.new(7)
-  _ = player.press(" ")
+  _ = player.press(space)
   player.wait(2)
   expect player.screen().contains("3 letters read") and player.app.mode is :running
 
@@ -1030,7 +1018,7 @@ test "every move stops a running reader, by a key or a click" {
 
 test "only Space starts the reader, and only at the desk" {
   var player = Player.new(7)
-  opening = each("", "?", "?\r", "a", "a1", "wkept a hen")
+  opening = each("", "?", "?" + enter, "a", "a1", "wkept a hen")
   _ = player.press(opening)
   before = player.app
   clicks = [4, 9, 11, 16].map(row => {
@@ -1053,7 +1041,7 @@ test "the answer to my clue outlasts a stray key, and goes when I move" {
   screen = player.write("kept a cat")
   expect prompt_on(screen) == refused and screen.contains("Reward $970")
   expect player.press("z") == screen
-  expect prompt_on(player.press("\x1b[C")) == ""
+  expect prompt_on(player.press(right)) == ""
 }
 
 // Ctrl-C counts, since it quits.
@@ -1068,7 +1056,7 @@ fn has_use_at_desk(event: tui.Event) -> Bool {
 
 test "a key that has no use at the desk changes nothing on the screen" {
   var player = Player.new(7)
-  _ = player.press(each("\r\rwkept a cat\r", " "))
+  _ = player.press(each(read_letters(2) + "wkept a cat" + enter, space))
   before = player.frame().runs()
   strays = keystrokes().filter(event => not has_use_at_desk(event))
   wrong = strays.first_where(event => player.send(event).runs() != before)
@@ -1077,7 +1065,7 @@ test "a key that has no use at the desk changes nothing on the screen" {
 
 test "any key or click that the desk takes clears the answer to my clue" {
   var player = Player.new(7)
-  for keys in moves + ["\r", " ", "1", "8", "?\r\r", "ax", "w\x1b"] {
+  for keys in moves + [enter, space, "1", "8", "?" + enter + enter, "ax", "w" + esc] {
     expect prompt_on(player.write("kept a cat")) == refused
     expect prompt_on(player.press(keys)) == ""
   }
@@ -1111,7 +1099,18 @@ test "on every screen, only the rows for the reader's letters have an underline"
 ) {
   var player = Player.new(number, series)
   if is_all_read { read_everything(edit player.app.game) }
-  for keys in ["", " ", "?", "\r", "\r", "wkept a", "\r", " hen\r", "a", "{accused + 1}"] {
+  for keys in [
+    "",
+    space,
+    "?",
+    enter,
+    enter,
+    "wkept a",
+    enter,
+    " hen" + enter,
+    "a",
+    "{accused + 1}",
+  ] {
     _ = player.press(keys)
     allowed: List<Int> = match player.app.mode {
       :briefing => [11, 15]  // The example, and the legend's sample.
