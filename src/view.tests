@@ -8,6 +8,13 @@ import ./view_tests/keys {
   backspace, click_at, ctrl_c, ctrl_h, down, enter, esc, home, keystrokes, left, left_by, moves,
   pasted, read_letters, read_second_scrap_of_101, right, right_by, shift_right, space, tab, up,
 }
+import ./view_tests/screen {
+  alibi_row, bit_on, bits_row, carry_on, doubt_sample_row, evidence_on, evidence_rows,
+  example_letters_row, footnote_row, header_row, headings_row, headline_row, in_doubt, letters_row,
+  line_up_on, line_up_rows, lines_of, notebook_on, pay_row, prompt_on, prompt_row, remains_row,
+  reward_on, scrap_row, scraps_heading_row, status_on, status_row, suspects_left_on, text_on,
+  written_row,
+}
 
 // A Session runs the view with no terminal.
 type Player { app: App, session: ui.Session }
@@ -70,15 +77,15 @@ test "the reader stops at the end of a scrap, and its clues are in the notebook"
     expect player.screen().contains("The scrap ends here.") and player.app.mode is :paused
   }
 
-  notebook = player.screen().lines()[15..23].map(line => copy line).join("\n")
+  notebook = notebook_on(player.screen())
   for clue in mystery.surviving_clues(player.app.game.dealt.scraps) {
-    expect notebook.contains(clue.statement())
+    expect notebook.has(clue.statement())
   }
 }
 
 test "the last letter of a scrap gets its sum and its remark, and the scrap is said to end" {
   var player = Player.new(101)
-  expect lines_of(player.press(read_second_scrap_of_101))[7..9]
+  expect lines_of(player.press(read_second_scrap_of_101))[status_row..status_row + 2]
     == [" 001010011 = 3+8+34 = 45 → -              In step.", " The scrap ends here."]
 }
 
@@ -162,11 +169,16 @@ test "a click drops the reader on a scrap's overview, or on a bit in the close-u
   var player = Player.new()
 
   // The ragged end is in column 3, and each cell after it is six bits.
-  expect player.click(6, 11).contains("▼ bit 12") and player.app.game.selected == 2
-  expect player.click(37, 4).contains("▼ bit 9")
+  expect player.click(6, scrap_row(2)).contains("▼ bit 12") and player.app.game.selected == 2
+  expect player.click(37, bits_row).contains("▼ bit 9")
 
   // There's no tape at these.
-  for (column, row) in [(0, 4), (0, 10), (79, 10), (10, 16)] {
+  for (column, row) in [
+    (0, bits_row),
+    (0, scrap_row(1)),
+    (79, scrap_row(1)),
+    (10, line_up_rows[1]),
+  ] {
     expect player.click(column, row).contains("▼ bit 9") and player.app.game.selected == 2
   }
 }
@@ -174,8 +186,8 @@ test "a click drops the reader on a scrap's overview, or on a bit in the close-u
 test "after many short drops, the end of a scrap is still on its line and can be clicked" {
   var player = Player.new(7)
   screen = player.press((enter + right).repeat(50) + "]")
-  expect screen.lines()[9].ends_with("|")
-  expect player.click(78, 9).contains("The scrap ends here.")
+  expect screen.lines()[scrap_row(0)].ends_with("|")
+  expect player.click(78, scrap_row(0)).contains("The scrap ends here.")
 }
 
 test "q quits from the briefing, the desk and the verdict" {
@@ -245,49 +257,9 @@ test "the whole crime fits on the briefing and on the desk" (number: u16) {
   expect player.screen().contains(crime) and player.press(enter + enter).contains(crime)
 }
 
-// A suspect as the desk lists them. `traits` has the word under each heading, such as KEPT.
-data Listed { key: Text, name: Text, traits: Map<Text, Text> }
-
-fn columns_of(line: Str, start: Size, end: Size) -> Text {
-  line.pad_end(80).char_list()[start..end].map(char => "{char}").join("").trim()
-}
-
-fn line_up_on(desk_screen: Str) -> List<Listed> {
-  lines = desk_screen.lines()
-  lines[15..23].map(line => Listed {
-    key: columns_of(line, 0, 2),
-    name: columns_of(line, 3, 18),
-    traits: Map.of(
-      [21, 29, 37, 45],
-      at => (columns_of(lines[14], at, at + 8), columns_of(line, at, at + 8)),
-    ),
-  })
-}
-
-fn notebook_on(desk_screen: Str) -> List<Text> {
-  desk_screen.lines()[15..23].map(line => columns_of(line, 56, 80)).filter(clue => clue != "")
-}
-
-fn evidence_on(verdict: Str) -> List<Text> {
-  verdict.lines()[20..22]
-    .flat_map(line => [12, 29, 46, 63].map(at => columns_of(line, at, at + 17)))
-    .filter(clue => clue != "")
-}
-
 // The sentences that what I've read proves, by the slow model.
 fn Player.provable(self) -> List<Text> {
   @app.game.notes.flat_map(readings => proved_by_rule(readings)).sorted()
-}
-
-// Goes by the words alone, and calls none of the game's logic.
-fn Listed.is_cleared_by(self, clue: Str) -> Bool {
-  word = @traits.get(clue.cut(' ').0) else panic("{clue} doesn't begin with a heading")
-  clue.trim_suffix("*").ends_with(" {word}.") == clue.contains(" NO ")
-}
-
-fn suspects_left_on(desk_screen: Str) -> List<Listed> {
-  notebook = notebook_on(desk_screen)
-  line_up_on(desk_screen).filter(listed => not notebook.any(clue => listed.is_cleared_by(clue)))
 }
 
 test "the notebook and the line-up on the screen leave one suspect, whose number wins" (
@@ -311,11 +283,12 @@ fn accuse_everyone(edit solver: Player, title: Str) -> List<Text> {
   line_up_on(desk_screen).map(listed => {
     var player = Player.of(solver.app)
     verdict = player.press("a{listed.key}")
-    lines = verdict.lines().map(line => copy line.trim())
     alibis = notebook_on(desk_screen).filter(clue => listed.is_cleared_by(clue))
-    expect lines[0] == "{title} {if alibis.is_empty() { "CLOSED" } else { "BUNGLED" }}"
+    expect text_on(verdict, headline_row)
+      == "{title} {if alibis.is_empty() { "CLOSED" } else { "BUNGLED" }}"
     expect alibis.is_empty() or alibis.any(alibi => {
-      lines[2] == "{listed.name} walks free, because the thief {alibi.trim_suffix("*")}"
+      text_on(verdict, alibi_row)
+        == "{listed.name} walks free, because the thief {alibi.trim_suffix("*")}"
     })
 
     verdict
@@ -330,14 +303,12 @@ test "whoever is wrongly accused is cleared by a clue that I could have read" (n
 
   pieced = solver.provable().filter(clue => not notebook.has(clue)).map(clue => "{clue}*")
   for verdict in accuse_everyone(edit solver, "CASE {number}") {
-    lines = verdict.lines().map(line => copy line.trim())
     evidence = evidence_on(verdict)
     expect evidence[..notebook.size] == notebook and evidence[notebook.size..].sorted() == pieced
-    expect lines[20].starts_with("Survived:") and lines[22].is_empty() == pieced.is_empty()
+    expect text_on(verdict, evidence_rows[0]).starts_with("Survived:")
+    expect text_on(verdict, footnote_row).is_empty() == pieced.is_empty()
   }
 }
-
-fn lines_of(screen: Str) -> List<Text> { screen.lines().map(line => copy line.trim_end()) }
 
 // Reads a clue, goes back over some of it with a reader that's in doubt, and crosses two people
 // off.
@@ -409,7 +380,7 @@ test "the whole verdict, after a wrong guess" {
 test "an underlined full stop shows why a clue in capitals isn't in the notebook" {
   var player = Player.new(101)
   expect notebook_on(player.press(read_second_scrap_of_101)) == ["HAD NO CAKE."]
-  expect marked_row(player.frame(), 10)
+  expect marked_row(player.frame(), scrap_row(1))
     == " » |[ i]EF HAD NO CAKE. THIEF KEPT A HEN[.]|[ 1]19-5 NY 304-[cej]CA 46-▁|"
 }
 
@@ -457,7 +428,7 @@ fn expect_doubt_in_status(frame: Frame, last: Reading?) {
     expected = "{glyph_for(reading).mark}".replace(" ", "space")
   }
 
-  expect underlined(glyphs_on(frame, 7)) == expected
+  expect underlined(glyphs_on(frame, status_row)) == expected
 }
 
 // The window is so wide that the close-up and the lines show all of a scrap.
@@ -475,32 +446,38 @@ test "a character is underlined if it's doubtful, and only then, on the desk and
     frame = player.frame()
     (run, notes) = (player.app.game.run, player.app.game.notes[index])
     older = notes.filter(noted => not run.any(new => new.overlaps(noted)))
-    expect_doubt_under_tape(frame, 6, (older + run).sorted_by(reading => reading.symbol.start))
+    expect_doubt_under_tape(
+      frame,
+      letters_row,
+      (older + run).sorted_by(reading => reading.symbol.start),
+    )
     expect_doubt_in_status(frame, run.last())
-    expect_doubt_on_line(frame, 9 + index, notes)
-    for row in 15..23 { expect underlined(glyphs_on(frame, row)) == "" }
+    expect_doubt_on_line(frame, scrap_row(index), notes)
+    for row in line_up_rows { expect underlined(glyphs_on(frame, row)) == "" }
   }
 
   _ = player.press("a1")
   verdict = player.frame()
   for at, piece in player.app.game.dealt.scraps {
-    expect_doubt_on_line(verdict, 9 + 3 * at, piece.read_from(0))
+    expect_doubt_on_line(verdict, remains_row(at), piece.read_from(0))
   }
 
-  for row in [8, 11, 14, 17, 20, 21] { expect underlined(glyphs_on(verdict, row)) == "" }
+  for row in List.filled_by(scrap_count, written_row) + evidence_rows {
+    expect underlined(glyphs_on(verdict, row)) == ""
+  }
 }
 
 test "the reader's marker leaves an underline as it is" {
   var player = Player.new(101)
   _ = player.press(down + read_letters(3) + home + right_by(each(0, 2, 7)))
-  expect marked_row(player.frame(), 10).starts_with(" » |[ i]E")
+  expect marked_row(player.frame(), scrap_row(1)).starts_with(" » |[ i]E")
 }
 
 test "a doubtful space is underlined under the close-up, and as a word in the status line" {
   var player = Player.new(101)
   _ = player.press(down + enter)
-  expect marked_row(player.frame(), 6).trim() == "[╰╯]"
-  expect marked_row(player.frame(), 7).starts_with(" 11 = 1 → [space]  ")
+  expect marked_row(player.frame(), letters_row).trim() == "[╰╯]"
+  expect marked_row(player.frame(), status_row).starts_with(" 11 = 1 → [space]  ")
 }
 
 test "the briefing's example underlines its doubtful letters, and the legend says why" {
@@ -519,7 +496,7 @@ test "a blind guess earns an eighth of the reward, whoever is crossed off" {
   var player = Player.new(7)
   expect not player.press(each("", "1234568", "ax")).contains("would earn")
   expect player.press("a").contains("The right name would earn $125.")
-  expect lines_of(player.press("7"))[..6] == [
+  expect lines_of(player.press("7"))[..pay_row + 1] == [
     " CASE 7 CLOSED",
     "",
     " Count Kovacs goes quietly. \"I tore that tape up myself!\"",
@@ -540,8 +517,7 @@ test "what I'm offered and paid follows from the reward, line-up and notebook on
 
   screen = player.press("a")
   fitting = suspects_left_on(screen).size
-  reward = screen.lines()[0].cut('$').1?.trim().to_int() else panic("no reward is shown")
-  due = max(reward / fitting, 100)
+  due = max(reward_on(screen) / fitting, 100)
   expect screen.contains("The right name would earn ${due}.")
 
   verdict = player.press("{player.app.game.dealt.culprit + 1}")
@@ -609,9 +585,6 @@ const refused = "What you've read doesn't prove that."
 
 fn Player.write(edit self, text: Str) -> Text { @press("w{text}" + enter) }
 
-// The row above the line-up, which has the line or its answer.
-fn prompt_on(screen: Str) -> Text { screen.lines()[13].trim() }
-
 test "a clue whose full stop is torn can be written in, once, and counts toward my pay" {
   var player = Player.new(101)
   var screen = player.press(read_second_scrap_of_101)
@@ -652,7 +625,7 @@ test "a true clue that I can't prove is refused just as a false one is" {
 test "three sure letters can prove a clue, which loses its mark when I read it whole" {
   var player = Player.new(7)
   expect player.press(up + right_by(123)).contains("▼ bit 123")
-  expect player.press(read_letters(3)).lines()[12].contains("nO ")
+  expect player.press(read_letters(3)).lines()[scrap_row(3)].contains("nO ")
   var screen = player.write("kept no hen")
   expect prompt_on(screen) == refused and screen.contains("Reward $961")
 
@@ -663,7 +636,7 @@ test "three sure letters can prove a clue, which loses its mark when I read it w
 
   screen = player.press("x" + home + read_letters(56))
   expect notebook_on(screen) == ["KEPT NO HEN."] and screen.contains("Reward $790")
-  expect screen.lines()[12].contains("KEPT A hen")
+  expect screen.lines()[scrap_row(3)].contains("KEPT A hen")
   screen = player.write("kept a hen")
   expect prompt_on(screen) == refused and screen.contains("Reward $760")
 }
@@ -681,9 +654,11 @@ test "w stops the reader, and while the line is open keys are only text and clic
   before = lines_of(player.press(space))
   _ = player.press("wq a1?[n" + down + shift_right + home + tab)
   player.wait(3)
-  screen = lines_of(player.click(6, 11))
-  expect screen[13] == " Clue: the thief q a1?[n" and player.frame().cursor == some((24, 13))
-  expect screen[..13] == before[..13] and screen[15..23] == before[15..23]
+  screen = lines_of(player.click(6, scrap_row(2)))
+  expect screen[prompt_row] == " Clue: the thief q a1?[n"
+  expect player.frame().cursor == some((24, prompt_row))
+  expect screen[..prompt_row] == before[..prompt_row]
+  expect line_up_rows.all(row => screen[row] == before[row])
   expect not player.session.has_quit()
 
   _ = player.press(esc)
@@ -760,21 +735,16 @@ test "a long tally doesn't run into a long title" {
   var player = Player.new(4_294_967_295, :cold)
   while player.app.game.letters_read < 1000 { read_everything(edit player.app.game) }
 
-  expect player.screen().lines()[0].words().list().join(" ")
+  expect text_on(player.screen(), header_row).words().list().join(" ")
     == "Cold case 4294967295 {player.app.game.letters_read.with_commas()} letters read Reward $100"
 }
 
 test "going back to the end of an earlier letter reads the next again, in step" {
   var player = Player.new()
   screen = player.press(down + right_by(100) + read_letters(24) + left_by(61) + read_letters(2))
-  expect lines_of(screen)[7] == " 0001011 = 5+13 = 18 → K                  In step."
+  expect lines_of(screen)[status_row] == " 0001011 = 5+13 = 18 → K                  In step."
   expect screen.contains("26 letters read   Reward $922")
 }
-
-const carry_on = "In step. Carry on from here."
-const in_doubt = "The reader will be in step once it has passed a clean 011."
-
-fn status_on(screen: Str) -> Text { screen.lines()[7].trim() }
 
 test "I can glance at another scrap and carry on, or go back to an earlier letter" {
   var player = Player.new(101)
@@ -783,26 +753,26 @@ test "I can glance at another scrap and carry on, or go back to an earlier lette
   expect status_on(screen) == carry_on
 
   screen = player.press(read_letters(4))
-  expect marked_row(player.frame(), 10).contains("EF HAD NO CAKE.")
+  expect marked_row(player.frame(), scrap_row(1)).contains("EF HAD NO CAKE.")
   expect notebook_on(screen) == ["HAD NO CAKE."] and screen.contains("Reward $949")
 
   screen = player.press(home + right_by(20) + left_by(2))
   expect screen.contains("▼ bit 18") and status_on(screen) == carry_on
   screen = player.press(enter)
-  expect marked_row(player.frame(), 6).contains("╰╯╰─H──╯╰A─╯")
-  expect marked_row(player.frame(), 7).starts_with(" 000011 = 8 → H ")
+  expect marked_row(player.frame(), letters_row).contains("╰╯╰─H──╯╰A─╯")
+  expect marked_row(player.frame(), status_row).starts_with(" 000011 = 8 → H ")
   expect notebook_on(screen) == ["HAD NO CAKE."] and screen.contains("Reward $946")
 }
 
 test "a click carries on, from a scrap's line or from the close-up" {
   var player = Player.new(7)
-  line = player.press(read_letters(12) + home).lines()[9]
+  line = player.press(read_letters(12) + home).lines()[scrap_row(0)]
   (before, some(_)) = line.cut_text("WORE P") else panic("it wasn't read")
-  var screen = player.click(before.char_count() + 6, 9)
+  var screen = player.click(before.char_count() + 6, scrap_row(0))
   expect screen.contains("▼ bit 56") and status_on(screen) == carry_on
   if each(false, true) {
     expect status_on(player.press("]")) == in_doubt
-    expect player.click(20, 4) == screen
+    expect player.click(20, bits_row) == screen
   }
 
   screen = player.press(read_letters(4))
@@ -815,7 +785,7 @@ test "I can carry on from a doubtful letter that ends in a clean 011, and piece 
   expect status_on(player.press(enter)).contains("→ n ")
   expect status_on(player.press(right)) == in_doubt
   expect status_on(player.press(left)) == carry_on
-  expect player.press(read_letters(3)).lines()[12].contains("nO H")
+  expect player.press(read_letters(3)).lines()[scrap_row(3)].contains("nO H")
   screen = player.write("kept no hen")
   expect notebook_on(screen) == ["KEPT NO HEN.*"] and screen.contains("Reward $988")
 }
@@ -825,7 +795,7 @@ test "a drop just after a letter that I haven't read starts in doubt" {
   screen = player.press(up + right_by(140) + left_by(4))
   expect screen.contains("▼ bit 136") and status_on(screen) == in_doubt
   expect player.press(read_letters(2)).contains("Reward $994")
-  expect marked_row(player.frame(), 12).contains("[h]E")
+  expect marked_row(player.frame(), scrap_row(3)).contains("[h]E")
 }
 
 test "I can carry on in a cold case" {
@@ -849,7 +819,7 @@ test "a space that was read out of step doesn't make the false letter after it c
   screen = player.press(enter + right + left)
   expect screen.contains("▼ bit 135") and status_on(screen) == in_doubt
   _ = player.press(read_letters(2))
-  expect marked_row(player.frame(), 12).contains("[ l]E")
+  expect marked_row(player.frame(), scrap_row(3)).contains("[ l]E")
 }
 
 test "a letter that's no longer on the line is nothing to carry on from" {
@@ -917,10 +887,6 @@ test "any key but a suspect's number takes the question back, and does nothing e
   expect wrong == none
 }
 
-fn bit_on(screen: Str) -> Int {
-  screen.lines()[2].trim().strip_prefix("▼ bit ")?.to_int() else panic("no bit is shown")
-}
-
 test "a glance at a shorter scrap keeps my place" {
   var player = Player.new(366)
   expect bit_on(player.press(down + read_letters(57) + up)) == 297
@@ -949,21 +915,21 @@ test "going round all the scraps brings me back to my place" {
 }
 
 // What I may do between two glances, and how far it moves the reader, if it's a move.
-table Errand     | keys: Text            | bits_along: Int? {
-  left           | left                  | -1
-  right          | right                 | 1
-  far_left       | "["                   | -20
-  far_right      | "]"                   | 20
-  home           | home                  | -999
-  click_reader   | click_at(40, 4)       | 0
-  click_off_tape | click_at(10, 16)      | none
-  step           | enter                 | none
-  run            | space                 | none
-  cross_off      | "3"                   | none
-  stray_key      | "z"                   | none
-  ask_for_help   | "?" + enter + enter   | none
-  think_again    | "ax"                  | none
-  write_clue     | "wkept a hen" + enter | none
+table Errand     | keys: Text                    | bits_along: Int? {
+  left           | left                          | -1
+  right          | right                         | 1
+  far_left       | "["                           | -20
+  far_right      | "]"                           | 20
+  home           | home                          | -999
+  click_reader   | click_at(40, bits_row)        | 0
+  click_off_tape | click_at(10, line_up_rows[1]) | none
+  step           | enter                         | none
+  run            | space                         | none
+  cross_off      | "3"                           | none
+  stray_key      | "z"                           | none
+  ask_for_help   | "?" + enter + enter           | none
+  think_again    | "ax"                          | none
+  write_clue     | "wkept a hen" + enter         | none
 }
 
 // Presses ↑ or ↓, and expects the reader as near to `aim` as the next scrap allows.
@@ -1021,7 +987,7 @@ test "only Space starts the reader, and only at the desk" {
   opening = each("", "?", "?" + enter, "a", "a1", "wkept a hen")
   _ = player.press(opening)
   before = player.app
-  clicks = [4, 9, 11, 16].map(row => {
+  clicks = [bits_row, scrap_row(0), scrap_row(2), line_up_rows[1]].map(row => {
     tui.Event.mouse(tui.MouseEvent { act: :press(:left), column: 45, row, mods: :plain })
   })
 
@@ -1083,11 +1049,13 @@ fn bold_on(frame: Frame, row: Int) -> List<Text> {
 test "headings are bold, and aren't underlined" {
   var player = Player.new(7)
   expect underlined_rows(player.frame()) == []
-  expect bold_on(player.frame(), 14) == ["Suspect", "HAD", "DRANK", "KEPT", "WORE", "Notebook"]
+  expect bold_on(player.frame(), headings_row)
+    == ["Suspect", "HAD", "DRANK", "KEPT", "WORE", "Notebook"]
 
   _ = player.press("a7")
-  expect underlined_rows(player.frame()) == [9, 12, 15, 18]
-  expect bold_on(player.frame(), 7) == ["What each scrap said, and what was left of it"]
+  expect underlined_rows(player.frame()) == List.filled_by(scrap_count, remains_row)
+  expect bold_on(player.frame(), scraps_heading_row)
+    == ["What each scrap said, and what was left of it"]
 }
 
 // Other tests say which characters are underlined within these rows.
@@ -1113,10 +1081,11 @@ test "on every screen, only the rows for the reader's letters have an underline"
   ] {
     _ = player.press(keys)
     allowed: List<Int> = match player.app.mode {
-      :briefing => [11, 15]  // The example, and the legend's sample.
+      :briefing => [example_letters_row, doubt_sample_row]
       :second_page => []
-      :paused | :running | :writing(_) | :accusing => [6, 7, 9, 10, 11, 12]
-      :verdict(_) => [9, 12, 15, 18]
+      :paused | :running | :writing(_) | :accusing =>
+        [letters_row, status_row] + List.filled_by(scrap_count, scrap_row)
+      :verdict(_) => List.filled_by(scrap_count, remains_row)
     }
 
     expect underlined_rows(player.frame()).filter(row => not allowed.has(row)) == []

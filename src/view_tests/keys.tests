@@ -1,5 +1,6 @@
 // What a terminal sends for each key. A key that prints a character is written as that character.
 import extra/tui { Key }
+import ./screen { bits_row, scrap_row }
 
 pub const up = "\x1b[A"
 pub const down = "\x1b[B"
@@ -32,7 +33,7 @@ pub fn read_letters(count: Size) -> Text { enter.repeat(count) }
 // In case 101, this reads HAD NO CAKE whole, and KEPT A HEN with a torn full stop.
 pub const read_second_scrap_of_101: Text = down + read_letters(58)
 
-// Every way to move the reader. The clicks are on the third scrap's row and on the close-up.
+// Every way to move the reader.
 pub const moves: List<Text> = [
   right,
   left,
@@ -45,8 +46,8 @@ pub const moves: List<Text> = [
   home,
   up,
   down,
-  click_at(6, 11),
-  click_at(37, 4),
+  click_at(6, scrap_row(2)),
+  click_at(37, bits_row),
 ]
 
 // Each key of a keyboard, by itself and with Shift, Alt or Ctrl.
