@@ -17,189 +17,65 @@ import ./view_tests/screen {
 }
 
 // A Session runs the view with no terminal.
-type Player { app: App, session: ui.Session }
+pub type Player { pub app: App, pub session: ui.Session }
 
 // Takes up a game as it stands, in a new window of 80 by 24.
-fn Player.of(take app: App) -> Player { Player { app, session: ui.Session.new((80, 24)) } }
+pub fn Player.of(take app: App) -> Player { Player { app, session: ui.Session.new((80, 24)) } }
 
 // Begins a case at the desk, past the briefing.
-fn Player.new(number: CaseNumber = 1929, series: Series = :ordinary) -> Player {
+pub fn Player.new(number: CaseNumber = 1929, series: Series = :ordinary) -> Player {
   Player.of(App { game: Game.new(number, series), mode: :paused })
 }
 
-fn Player.frame(edit self) -> Frame {
+// Tests also set a scene through this, since drawing the desk after each key is slow.
+pub fn Player.game(self) -> edit Game { @app.game }
+
+pub fn Player.is_paused(self) -> Bool { @app.mode is :paused }
+pub fn Player.is_running(self) -> Bool { @app.mode is :running }
+
+pub fn Player.frame(edit self) -> Frame {
   @session.render((edit provider) => with ui.View = edit provider { show(edit @app) })
 }
 
-fn Player.screen(edit self) -> Text { @frame().text() }
+pub fn Player.screen(edit self) -> Text { @frame().text() }
 
 // Types the keys, and returns the screen.
-fn Player.press(edit self, keys: Str) -> Text {
+pub fn Player.press(edit self, keys: Str) -> Text {
   @session.send_keys(keys)
   @screen()
 }
 
+// Writes a clue on the clue's line and submits it.
+pub fn Player.write(edit self, text: Str) -> Text { @press("w{text}" + enter) }
+
+pub fn Player.click(edit self, column: Int, row: Int) -> Text {
+  @session.send_event(:mouse(tui.MouseEvent { act: :press(:left), column, row, mods: :plain }))
+  @screen()
+}
+
+pub fn Player.send(edit self, event: tui.Event) -> Frame {
+  @session.send_event(event)
+  @frame()
+}
+
 // Draws at once, as `ui.run` does.
-fn Player.resize(edit self, size: (Int, Int)) {
+pub fn Player.resize(edit self, size: (Int, Int)) {
   @session.resize(size)
   _ = @screen()
 }
 
-fn Player.wait(edit self, symbols: Size) {
+// Lets as much time pass as a running reader takes over this many symbols.
+pub fn Player.wait(edit self, symbols: Size) {
   for _ in 0..symbols {
     @session.advance(symbol_time)
     _ = @screen()
   }
 }
 
-test "the keys carry the reader to any bit of any scrap" {
-  var player = Player.new()
-  expect player.press("]]" + right + right + left + "[").contains("▼ bit 21")
-  expect player.press(shift_right + up).contains("▼ bit 41") and player.app.game.selected == 3
-  expect player.press(down + home).contains("▼ bit 0") and player.app.game.selected == 0
-  expect player.app.game.letters_read == 0
-}
-
-test "Space runs the reader a symbol at a time, and stops it" {
-  var player = Player.new()
-  expect player.press(space).contains("1 letter read")
-  player.wait(4)
-  expect player.press(space).contains("5 letters read")
-  player.wait(4)
-  expect player.press(enter).contains("6 letters read")
-}
-
-test "the reader stops at the end of a scrap, and its clues are in the notebook" {
-  var player = Player.new()
-  for _ in 0..scrap_count {
-    _ = player.press(down + home + space)
-    player.wait(80)
-    expect player.screen().contains("The scrap ends here.") and player.app.mode is :paused
-  }
-
-  notebook = notebook_on(player.screen())
-  for clue in mystery.surviving_clues(player.app.game.dealt.scraps) {
-    expect notebook.has(clue.statement())
-  }
-}
-
-test "the last letter of a scrap gets its sum and its remark, and the scrap is said to end" {
-  var player = Player.new(101)
-  expect lines_of(player.press(read_second_scrap_of_101))[status_row..status_row + 2]
-    == [" 001010011 = 3+8+34 = 45 → -              In step.", " The scrap ends here."]
-}
-
-test "a number crosses a suspect off, and accuses them only after a" {
-  var player = Player.new()
-  _ = player.press("39")
-  expect player.app.game.is_crossed_off == [false, false, true, false, false, false, false, false]
-  expect player.press("a").contains("Who did it?")
-  _ = player.press("x3")
-  expect player.app.game.accused is none and not player.app.game.is_crossed_off[2]
-  _ = player.press("a8")
-  expect player.app.game.accused == 7
-}
-
-// A terminal delivers Esc and a key that follows it quickly as one key, with Alt.
-test "Esc takes the question back, even if another key follows at once" {
-  var player = Player.new()
-  expect player.press("a").contains("Who did it?")
-  expect not player.press(esc + each("3", space, enter, "[", "]", left, "[3", "[[", "[ "))
-    .contains("Who did it?")
-  _ = player.press("5")
-  expect player.app.game.accused is none and player.app.game.is_crossed_off[4]
-}
-
-test "a small window is asked to grow" {
-  var player = Player.new()
-  player.resize((60, 20))
-  expect player.screen().contains("at least 80 by 24")
-}
-
-test "a running reader waits while the window is too small, and then goes on" {
-  var player = Player.new()
-  expect player.press(space).contains("1 letter read")
-  player.resize((79, 24))
-  player.wait(8)
-  player.resize((80, 24))
-  expect player.screen().contains("1 letter read")
-  player.wait(2)
-  expect player.screen().contains("3 letters read")
-}
-
-test "a window that's too small takes no accusation, but q still quits" {
-  var player = Player.new()
-  player.resize((80, 23))
-  _ = player.press("a1q")
-  expect player.app.game.accused is none and player.session.has_quit()
-}
-
-test "a game opens on the briefing, and ? brings it back" {
-  var player = Player.of(App.new(1929))
-  expect player.screen().contains("October 1929") and player.screen().contains("╰─r──╯╰A─╯╰T─╯")
-  expect player.press(enter).contains("Cold cases")
-  expect player.press(enter).contains("0 letters read")
-  expect player.press("?").contains("October 1929")
-}
-
-test "the number beside the culprit's name wins, and every other loses" {
-  var player = Player.new()
-  number = each(1..=8)
-  culprit = player.app.game.dealt.suspects[player.app.game.dealt.culprit].name
-  is_right = player.screen().contains(" {number} {culprit}")
-  verdict = player.press(enter + "a{number}")
-  expect verdict.contains(if is_right { "{culprit} goes quietly" } else { "It was {culprit}" })
-  expect verdict.contains("You read 1 letter and earned ${if is_right { 124 } else { 0 }}.")
-  expect player.press("a1 ") == verdict
-  expect player.press("n").contains("Case 1930") and player.app.game.letters_read == 0
-}
-
-test "after the last case that --case takes, n deals case 0" {
-  var player = Player.new(4_294_967_295), first = Player.new(0)
-  expect player.press("a1n") == first.screen()
-  expect player.app.game.dealt == mystery.deal(0)
-}
-
-fn Player.click(edit self, column: Int, row: Int) -> Text {
-  @session.send_event(:mouse(tui.MouseEvent { act: :press(:left), column, row, mods: :plain }))
-  @screen()
-}
-
-test "a click drops the reader on a scrap's overview, or on a bit in the close-up" {
-  var player = Player.new()
-
-  // The ragged end is in column 3, and each cell after it is six bits.
-  expect player.click(6, scrap_row(2)).contains("▼ bit 12") and player.app.game.selected == 2
-  expect player.click(37, bits_row).contains("▼ bit 9")
-
-  // There's no tape at these.
-  for (column, row) in [
-    (0, bits_row),
-    (0, scrap_row(1)),
-    (79, scrap_row(1)),
-    (10, line_up_rows[1]),
-  ] {
-    expect player.click(column, row).contains("▼ bit 9") and player.app.game.selected == 2
-  }
-}
-
-test "after many short drops, the end of a scrap is still on its line and can be clicked" {
-  var player = Player.new(7)
-  screen = player.press((enter + right).repeat(50) + "]")
-  expect screen.lines()[scrap_row(0)].ends_with("|")
-  expect player.click(78, scrap_row(0)).contains("The scrap ends here.")
-}
-
-test "q quits from the briefing, the desk and the verdict" {
-  var player = Player.new()
-  _ = player.press(each("", space, "?", "?" + enter, "aq", "a1") + "q")
-  expect player.session.has_quit()
-}
-
-type Input = key(u8) | click(u8, u8) | wait
+pub type Input = key(u8) | click(u8, u8) | wait
 
 // Returns the screen that follows.
-fn Player.give(edit self, input: Input) -> Text {
+pub fn Player.give(edit self, input: Input) -> Text {
   keys: List<Text> = [
     up,
     down,
@@ -229,6 +105,150 @@ fn Player.give(edit self, input: Input) -> Text {
   }
 }
 
+// The sentences that what I've read proves, by the slow model.
+pub fn Player.provable(self) -> List<Text> {
+  @game().notes.flat_map(readings => proved_by_rule(readings)).sorted()
+}
+
+test "the keys carry the reader to any bit of any scrap" {
+  var player = Player.new()
+  expect player.press("]]" + right + right + left + "[").contains("▼ bit 21")
+  expect player.press(shift_right + up).contains("▼ bit 41") and player.game().selected == 3
+  expect player.press(down + home).contains("▼ bit 0") and player.game().selected == 0
+  expect player.game().letters_read == 0
+}
+
+test "Space runs the reader a symbol at a time, and stops it" {
+  var player = Player.new()
+  expect player.press(space).contains("1 letter read")
+  player.wait(4)
+  expect player.press(space).contains("5 letters read")
+  player.wait(4)
+  expect player.press(enter).contains("6 letters read")
+}
+
+test "the reader stops at the end of a scrap, and its clues are in the notebook" {
+  var player = Player.new()
+  for _ in 0..scrap_count {
+    _ = player.press(down + home + space)
+    player.wait(80)
+    expect player.screen().contains("The scrap ends here.") and player.is_paused()
+  }
+
+  notebook = notebook_on(player.screen())
+  for clue in mystery.surviving_clues(player.game().dealt.scraps) {
+    expect notebook.has(clue.statement())
+  }
+}
+
+test "the last letter of a scrap gets its sum and its remark, and the scrap is said to end" {
+  var player = Player.new(101)
+  expect lines_of(player.press(read_second_scrap_of_101))[status_row..status_row + 2]
+    == [" 001010011 = 3+8+34 = 45 → -              In step.", " The scrap ends here."]
+}
+
+test "a number crosses a suspect off, and accuses them only after a" {
+  var player = Player.new()
+  _ = player.press("39")
+  expect player.game().is_crossed_off == [false, false, true, false, false, false, false, false]
+  expect player.press("a").contains("Who did it?")
+  _ = player.press("x3")
+  expect player.game().accused is none and not player.game().is_crossed_off[2]
+  _ = player.press("a8")
+  expect player.game().accused == 7
+}
+
+// A terminal delivers Esc and a key that follows it quickly as one key, with Alt.
+test "Esc takes the question back, even if another key follows at once" {
+  var player = Player.new()
+  expect player.press("a").contains("Who did it?")
+  expect not player.press(esc + each("3", space, enter, "[", "]", left, "[3", "[[", "[ "))
+    .contains("Who did it?")
+  _ = player.press("5")
+  expect player.game().accused is none and player.game().is_crossed_off[4]
+}
+
+test "a small window is asked to grow" {
+  var player = Player.new()
+  player.resize((60, 20))
+  expect player.screen().contains("at least 80 by 24")
+}
+
+test "a running reader waits while the window is too small, and then goes on" {
+  var player = Player.new()
+  expect player.press(space).contains("1 letter read")
+  player.resize((79, 24))
+  player.wait(8)
+  player.resize((80, 24))
+  expect player.screen().contains("1 letter read")
+  player.wait(2)
+  expect player.screen().contains("3 letters read")
+}
+
+test "a window that's too small takes no accusation, but q still quits" {
+  var player = Player.new()
+  player.resize((80, 23))
+  _ = player.press("a1q")
+  expect player.game().accused is none and player.session.has_quit()
+}
+
+test "a game opens on the briefing, and ? brings it back" {
+  var player = Player.of(App.new(1929))
+  expect player.screen().contains("October 1929") and player.screen().contains("╰─r──╯╰A─╯╰T─╯")
+  expect player.press(enter).contains("Cold cases")
+  expect player.press(enter).contains("0 letters read")
+  expect player.press("?").contains("October 1929")
+}
+
+test "the number beside the culprit's name wins, and every other loses" {
+  var player = Player.new()
+  number = each(1..=8)
+  culprit = player.game().dealt.suspects[player.game().dealt.culprit].name
+  is_right = player.screen().contains(" {number} {culprit}")
+  verdict = player.press(enter + "a{number}")
+  expect verdict.contains(if is_right { "{culprit} goes quietly" } else { "It was {culprit}" })
+  expect verdict.contains("You read 1 letter and earned ${if is_right { 124 } else { 0 }}.")
+  expect player.press("a1 ") == verdict
+  expect player.press("n").contains("Case 1930") and player.game().letters_read == 0
+}
+
+test "after the last case that --case takes, n deals case 0" {
+  var player = Player.new(4_294_967_295), first = Player.new(0)
+  expect player.press("a1n") == first.screen()
+  expect player.game().dealt == mystery.deal(0)
+}
+
+test "a click drops the reader on a scrap's overview, or on a bit in the close-up" {
+  var player = Player.new()
+
+  // The ragged end is in column 3, and each cell after it is six bits.
+  expect player.click(6, scrap_row(2)).contains("▼ bit 12") and player.game().selected == 2
+  expect player.click(37, bits_row).contains("▼ bit 9")
+
+  // There's no tape at these.
+  for (column, row) in [
+    (0, bits_row),
+    (0, scrap_row(1)),
+    (79, scrap_row(1)),
+    (10, line_up_rows[1]),
+  ] {
+    expect player.click(column, row).contains("▼ bit 9") and player.game().selected == 2
+  }
+}
+
+test "after many short drops, the end of a scrap is still on its line and can be clicked" {
+  var player = Player.new(7)
+  screen = player.press((enter + right).repeat(50) + "]")
+  expect screen.lines()[scrap_row(0)].ends_with("|")
+  expect player.click(78, scrap_row(0)).contains("The scrap ends here.")
+}
+
+test "q quits from the briefing, the desk and the verdict" {
+  var player = Player.new()
+  _ = player.press(each("", space, "?", "?" + enter, "aq", "a1") + "q")
+  expect player.session.has_quit()
+}
+
 test "no keys or clicks break the screen" (inputs: List<Input>) {
   var player = Player.new()
   for input in inputs.first_items(25) {
@@ -253,20 +273,15 @@ test "nothing changes the game while the window is too small to show it" (inputs
 
 test "the whole crime fits on the briefing and on the desk" (number: u16) {
   var player = Player.of(App.new(number))
-  crime = player.app.game.dealt.crime
+  crime = player.game().dealt.crime
   expect player.screen().contains(crime) and player.press(enter + enter).contains(crime)
-}
-
-// The sentences that what I've read proves, by the slow model.
-fn Player.provable(self) -> List<Text> {
-  @app.game.notes.flat_map(readings => proved_by_rule(readings)).sorted()
 }
 
 test "the notebook and the line-up on the screen leave one suspect, whose number wins" (
   number: u32,
 ) {
   var player = Player.new(number)
-  read_everything(edit player.app.game)
+  read_everything(edit player.game())
   remaining = suspects_left_on(player.screen())
   expect remaining.size == 1
 
@@ -297,7 +312,7 @@ fn accuse_everyone(edit solver: Player, title: Str) -> List<Text> {
 
 test "whoever is wrongly accused is cleared by a clue that I could have read" (number: u32) {
   var solver = Player.new(number)
-  read_everything(edit solver.app.game)
+  read_everything(edit solver.game())
   notebook = notebook_on(solver.screen())
   expect notebook.all(clue => not clue.ends_with("*"))
 
@@ -440,11 +455,11 @@ test "a character is underlined if it's doubtful, and only then, on the desk and
   var player = Player.new(number)
   player.resize((900, 24))
   for (bit, letters) in drops.first_items(5) {
-    player.app.game.drop_reader(index, bit % 400)
-    for _ in 0..=letters % 70 { _ = player.app.game.step() }
+    player.game().drop_reader(index, bit % 400)
+    for _ in 0..=letters % 70 { _ = player.game().step() }
 
     frame = player.frame()
-    (run, notes) = (player.app.game.run, player.app.game.notes[index])
+    (run, notes) = (player.game().run, player.game().notes[index])
     older = notes.filter(noted => not run.any(new => new.overlaps(noted)))
     expect_doubt_under_tape(
       frame,
@@ -458,7 +473,7 @@ test "a character is underlined if it's doubtful, and only then, on the desk and
 
   _ = player.press("a1")
   verdict = player.frame()
-  for at, piece in player.app.game.dealt.scraps {
+  for at, piece in player.game().dealt.scraps {
     expect_doubt_on_line(verdict, remains_row(at), piece.read_from(0))
   }
 
@@ -512,7 +527,7 @@ test "what I'm offered and paid follows from the reward, line-up and notebook on
 ) {
   var player = Player.new(number)
   for index in 0..scrap_count {
-    if is_read[index] { read_scrap(edit player.app.game, index) }
+    if is_read[index] { read_scrap(edit player.game(), index) }
   }
 
   screen = player.press("a")
@@ -520,7 +535,7 @@ test "what I'm offered and paid follows from the reward, line-up and notebook on
   due = max(reward_on(screen) / fitting, 100)
   expect screen.contains("The right name would earn ${due}.")
 
-  verdict = player.press("{player.app.game.dealt.culprit + 1}")
+  verdict = player.press("{player.game().dealt.culprit + 1}")
   expect verdict.contains("earned ${due}. Rank: {game.rank(due)}.")
   expect verdict.contains("still fitted {fitting} suspects") == (fitting > 1)
 }
@@ -583,8 +598,6 @@ test "the whole briefing" {
 
 const refused = "What you've read doesn't prove that."
 
-fn Player.write(edit self, text: Str) -> Text { @press("w{text}" + enter) }
-
 test "a clue whose full stop is torn can be written in, once, and counts toward my pay" {
   var player = Player.new(101)
   var screen = player.press(read_second_scrap_of_101)
@@ -595,7 +608,7 @@ test "a clue whose full stop is torn can be written in, once, and counts toward 
   }
 
   expect player.write("q a5").contains("That's no clue.") and not player.session.has_quit()
-  expect player.app.game.accused is none and not player.app.game.is_crossed_off.has(true)
+  expect player.game().accused is none and not player.game().is_crossed_off.has(true)
 
   screen = player.press(esc)
   expect screen.contains("Reward $826") and notebook_on(screen) == ["HAD NO CAKE.", "KEPT A HEN.*"]
@@ -700,7 +713,7 @@ test "Esc closes the line for nothing, even if another key follows at once" {
 
 // Reads everything, and writes each clue that's proved. Returns the desk.
 fn Player.solve_cold_case(edit self) -> Text {
-  read_everything(edit @app.game)
+  read_everything(edit @game())
   expect suspects_left_on(@screen()).size >= 3
   for clue in @provable() { _ = @write(clue) }
 
@@ -711,14 +724,14 @@ test "the last cold case is solved by piecing, pays in full, and is followed by 
   var player = Player.new(4_294_967_295, :cold), first = Player.new(0, :cold)
   screen = player.solve_cold_case()
   remaining = suspects_left_on(screen)
-  reward = 1000 - 3 * player.app.game.letters_read
+  reward = 1000 - 3 * player.game().letters_read
   expect remaining.size == 1 and screen.contains("Reward ${reward}")
   expect screen.starts_with(" TORN TICKER TAPE MYSTERY   Cold case 4294967295 ")
 
   verdict = player.press("a{remaining[0].key}")
   expect verdict.contains("COLD CASE 4294967295 CLOSED") and verdict.contains("earned ${reward}.")
   expect player.press("n") == first.screen() and first.screen().contains("Cold case 0 ")
-  expect player.app.game.dealt == mystery.deal(0, :cold)
+  expect player.game().dealt == mystery.deal(0, :cold)
 }
 
 test "in a cold case, one suspect is left, and each other has an alibi that I could prove" (
@@ -733,10 +746,10 @@ test "in a cold case, one suspect is left, and each other has an alibi that I co
 
 test "a long tally doesn't run into a long title" {
   var player = Player.new(4_294_967_295, :cold)
-  while player.app.game.letters_read < 1000 { read_everything(edit player.app.game) }
+  while player.game().letters_read < 1000 { read_everything(edit player.game()) }
 
   expect text_on(player.screen(), header_row).words().list().join(" ")
-    == "Cold case 4294967295 {player.app.game.letters_read.with_commas()} letters read Reward $100"
+    == "Cold case 4294967295 {player.game().letters_read.with_commas()} letters read Reward $100"
 }
 
 test "going back to the end of an earlier letter reads the next again, in step" {
@@ -809,13 +822,13 @@ test "I can carry on in a cold case" {
 test "back after the last letter of a scrap, I'm told that it ends" {
   var player = Player.new(101)
   screen = player.press(read_second_scrap_of_101 + left + right)
-  expect player.app.game.reader.is_in_step and status_on(screen) == "The scrap ends here."
+  expect player.game().reader.is_in_step and status_on(screen) == "The scrap ends here."
 }
 
 // Bits 133 and 134 are the last of an O and the first of a space, and HEN follows.
 test "a space that was read out of step doesn't make the false letter after it certain" {
   var player = Player.new(7)
-  player.app.game.drop_reader(3, 133)
+  player.game().drop_reader(3, 133)
   screen = player.press(enter + right + left)
   expect screen.contains("▼ bit 135") and status_on(screen) == in_doubt
   _ = player.press(read_letters(2))
@@ -824,7 +837,7 @@ test "a space that was read out of step doesn't make the false letter after it c
 
 test "a letter that's no longer on the line is nothing to carry on from" {
   var player = Player.new(7)
-  player.app.game.drop_reader(3, 134)
+  player.game().drop_reader(3, 134)
   expect status_on(player.press(enter + right + left)) == carry_on
 
   // A space that's read from bit 133 replaces that one.
@@ -868,11 +881,6 @@ test "Ctrl-C quits while the window is too small to show the question" {
   expect player.session.has_quit()
 }
 
-fn Player.send(edit self, event: tui.Event) -> Frame {
-  @session.send_event(event)
-  @frame()
-}
-
 // This goes through the whole view, where a shortcut could take a key before `handle` sees it.
 test "any key but a suspect's number takes the question back, and does nothing else" {
   var player = Player.new(7)
@@ -903,7 +911,7 @@ test "a move on a shorter scrap starts from the reader and sets the aim, even if
   (key, bit) = each((left, 296), (right, 297))
   expect bit_on(player.press(down + read_letters(57) + up + key)) == bit
   screen = player.press(down)
-  expect bit_on(screen) == bit and player.app.game.selected == 1 and screen.contains("Reward $829")
+  expect bit_on(screen) == bit and player.game().selected == 1 and screen.contains("Reward $829")
 }
 
 test "going round all the scraps brings me back to my place" {
@@ -934,9 +942,9 @@ table Errand     | keys: Text                    | bits_along: Int? {
 
 // Presses ↑ or ↓, and expects the reader as near to `aim` as the next scrap allows.
 fn Player.glance(edit self, is_down: Bool, aim: Int) {
-  index = (@app.game.selected + if is_down { 1 } else { 3 }) % 4
+  index = (@game().selected + if is_down { 1 } else { 3 }) % 4
   bit = bit_on(@press(if is_down { down } else { up }))
-  expect @app.game.selected == index and bit == min(aim, @app.game.piece().tape.size - 1)
+  expect @game().selected == index and bit == min(aim, @game().piece().tape.size - 1)
 }
 
 // This starts near the end of the longest scrap, so that the others are often too short.
@@ -947,20 +955,20 @@ test "↑ and ↓ aim for where my last move or letter left me, whatever else I'
   is_down: Bool,
 ) {
   var player = Player.new(number)
-  sizes = player.app.game.dealt.scraps.map(piece => piece.tape.size)
+  sizes = player.game().dealt.scraps.map(piece => piece.tape.size)
   longest = sizes.find_max_by(size => size) else panic("a case has scraps")
   for errand in Errand.all {
     var aim = sizes[longest] - 1 - bits_left % 40
-    player.app.game.drop_reader(longest, aim)
+    player.game().drop_reader(longest, aim)
     for _ in 0..=glances % 4 { player.glance(is_down, aim) }
 
-    (from, letters_read) = (player.app.game.reader.at, player.app.game.letters_read)
+    (from, letters_read) = (player.game().reader.at, player.game().letters_read)
     _ = player.press(errand.keys)
     player.wait(1)
     if errand.bits_along is some(bits) {
-      aim = (from + bits).clamp(0, sizes[player.app.game.selected] - 1)
-    } else if player.app.game.letters_read > letters_read {
-      aim = player.app.game.reader.at
+      aim = (from + bits).clamp(0, sizes[player.game().selected] - 1)
+    } else if player.game().letters_read > letters_read {
+      aim = player.game().reader.at
     }
 
     for _ in 0..scrap_count { player.glance(not is_down, aim) }
@@ -975,7 +983,7 @@ test "every move stops a running reader, by a key or a click" {
   var player = Player.new(7)
   _ = player.press(space)
   player.wait(2)
-  expect player.screen().contains("3 letters read") and player.app.mode is :running
+  expect player.screen().contains("3 letters read") and player.is_running()
 
   _ = player.press(each(moves))
   player.wait(8)
@@ -994,9 +1002,9 @@ test "only Space starts the reader, and only at the desk" {
   starters = (keystrokes() + clicks).filter(event => {
     player = Player.of(before)
     _ = player.send(event)
-    letters_read = player.app.game.letters_read
+    letters_read = player.game().letters_read
     player.wait(1)
-    player.app.game.letters_read > letters_read
+    player.game().letters_read > letters_read
   })
 
   expect starters == if opening == "" { [:key(:char(' '), :plain)] } else { [] }
@@ -1066,28 +1074,23 @@ test "on every screen, only the rows for the reader's letters have an underline"
   accused: Seat,
 ) {
   var player = Player.new(number, series)
-  if is_all_read { read_everything(edit player.app.game) }
-  for keys in [
-    "",
-    space,
-    "?",
-    enter,
-    enter,
-    "wkept a",
-    enter,
-    " hen" + enter,
-    "a",
-    "{accused + 1}",
-  ] {
-    _ = player.press(keys)
-    allowed: List<Int> = match player.app.mode {
-      :briefing => [example_letters_row, doubt_sample_row]
-      :second_page => []
-      :paused | :running | :writing(_) | :accusing =>
-        [letters_row, status_row] + List.filled_by(scrap_count, scrap_row)
-      :verdict(_) => List.filled_by(scrap_count, remains_row)
-    }
+  if is_all_read { read_everything(edit player.game()) }
 
+  at_desk = [letters_row, status_row] + List.filled_by(scrap_count, scrap_row)
+  tour: List<(Text, List<Int>)> = [
+    ("", at_desk),
+    (space, at_desk),
+    ("?", [example_letters_row, doubt_sample_row]),
+    (enter, []),  // The briefing's second page
+    (enter, at_desk),
+    ("wkept a", at_desk),
+    (enter, at_desk),
+    (" hen" + enter, at_desk),
+    ("a", at_desk),
+    ("{accused + 1}", List.filled_by(scrap_count, remains_row)),
+  ]
+  for (keys, allowed) in tour {
+    _ = player.press(keys)
     expect underlined_rows(player.frame()).filter(row => not allowed.has(row)) == []
   }
 }
