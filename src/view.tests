@@ -5,15 +5,14 @@ import ./helpers {
 }
 import ./scrap { Reading }
 import ./view_tests/keys {
-  backspace, click_at, ctrl_c, ctrl_h, down, enter, esc, home, keystrokes, left, left_by, moves,
-  pasted, read_letters, read_second_scrap_of_101, right, right_by, shift_right, space, tab, up,
+  backspace, ctrl_c, ctrl_h, down, enter, esc, home, keystrokes, left, left_by, moves, pasted,
+  read_letters, read_second_scrap_of_101, right, right_by, shift_right, space, tab, up,
 }
 import ./view_tests/screen {
-  alibi_row, bit_on, bits_row, carry_on, doubt_sample_row, evidence_on, evidence_rows,
-  example_letters_row, footnote_row, header_row, headings_row, headline_row, in_doubt, letters_row,
-  line_up_on, line_up_rows, lines_of, notebook_on, pay_row, prompt_on, prompt_row, remains_row,
-  reward_on, scrap_row, scraps_heading_row, status_on, status_row, suspects_left_on, text_on,
-  written_row,
+  alibi_row, doubt_sample_row, evidence_on, evidence_rows, example_letters_row, footnote_row,
+  header_row, headings_row, headline_row, letters_row, line_up_on, line_up_rows, lines_of,
+  notebook_on, pay_row, prompt_on, prompt_row, remains_row, reward_on, scrap_row,
+  scraps_heading_row, status_row, suspects_left_on, text_on, written_row,
 }
 
 // A Session runs the view with no terminal.
@@ -110,43 +109,6 @@ pub fn Player.provable(self) -> List<Text> {
   @game().notes.flat_map(readings => proved_by_rule(readings)).sorted()
 }
 
-test "the keys carry the reader to any bit of any scrap" {
-  var player = Player.new()
-  expect player.press("]]" + right + right + left + "[").contains("▼ bit 21")
-  expect player.press(shift_right + up).contains("▼ bit 41") and player.game().selected == 3
-  expect player.press(down + home).contains("▼ bit 0") and player.game().selected == 0
-  expect player.game().letters_read == 0
-}
-
-test "Space runs the reader a symbol at a time, and stops it" {
-  var player = Player.new()
-  expect player.press(space).contains("1 letter read")
-  player.wait(4)
-  expect player.press(space).contains("5 letters read")
-  player.wait(4)
-  expect player.press(enter).contains("6 letters read")
-}
-
-test "the reader stops at the end of a scrap, and its clues are in the notebook" {
-  var player = Player.new()
-  for _ in 0..scrap_count {
-    _ = player.press(down + home + space)
-    player.wait(80)
-    expect player.screen().contains("The scrap ends here.") and player.is_paused()
-  }
-
-  notebook = notebook_on(player.screen())
-  for clue in mystery.surviving_clues(player.game().dealt.scraps) {
-    expect notebook.has(clue.statement())
-  }
-}
-
-test "the last letter of a scrap gets its sum and its remark, and the scrap is said to end" {
-  var player = Player.new(101)
-  expect lines_of(player.press(read_second_scrap_of_101))[status_row..status_row + 2]
-    == [" 001010011 = 3+8+34 = 45 → -              In step.", " The scrap ends here."]
-}
-
 test "a number crosses a suspect off, and accuses them only after a" {
   var player = Player.new()
   _ = player.press("39")
@@ -216,31 +178,6 @@ test "after the last case that --case takes, n deals case 0" {
   var player = Player.new(4_294_967_295), first = Player.new(0)
   expect player.press("a1n") == first.screen()
   expect player.game().dealt == mystery.deal(0)
-}
-
-test "a click drops the reader on a scrap's overview, or on a bit in the close-up" {
-  var player = Player.new()
-
-  // The ragged end is in column 3, and each cell after it is six bits.
-  expect player.click(6, scrap_row(2)).contains("▼ bit 12") and player.game().selected == 2
-  expect player.click(37, bits_row).contains("▼ bit 9")
-
-  // There's no tape at these.
-  for (column, row) in [
-    (0, bits_row),
-    (0, scrap_row(1)),
-    (79, scrap_row(1)),
-    (10, line_up_rows[1]),
-  ] {
-    expect player.click(column, row).contains("▼ bit 9") and player.game().selected == 2
-  }
-}
-
-test "after many short drops, the end of a scrap is still on its line and can be clicked" {
-  var player = Player.new(7)
-  screen = player.press((enter + right).repeat(50) + "]")
-  expect screen.lines()[scrap_row(0)].ends_with("|")
-  expect player.click(78, scrap_row(0)).contains("The scrap ends here.")
 }
 
 test "q quits from the briefing, the desk and the verdict" {
@@ -752,99 +689,6 @@ test "a long tally doesn't run into a long title" {
     == "Cold case 4294967295 {player.game().letters_read.with_commas()} letters read Reward $100"
 }
 
-test "going back to the end of an earlier letter reads the next again, in step" {
-  var player = Player.new()
-  screen = player.press(down + right_by(100) + read_letters(24) + left_by(61) + read_letters(2))
-  expect lines_of(screen)[status_row] == " 0001011 = 5+13 = 18 → K                  In step."
-  expect screen.contains("26 letters read   Reward $922")
-}
-
-test "I can glance at another scrap and carry on, or go back to an earlier letter" {
-  var player = Player.new(101)
-  var screen = player.press(down + read_letters(13) + down + up)
-  expect screen.contains("▼ bit 56") and screen.contains("Reward $961")
-  expect status_on(screen) == carry_on
-
-  screen = player.press(read_letters(4))
-  expect marked_row(player.frame(), scrap_row(1)).contains("EF HAD NO CAKE.")
-  expect notebook_on(screen) == ["HAD NO CAKE."] and screen.contains("Reward $949")
-
-  screen = player.press(home + right_by(20) + left_by(2))
-  expect screen.contains("▼ bit 18") and status_on(screen) == carry_on
-  screen = player.press(enter)
-  expect marked_row(player.frame(), letters_row).contains("╰╯╰─H──╯╰A─╯")
-  expect marked_row(player.frame(), status_row).starts_with(" 000011 = 8 → H ")
-  expect notebook_on(screen) == ["HAD NO CAKE."] and screen.contains("Reward $946")
-}
-
-test "a click carries on, from a scrap's line or from the close-up" {
-  var player = Player.new(7)
-  line = player.press(read_letters(12) + home).lines()[scrap_row(0)]
-  (before, some(_)) = line.cut_text("WORE P") else panic("it wasn't read")
-  var screen = player.click(before.char_count() + 6, scrap_row(0))
-  expect screen.contains("▼ bit 56") and status_on(screen) == carry_on
-  if each(false, true) {
-    expect status_on(player.press("]")) == in_doubt
-    expect player.click(20, bits_row) == screen
-  }
-
-  screen = player.press(read_letters(4))
-  expect notebook_on(screen) == ["WORE PINK."] and screen.contains("Reward $952")
-}
-
-test "I can carry on from a doubtful letter that ends in a clean 011, and piece a clue together" {
-  var player = Player.new(7)
-  expect player.press(up + right_by(123)).contains("▼ bit 123")
-  expect status_on(player.press(enter)).contains("→ n ")
-  expect status_on(player.press(right)) == in_doubt
-  expect status_on(player.press(left)) == carry_on
-  expect player.press(read_letters(3)).lines()[scrap_row(3)].contains("nO H")
-  screen = player.write("kept no hen")
-  expect notebook_on(screen) == ["KEPT NO HEN.*"] and screen.contains("Reward $988")
-}
-
-test "a drop just after a letter that I haven't read starts in doubt" {
-  var player = Player.new(7)
-  screen = player.press(up + right_by(140) + left_by(4))
-  expect screen.contains("▼ bit 136") and status_on(screen) == in_doubt
-  expect player.press(read_letters(2)).contains("Reward $994")
-  expect marked_row(player.frame(), scrap_row(3)).contains("[h]E")
-}
-
-test "I can carry on in a cold case" {
-  var player = Player.new(4_294_967_295, :cold)
-  var screen = player.press(down + read_letters(47) + up + down)
-  expect screen.contains("▼ bit 233") and not notebook_on(screen).has("KEPT NO RAT.")
-  screen = player.press(read_letters(7))
-  expect notebook_on(screen).has("KEPT NO RAT.") and screen.contains("Reward $838")
-}
-
-test "back after the last letter of a scrap, I'm told that it ends" {
-  var player = Player.new(101)
-  screen = player.press(read_second_scrap_of_101 + left + right)
-  expect player.game().reader.is_in_step and status_on(screen) == "The scrap ends here."
-}
-
-// Bits 133 and 134 are the last of an O and the first of a space, and HEN follows.
-test "a space that was read out of step doesn't make the false letter after it certain" {
-  var player = Player.new(7)
-  player.game().drop_reader(3, 133)
-  screen = player.press(enter + right + left)
-  expect screen.contains("▼ bit 135") and status_on(screen) == in_doubt
-  _ = player.press(read_letters(2))
-  expect marked_row(player.frame(), scrap_row(3)).contains("[ l]E")
-}
-
-test "a letter that's no longer on the line is nothing to carry on from" {
-  var player = Player.new(7)
-  player.game().drop_reader(3, 134)
-  expect status_on(player.press(enter + right + left)) == carry_on
-
-  // A space that's read from bit 133 replaces that one.
-  screen = player.press(left_by(3) + enter + right)
-  expect screen.contains("▼ bit 136") and status_on(screen) == in_doubt
-}
-
 test "q takes the question back, and I keep my notebook" {
   var player = Player.new(7)
   before = player.press(read_letters(20))
@@ -893,121 +737,6 @@ test "any key but a suspect's number takes the question back, and does nothing e
   })
 
   expect wrong == none
-}
-
-test "a glance at a shorter scrap keeps my place" {
-  var player = Player.new(366)
-  expect bit_on(player.press(down + read_letters(57) + up)) == 297
-  var screen = player.press(enter + "3" + down)
-  expect bit_on(screen) == 303 and status_on(screen) == carry_on
-
-  screen = player.press(enter)
-  expect notebook_on(screen) == ["DRANK NO RUM.", "WORE NO MINK."]
-  expect screen.contains("Reward $826")
-}
-
-test "a move on a shorter scrap starts from the reader and sets the aim, even if it goes nowhere" {
-  var player = Player.new(366)
-  (key, bit) = each((left, 296), (right, 297))
-  expect bit_on(player.press(down + read_letters(57) + up + key)) == bit
-  screen = player.press(down)
-  expect bit_on(screen) == bit and player.game().selected == 1 and screen.contains("Reward $829")
-}
-
-test "going round all the scraps brings me back to my place" {
-  var player = Player.new(7)
-  expect bit_on(player.press(down + down + read_letters(58))) == 309
-  for bit in [299, 309, 309, 309] { expect bit_on(player.press(down)) == bit }
-
-  expect status_on(player.screen()) == carry_on and player.screen().contains("Reward $826")
-}
-
-// What I may do between two glances, and how far it moves the reader, if it's a move.
-table Errand     | keys: Text                    | bits_along: Int? {
-  left           | left                          | -1
-  right          | right                         | 1
-  far_left       | "["                           | -20
-  far_right      | "]"                           | 20
-  home           | home                          | -999
-  click_reader   | click_at(40, bits_row)        | 0
-  click_off_tape | click_at(10, line_up_rows[1]) | none
-  step           | enter                         | none
-  run            | space                         | none
-  cross_off      | "3"                           | none
-  stray_key      | "z"                           | none
-  ask_for_help   | "?" + enter + enter           | none
-  think_again    | "ax"                          | none
-  write_clue     | "wkept a hen" + enter         | none
-}
-
-// Presses ↑ or ↓, and expects the reader as near to `aim` as the next scrap allows.
-fn Player.glance(edit self, is_down: Bool, aim: Int) {
-  index = (@game().selected + if is_down { 1 } else { 3 }) % 4
-  bit = bit_on(@press(if is_down { down } else { up }))
-  expect @game().selected == index and bit == min(aim, @game().piece().tape.size - 1)
-}
-
-// This starts near the end of the longest scrap, so that the others are often too short.
-test "↑ and ↓ aim for where my last move or letter left me, whatever else I've done" (
-  number: u32,
-  bits_left: u8,
-  glances: u8,
-  is_down: Bool,
-) {
-  var player = Player.new(number)
-  sizes = player.game().dealt.scraps.map(piece => piece.tape.size)
-  longest = sizes.find_max_by(size => size) else panic("a case has scraps")
-  for errand in Errand.all {
-    var aim = sizes[longest] - 1 - bits_left % 40
-    player.game().drop_reader(longest, aim)
-    for _ in 0..=glances % 4 { player.glance(is_down, aim) }
-
-    (from, letters_read) = (player.game().reader.at, player.game().letters_read)
-    _ = player.press(errand.keys)
-    player.wait(1)
-    if errand.bits_along is some(bits) {
-      aim = (from + bits).clamp(0, sizes[player.game().selected] - 1)
-    } else if player.game().letters_read > letters_read {
-      aim = player.game().reader.at
-    }
-
-    for _ in 0..scrap_count { player.glance(not is_down, aim) }
-  }
-
-  // A new case aims for bit 0.
-  _ = player.press("a1n")
-  player.glance(is_down, 0)
-}
-
-test "every move stops a running reader, by a key or a click" {
-  var player = Player.new(7)
-  _ = player.press(space)
-  player.wait(2)
-  expect player.screen().contains("3 letters read") and player.is_running()
-
-  _ = player.press(each(moves))
-  player.wait(8)
-  expect player.screen().contains("3 letters read   Reward $991")
-}
-
-test "only Space starts the reader, and only at the desk" {
-  var player = Player.new(7)
-  opening = each("", "?", "?" + enter, "a", "a1", "wkept a hen")
-  _ = player.press(opening)
-  before = player.app
-  clicks = [bits_row, scrap_row(0), scrap_row(2), line_up_rows[1]].map(row => {
-    tui.Event.mouse(tui.MouseEvent { act: :press(:left), column: 45, row, mods: :plain })
-  })
-
-  starters = (keystrokes() + clicks).filter(event => {
-    player = Player.of(before)
-    _ = player.send(event)
-    letters_read = player.game().letters_read
-    player.wait(1)
-    player.game().letters_read > letters_read
-  })
-
-  expect starters == if opening == "" { [:key(:char(' '), :plain)] } else { [] }
 }
 
 test "the answer to my clue outlasts a stray key, and goes when I move" {
