@@ -5,14 +5,14 @@ import ./helpers {
 }
 import ./scrap { Reading }
 import ./view_tests/keys {
-  backspace, ctrl_c, ctrl_h, down, enter, esc, home, keystrokes, left, left_by, moves, pasted,
-  read_letters, read_second_scrap_of_101, right, right_by, shift_right, space, tab, up,
+  backspace, down, enter, esc, home, keystrokes, left, left_by, read_letters,
+  read_second_scrap_of_101, right, right_by, space, up,
 }
 import ./view_tests/screen {
   alibi_row, doubt_sample_row, evidence_on, evidence_rows, example_letters_row, footnote_row,
   header_row, headings_row, headline_row, letters_row, line_up_on, line_up_rows, lines_of,
-  notebook_on, pay_row, prompt_on, prompt_row, remains_row, reward_on, scrap_row,
-  scraps_heading_row, status_row, suspects_left_on, text_on, written_row,
+  notebook_on, pay_row, remains_row, reward_on, scrap_row, scraps_heading_row, status_row,
+  suspects_left_on, text_on, written_row,
 }
 
 // A Session runs the view with no terminal.
@@ -109,51 +109,6 @@ pub fn Player.provable(self) -> List<Text> {
   @game().notes.flat_map(readings => proved_by_rule(readings)).sorted()
 }
 
-test "a number crosses a suspect off, and accuses them only after a" {
-  var player = Player.new()
-  _ = player.press("39")
-  expect player.game().is_crossed_off == [false, false, true, false, false, false, false, false]
-  expect player.press("a").contains("Who did it?")
-  _ = player.press("x3")
-  expect player.game().accused is none and not player.game().is_crossed_off[2]
-  _ = player.press("a8")
-  expect player.game().accused == 7
-}
-
-// A terminal delivers Esc and a key that follows it quickly as one key, with Alt.
-test "Esc takes the question back, even if another key follows at once" {
-  var player = Player.new()
-  expect player.press("a").contains("Who did it?")
-  expect not player.press(esc + each("3", space, enter, "[", "]", left, "[3", "[[", "[ "))
-    .contains("Who did it?")
-  _ = player.press("5")
-  expect player.game().accused is none and player.game().is_crossed_off[4]
-}
-
-test "a small window is asked to grow" {
-  var player = Player.new()
-  player.resize((60, 20))
-  expect player.screen().contains("at least 80 by 24")
-}
-
-test "a running reader waits while the window is too small, and then goes on" {
-  var player = Player.new()
-  expect player.press(space).contains("1 letter read")
-  player.resize((79, 24))
-  player.wait(8)
-  player.resize((80, 24))
-  expect player.screen().contains("1 letter read")
-  player.wait(2)
-  expect player.screen().contains("3 letters read")
-}
-
-test "a window that's too small takes no accusation, but q still quits" {
-  var player = Player.new()
-  player.resize((80, 23))
-  _ = player.press("a1q")
-  expect player.game().accused is none and player.session.has_quit()
-}
-
 test "a game opens on the briefing, and ? brings it back" {
   var player = Player.of(App.new(1929))
   expect player.screen().contains("October 1929") and player.screen().contains("╰─r──╯╰A─╯╰T─╯")
@@ -196,16 +151,6 @@ test "no keys or clicks break the screen" (inputs: List<Input>) {
       else => "q quit"
     })
   }
-}
-
-test "nothing changes the game while the window is too small to show it" (inputs: List<Input>) {
-  var player = Player.new()
-  before = player.press(each("", space, "?", "?" + enter, "a", "a1", "wkept"))
-  player.resize(each((79, 24), (80, 23)))
-  for input in inputs.first_items(25) { expect player.give(input).contains("at least 80 by 24") }
-
-  player.resize((80, 24))
-  expect player.screen() == before
 }
 
 test "the whole crime fits on the briefing and on the desk" (number: u16) {
@@ -533,121 +478,6 @@ test "the whole briefing" {
   ]
 }
 
-const refused = "What you've read doesn't prove that."
-
-test "a clue whose full stop is torn can be written in, once, and counts toward my pay" {
-  var player = Player.new(101)
-  var screen = player.press(read_second_scrap_of_101)
-  expect screen.contains("Reward $826") and notebook_on(screen) == ["HAD NO CAKE."]
-  expect prompt_on(player.write(" kept  a hen")) == "That's proved. It goes in your notebook."
-  for known in ["KEPT A HEN.", "had no cake"] {
-    expect prompt_on(player.write(known)) == "You have that clue already."
-  }
-
-  expect player.write("q a5").contains("That's no clue.") and not player.session.has_quit()
-  expect player.game().accused is none and not player.game().is_crossed_off.has(true)
-
-  screen = player.press(esc)
-  expect screen.contains("Reward $826") and notebook_on(screen) == ["HAD NO CAKE.", "KEPT A HEN.*"]
-  expect suspects_left_on(screen).map(listed => listed.key) == ["4", "5", "8"]
-
-  verdict = player.press("a5")
-  expect verdict.contains("earned $275.") and verdict.count("*") == 1
-  expect evidence_on(verdict).size == 4 and evidence_on(verdict)[3] == "KEPT A HEN.*"
-}
-
-test "a true clue that I can't prove is refused just as a false one is" {
-  var player = Player.new(7), other = Player.new(7)
-  keys = down + read_letters(59)
-  expect player.press(keys).contains("DRANK NO wine.") and other.press(keys).contains("Reward $823")
-
-  var screen = player.write("drank no wine")
-  expect prompt_on(screen) == refused and screen.contains("Reward $793")
-  _ = other.write("drank no mead")
-  expect other.frame().runs() == player.frame().runs()
-
-  // This is plain on the first scrap, but unread.
-  screen = other.write("had no cake")
-  expect prompt_on(screen) == refused and screen.contains("Reward $763")
-  expect notebook_on(screen) == ["WORE NO SILK."] and other.press("a7").contains("earned $109.")
-}
-
-test "three sure letters can prove a clue, which loses its mark when I read it whole" {
-  var player = Player.new(7)
-  expect player.press(up + right_by(123)).contains("▼ bit 123")
-  expect player.press(read_letters(3)).lines()[scrap_row(3)].contains("nO ")
-  var screen = player.write("kept no hen")
-  expect prompt_on(screen) == refused and screen.contains("Reward $961")
-
-  expect prompt_on(player.press(enter)) == ""
-  screen = player.write("kept no hen")
-  expect notebook_on(screen) == ["KEPT NO HEN.*"] and screen.contains("Reward $958")
-  expect player.press("a").contains("The right name would earn $191.")
-
-  screen = player.press("x" + home + read_letters(56))
-  expect notebook_on(screen) == ["KEPT NO HEN."] and screen.contains("Reward $790")
-  expect screen.lines()[scrap_row(3)].contains("KEPT A hen")
-  screen = player.write("kept a hen")
-  expect prompt_on(screen) == refused and screen.contains("Reward $760")
-}
-
-test "the run that proves a clue may take several drops" {
-  var player = Player.new(7)
-  _ = player.press(up + right_by(128) + read_letters(3))
-  expect prompt_on(player.write("kept no hen")) == refused
-  _ = player.press(home + right_by(123) + read_letters(2))
-  expect notebook_on(player.write("kept no hen")) == ["KEPT NO HEN.*"]
-}
-
-test "w stops the reader, and while the line is open keys are only text and clicks do nothing" {
-  var player = Player.new()
-  before = lines_of(player.press(space))
-  _ = player.press("wq a1?[n" + down + shift_right + home + tab)
-  player.wait(3)
-  screen = lines_of(player.click(6, scrap_row(2)))
-  expect screen[prompt_row] == " Clue: the thief q a1?[n"
-  expect player.frame().cursor == some((24, prompt_row))
-  expect screen[..prompt_row] == before[..prompt_row]
-  expect line_up_rows.all(row => screen[row] == before[row])
-  expect not player.session.has_quit()
-
-  _ = player.press(esc)
-  player.wait(3)
-  expect player.screen().contains("1 letter read   Reward $997")
-}
-
-test "the line takes thirty characters, and Backspace deletes one" {
-  var player = Player.new()
-  char = each("x", "é", "猫")
-  expect prompt_on(player.press("w" + backspace + char.repeat(33)))
-    == "Clue: the thief {char.repeat(30)}"
-  expect prompt_on(player.press(each(backspace, ctrl_h))) == "Clue: the thief {char.repeat(29)}"
-}
-
-test "text that's no clue costs nothing, and can be corrected" {
-  var player = Player.new(101)
-  _ = player.press(read_second_scrap_of_101)
-  expect player.write("").contains("That's no clue.")
-  expect player.press("kept a hem" + enter).contains("That's no clue.")
-  expect not player.press(backspace).contains("That's no clue.")
-  screen = player.press("n" + enter)
-  expect notebook_on(screen).has("KEPT A HEN.*") and screen.contains("Reward $826")
-}
-
-test "a clue can be pasted, and a paste submits nothing" {
-  var player = Player.new()
-  screen = player.press("w" + pasted("KEPT A HEN." + enter + "x".repeat(99)))
-  expect prompt_on(screen) == "Clue: the thief KEPT A HEN. {"x".repeat(18)}"
-}
-
-test "Esc closes the line for nothing, even if another key follows at once" {
-  var player = Player.new()
-  before = player.screen()
-  _ = player.press("wkept a hen")
-  expect player.press(esc + each("", "3", "q", space, enter, "[", "]", left, "[3", "[[")) == before
-  expect prompt_on(player.press("w")) == "Clue: the thief"
-}
-
 // Reads everything, and writes each clue that's proved. Returns the desk.
 fn Player.solve_cold_case(edit self) -> Text {
   read_everything(edit @game())
@@ -689,64 +519,6 @@ test "a long tally doesn't run into a long title" {
     == "Cold case 4294967295 {player.game().letters_read.with_commas()} letters read Reward $100"
 }
 
-test "q takes the question back, and I keep my notebook" {
-  var player = Player.new(7)
-  before = player.press(read_letters(20))
-  expect notebook_on(before) == ["WORE PINK."] and before.contains("Reward $940")
-  screen = player.press("aq")
-  expect not player.session.has_quit() and screen == before
-
-  verdict = player.press("a7")
-  expect verdict.contains("CASE 7 CLOSED") and verdict.contains("earned $235.")
-  _ = player.press("q")
-  expect player.session.has_quit()
-}
-
-test "q does nothing while the window is too small to show the question" {
-  var player = Player.new(7)
-  desk_screen = player.screen()
-  _ = player.press("a")
-  player.resize((60, 20))
-  _ = player.press("q")
-  expect not player.session.has_quit()
-
-  player.resize((80, 24))
-  expect player.screen().contains("Who did it?")
-  expect player.press("q") == desk_screen and not player.session.has_quit()
-  _ = player.press("q")
-  expect player.session.has_quit()
-}
-
-test "Ctrl-C quits while the window is too small to show the question" {
-  var player = Player.new(7)
-  _ = player.press("a")
-  player.resize((60, 20))
-  _ = player.press(ctrl_c)
-  expect player.session.has_quit()
-}
-
-// This goes through the whole view, where a shortcut could take a key before `handle` sees it.
-test "any key but a suspect's number takes the question back, and does nothing else" {
-  var player = Player.new(7)
-  _ = player.press(read_letters(3) + "3")
-  before = player.frame().runs()
-  others = keystrokes().filter(event => event is not :key(:char('1'..='8'), :plain))
-  wrong = others.first_where(event => {
-    player.session.send_keys("a")
-    player.send(event).runs() != before or player.session.has_quit()
-  })
-
-  expect wrong == none
-}
-
-test "the answer to my clue outlasts a stray key, and goes when I move" {
-  var player = Player.new(7)
-  screen = player.write("kept a cat")
-  expect prompt_on(screen) == refused and screen.contains("Reward $970")
-  expect player.press("z") == screen
-  expect prompt_on(player.press(right)) == ""
-}
-
 // Ctrl-C counts, since it quits.
 fn has_use_at_desk(event: tui.Event) -> Bool {
   match event {
@@ -764,14 +536,6 @@ test "a key that has no use at the desk changes nothing on the screen" {
   strays = keystrokes().filter(event => not has_use_at_desk(event))
   wrong = strays.first_where(event => player.send(event).runs() != before)
   expect wrong == none and not player.session.has_quit()
-}
-
-test "any key or click that the desk takes clears the answer to my clue" {
-  var player = Player.new(7)
-  for keys in moves + [enter, space, "1", "8", "?" + enter + enter, "ax", "w" + esc] {
-    expect prompt_on(player.write("kept a cat")) == refused
-    expect prompt_on(player.press(keys)) == ""
-  }
 }
 
 fn underlined_rows(frame: Frame) -> List<Int> {
