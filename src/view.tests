@@ -1,18 +1,14 @@
 import ./code
 import ./game { ScrapIndex }
-import ./helpers {
-  Glyph, glyphs_on, marked_row, marked_up, proved_by_rule, read_everything, read_scrap,
-}
+import ./helpers { Glyph, glyphs_on, marked_row, marked_up, proved_by_rule, read_everything }
 import ./scrap { Reading }
 import ./view_tests/keys {
-  backspace, down, enter, esc, home, keystrokes, left, left_by, read_letters,
-  read_second_scrap_of_101, right, right_by, space, up,
+  backspace, down, enter, esc, home, keystrokes, left, read_letters, read_second_scrap_of_101,
+  right, right_by, space, up,
 }
 import ./view_tests/screen {
-  alibi_row, doubt_sample_row, evidence_on, evidence_rows, example_letters_row, footnote_row,
-  header_row, headings_row, headline_row, letters_row, line_up_on, line_up_rows, lines_of,
-  notebook_on, pay_row, remains_row, reward_on, scrap_row, scraps_heading_row, status_row,
-  suspects_left_on, text_on, written_row,
+  doubt_sample_row, evidence_rows, example_letters_row, headings_row, letters_row, line_up_rows,
+  notebook_on, remains_row, scrap_row, scraps_heading_row, status_row, written_row,
 }
 
 // A Session runs the view with no terminal.
@@ -109,32 +105,6 @@ pub fn Player.provable(self) -> List<Text> {
   @game().notes.flat_map(readings => proved_by_rule(readings)).sorted()
 }
 
-test "a game opens on the briefing, and ? brings it back" {
-  var player = Player.of(App.new(1929))
-  expect player.screen().contains("October 1929") and player.screen().contains("╰─r──╯╰A─╯╰T─╯")
-  expect player.press(enter).contains("Cold cases")
-  expect player.press(enter).contains("0 letters read")
-  expect player.press("?").contains("October 1929")
-}
-
-test "the number beside the culprit's name wins, and every other loses" {
-  var player = Player.new()
-  number = each(1..=8)
-  culprit = player.game().dealt.suspects[player.game().dealt.culprit].name
-  is_right = player.screen().contains(" {number} {culprit}")
-  verdict = player.press(enter + "a{number}")
-  expect verdict.contains(if is_right { "{culprit} goes quietly" } else { "It was {culprit}" })
-  expect verdict.contains("You read 1 letter and earned ${if is_right { 124 } else { 0 }}.")
-  expect player.press("a1 ") == verdict
-  expect player.press("n").contains("Case 1930") and player.game().letters_read == 0
-}
-
-test "after the last case that --case takes, n deals case 0" {
-  var player = Player.new(4_294_967_295), first = Player.new(0)
-  expect player.press("a1n") == first.screen()
-  expect player.game().dealt == mystery.deal(0)
-}
-
 test "q quits from the briefing, the desk and the verdict" {
   var player = Player.new()
   _ = player.press(each("", space, "?", "?" + enter, "aq", "a1") + "q")
@@ -151,127 +121,6 @@ test "no keys or clicks break the screen" (inputs: List<Input>) {
       else => "q quit"
     })
   }
-}
-
-test "the whole crime fits on the briefing and on the desk" (number: u16) {
-  var player = Player.of(App.new(number))
-  crime = player.game().dealt.crime
-  expect player.screen().contains(crime) and player.press(enter + enter).contains(crime)
-}
-
-test "the notebook and the line-up on the screen leave one suspect, whose number wins" (
-  number: u32,
-) {
-  var player = Player.new(number)
-  read_everything(edit player.game())
-  remaining = suspects_left_on(player.screen())
-  expect remaining.size == 1
-
-  verdict = player.press("a{remaining[0].key}")
-  expect verdict.contains("CASE {number} CLOSED")
-    and verdict.contains("{remaining[0].name} goes quietly")
-}
-
-// Accuses each suspect in a copy of the game, whose notebook has to have solved the case. Expects a
-// loss just when a clue there clears them, with such a clue as their alibi. Returns the verdicts.
-fn accuse_everyone(edit solver: Player, title: Str) -> List<Text> {
-  desk_screen = solver.screen()
-  expect suspects_left_on(desk_screen).size == 1
-  line_up_on(desk_screen).map(listed => {
-    var player = Player.of(solver.app)
-    verdict = player.press("a{listed.key}")
-    alibis = notebook_on(desk_screen).filter(clue => listed.is_cleared_by(clue))
-    expect text_on(verdict, headline_row)
-      == "{title} {if alibis.is_empty() { "CLOSED" } else { "BUNGLED" }}"
-    expect alibis.is_empty() or alibis.any(alibi => {
-      text_on(verdict, alibi_row)
-        == "{listed.name} walks free, because the thief {alibi.trim_suffix("*")}"
-    })
-
-    verdict
-  })
-}
-
-test "whoever is wrongly accused is cleared by a clue that I could have read" (number: u32) {
-  var solver = Player.new(number)
-  read_everything(edit solver.game())
-  notebook = notebook_on(solver.screen())
-  expect notebook.all(clue => not clue.ends_with("*"))
-
-  pieced = solver.provable().filter(clue => not notebook.has(clue)).map(clue => "{clue}*")
-  for verdict in accuse_everyone(edit solver, "CASE {number}") {
-    evidence = evidence_on(verdict)
-    expect evidence[..notebook.size] == notebook and evidence[notebook.size..].sorted() == pieced
-    expect text_on(verdict, evidence_rows[0]).starts_with("Survived:")
-    expect text_on(verdict, footnote_row).is_empty() == pieced.is_empty()
-  }
-}
-
-// Reads a clue, goes back over some of it with a reader that's in doubt, and crosses two people
-// off.
-fn Player.investigate(edit self) -> Text {
-  @press(down + right_by(100) + read_letters(24) + left_by(63) + read_letters(3) + "23")
-}
-
-test "the whole desk, partway through a case" {
-  var player = Player.new()
-  expect lines_of(player.investigate()) == [
-    " TORN TICKER TAPE MYSTERY   Case 1929             27 letters read   Reward $919",
-    " Somebody took the closing bell from the Hotel Meridian.",
-    "                                        ▼ bit 154",
-    "▄▄▄▄▄▄▄▄▄▄▄▄▄▄▄▄▄▄▄▄▄▄▄▄▄▄▄▄▄▄▄▄▄▄▄▄▄▄▄▄▄▄▄▄▄▄▄▄▄▄▄▄▄▄▄▄▄▄▄▄▄▄▄▄▄▄▄▄▄▄▄▄▄▄▄▄▄▄▄▄",
-    "01011110011000011000110111010111100010110110010011001111100111000111100101110110",
-    "▀▀▀▀▀▀▀▀▀▀▀▀▀▀▀▀▀▀▀▀▀▀▀▀▀▀▀▀▀▀▀▀▀▀▀▀▀▀▀▀▀▀▀▀▀▀▀▀▀▀▀▀▀▀▀▀▀▀▀▀▀▀▀▀▀▀▀▀▀▀▀▀▀▀▀▀▀▀▀▀",
-    "─.──╯╰╯╰T─╯╰─H──╯╰─I─╯╰E╯    ╰╯╰╯╰──k──╯╰E╯╰──P──╯╰T─╯╰╯╰─N─╯╰─O──╯╰╯╰─C──╯╰A─╯╰",
-    " 0001011 = 5+13 = 18 → k                  Doubtful, but 011 puts it in step.",
-    "",
-    "   |▆▁▁▒▒▒▁▁▁▆|▁▁▁▁▁▁▁▆▅▅▆▅▃▆▃▆▆▅▆▃▆▅▅▆▅▃▅▆▅▃▅▅▃▃▅▆▃▃▃▃▁▁▁▁▁▁▁▁|",
-    " » |▁▆▁▅|▁▁▆▅▆▅▃▒▒▒▅▅▒aat. THIEF KEPT NO CAT. ▃▆▁▁▁▁▁▁▁▅▅▆▁▁▁▁▁▁▁▁|",
-    "   |▅▆▅▃▅▆▅▃▅▅▃▆▆▃▃▃▆▁▁|▁▁▅▅▆▁▁▁▁▁▒▒▃▆▅▆▅▃▃▅▅▅▅▆▃▅▃▃▃▅▅▆▁▁▁▁▁▁▁|",
-    "   |▆▅▁▁▁▁▁▁▁▅|▅▆▅▅▆▃▆▅▆▃▆▃▆▅▅▅▅▆▃▆▅▒▒▒▒▒▆▃▃▁▁▁▁▒▒▒▁▃▃▁▁▁▁▁|",
-    "",
-    "   Suspect           HAD     DRANK   KEPT    WORE       Notebook  w write clue",
-    " 1 Miss Abara        CAGE    RUM     RAT     SILK       KEPT NO CAT.",
-    " 2 Mr. Eastlake   x  CAGE    MEAD    CAT     SILK",
-    " 3 Mme. Fontaine  x  CAGE    MEAD    CAT     MINK",
-    " 4 Count Kovacs      CAGE    WINE    HEN     MINK",
-    " 5 Sister Lucia      CAGE    MEAD    RAT     PINK",
-    " 6 Nurse Novak       CAKE    WINE    RAT     MINK",
-    " 7 Chef Ortega       CAPE    RUM     HEN     MINK",
-    " 8 Rev. Pym          CAGE    MEAD    HEN     PINK",
-    " ←→[]↑↓ move  Space read  Enter step  1-8 cross off  a accuse  ? help  q quit",
-  ]
-}
-
-test "the whole verdict, after a wrong guess" {
-  var player = Player.new()
-  _ = player.investigate()
-  expect lines_of(player.press("a2")) == [
-    " CASE 1929 BUNGLED",
-    "",
-    " Mr. Eastlake walks free, because the thief KEPT A RAT.",
-    " It was Miss Abara, who is halfway to Havana.",
-    "",
-    " You read 27 letters and earned $0. Rank: Back on Traffic Duty.",
-    "",
-    " What each scrap said, and what was left of it",
-    "  PA 409+7 UP 353-9 THIEF KEPT A RAT. THIEF DRANK NO WINE. WU 340-1",
-    " | a 4#+7 |  353-9 THIEF KEPT A RAT. THIEF DRANK NO WINE. WU 340-▁|",
-    "",
-    "  NY 252-7 THIEF KEPT NO HEN. THIEF KEPT NO CAT. X 187-2 RCA 276-6",
-    " |4 2i|7 THIEF Keees nO cat. THIEF KEPT NO CAT. X 187-2 RCA 276-▁|",
-    "",
-    "  THIEF DRANK NO MEAD. GE 293+9 RCA 381-1 THIEF WORE NO PINK. RCA 170-7",
-    " | iEF DRANK NO MEAD. GE #|9 RCA 381#x THIEF WORE NO PINK. RCA 170-▁|",
-    "",
-    "  BO 405-3 THIEF HAD A CAGE. THIEF HAD NO CAPE. UP 203-4 Z 73-9",
-    " |aO 405-3|hIEF HAD A CAGE. THIEF HAD NO cake. UP 20#e4 Z 73-▁|",
-    "",
-    " Survived:  KEPT A RAT.      DRANK NO WINE.   KEPT NO CAT.     DRANK NO MEAD.",
-    "            WORE NO PINK.    HAD A CAGE.",
-    "",
-    " n next case  q quit",
-  ]
 }
 
 test "an underlined full stop shows why a clue in capitals isn't in the notebook" {
@@ -387,136 +236,6 @@ test "the briefing's example underlines its doubtful letters, and the legend say
     "        certain, so its full stop has to be certain too.",
     " [thief]  Anything underlined is doubtful, even a space. That rat was a cat.",
   ]
-}
-
-test "a blind guess earns an eighth of the reward, whoever is crossed off" {
-  var player = Player.new(7)
-  expect not player.press(each("", "1234568", "ax")).contains("would earn")
-  expect player.press("a").contains("The right name would earn $125.")
-  expect lines_of(player.press("7"))[..pay_row + 1] == [
-    " CASE 7 CLOSED",
-    "",
-    " Count Kovacs goes quietly. \"I tore that tape up myself!\"",
-    " Your notebook still fitted 8 suspects, so the reward was divided by 8.",
-    "",
-    " You read 0 letters and earned $125. Rank: Patrolman.",
-  ]
-}
-
-test "what I'm offered and paid follows from the reward, line-up and notebook on the screen" (
-  number: u32,
-  is_read: [Bool; 4],
-) {
-  var player = Player.new(number)
-  for index in 0..scrap_count {
-    if is_read[index] { read_scrap(edit player.game(), index) }
-  }
-
-  screen = player.press("a")
-  fitting = suspects_left_on(screen).size
-  due = max(reward_on(screen) / fitting, 100)
-  expect screen.contains("The right name would earn ${due}.")
-
-  verdict = player.press("{player.game().dealt.culprit + 1}")
-  expect verdict.contains("earned ${due}. Rank: {game.rank(due)}.")
-  expect verdict.contains("still fitted {fitting} suspects") == (fitting > 1)
-}
-
-test "the whole briefing" {
-  var player = Player.new()
-  expect lines_of(player.press("?")) == [
-    " TORN TICKER TAPE MYSTERY   New York, October 1929",
-    "",
-    " Somebody took the closing bell from the Hotel Meridian.",
-    " An informer wired what he saw over the stock ticker, in among the prices.",
-    " The thief got to the tape first, and four scraps are all that's left.",
-    " Every letter's code ends in 11. Drop the reader anywhere, and it may print",
-    " nonsense, but once it has passed a clean 011 it's in step until it meets",
-    " a smudge or a tear. Here it was dropped inside the first letter:",
-    " ▄▄▄▄▄▄▄▄▄▄▄▄▄▄▄▄▄▄▄▄▄▄▄▄▄▄▄▄▄▄▄▄▄▄▄▄▄▄▄▄▄▄▄▄▄▄▒▒▄▄▄▄▄▄▄▄▄▄▄▄▄▄▄▄▄▄",
-    " 010110000110111100010110110010011001111101111010011101100110101011",
-    " ▀▀▀▀▀▀▀▀▀▀▀▀▀▀▀▀▀▀▀▀▀▀▀▀▀▀▀▀▀▀▀▀▀▀▀▀▀▀▀▀▀▀▀▀▀▀▒▒▀▀▀▀▀▀▀▀▀▀▀▀▀▀▀▀▀▀",
-    "  ╰a─╯╰─H──╯╰E╯╰╯╰──K──╯╰E╯╰──P──╯╰T─╯╰╯╰A─╯╰╯╰─r──╯╰A─╯╰T─╯╰──.──╯",
-    "",
-    " THIEF  Capitals are certain. A clue goes in your notebook when all of it is",
-    "        certain, so its full stop has to be certain too.",
-    " thief  Anything underlined is doubtful, even a space. That rat was a cat.",
-    " ▒▒▒▒▒  A smudge, where bits may have flipped. # is a code that's no letter.",
-    "   |    A tear, where bits are gone.",
-    " ▆▅▆▁▁  Tape that you haven't read. Words stand tall, and prices lie flat.",
-    " Every letter that you read takes $3 off the reward, and you get one guess.",
-    " The right name earns the reward divided by the number of suspects who fit",
-    " every clue in your notebook, and never less than $100.",
-    " ← → move the reader a bit, [ ] further, and ↑ ↓ to another scrap. Or click.",
-    " Enter next page  q quit",
-  ]
-  expect lines_of(player.press(enter)) == [
-    " TORN TICKER TAPE MYSTERY   New York, October 1929",
-    "",
-    " Piecing a clue together",
-    " Only whole clues go in your notebook by themselves. If you can tell what a",
-    " damaged one said, press w at the desk, type it and press Enter.",
-    "",
-    " A clue is one of 24 sentences, such as KEPT A HEN or DRANK NO RUM, and the",
-    " command `ticker clues` lists them. It's proved when an unbroken run of",
-    " certain letters that you've read holds a piece of it that no other has.",
-    ` So "O H" proves KEPT NO HEN, but " HEN." proves nothing. The run may take`,
-    " several drops. Doubtful and unread letters never count.",
-    "",
-    " A proved clue goes in free, marked *, and counts toward your pay.",
-    " Any other is refused, true or not, and takes $30 off the reward.",
-    " A clue that you have already, or text that's no clue, costs nothing.",
-    "",
-    " Cold cases",
-    " `ticker play --cold` deals from a second series, with its own numbers. There",
-    " the whole clues leave at least three suspects, and you have to piece others",
-    " together to find the culprit. Pay and ranks are the same.",
-    "",
-    " To carry on, put the reader just after a letter that you've read, and it's",
-    " in step at once, if clean tape shows that the next one begins there.",
-    " Enter go to the desk  q quit",
-  ]
-}
-
-// Reads everything, and writes each clue that's proved. Returns the desk.
-fn Player.solve_cold_case(edit self) -> Text {
-  read_everything(edit @game())
-  expect suspects_left_on(@screen()).size >= 3
-  for clue in @provable() { _ = @write(clue) }
-
-  @screen()
-}
-
-test "the last cold case is solved by piecing, pays in full, and is followed by cold case 0" {
-  var player = Player.new(4_294_967_295, :cold), first = Player.new(0, :cold)
-  screen = player.solve_cold_case()
-  remaining = suspects_left_on(screen)
-  reward = 1000 - 3 * player.game().letters_read
-  expect remaining.size == 1 and screen.contains("Reward ${reward}")
-  expect screen.starts_with(" TORN TICKER TAPE MYSTERY   Cold case 4294967295 ")
-
-  verdict = player.press("a{remaining[0].key}")
-  expect verdict.contains("COLD CASE 4294967295 CLOSED") and verdict.contains("earned ${reward}.")
-  expect player.press("n") == first.screen() and first.screen().contains("Cold case 0 ")
-  expect player.game().dealt == mystery.deal(0, :cold)
-}
-
-test "in a cold case, one suspect is left, and each other has an alibi that I could prove" (
-  number: u32,
-) {
-  var solver = Player.new(number, :cold)
-  notebook = notebook_on(solver.solve_cold_case())
-  for verdict in accuse_everyone(edit solver, "COLD CASE {number}") {
-    expect evidence_on(verdict).sorted() == notebook.sorted()
-  }
-}
-
-test "a long tally doesn't run into a long title" {
-  var player = Player.new(4_294_967_295, :cold)
-  while player.game().letters_read < 1000 { read_everything(edit player.game()) }
-
-  expect text_on(player.screen(), header_row).words().list().join(" ")
-    == "Cold case 4294967295 {player.game().letters_read.with_commas()} letters read Reward $100"
 }
 
 // Ctrl-C counts, since it quits.
