@@ -23,6 +23,9 @@ data Line { typed: Text = "", is_no_clue: Bool = false }
 
 type Mode = briefing | second_page | paused | running | writing(Line) | accusing | verdict(Seat)
 
+// Whether q is a key like any other here. Everywhere else it quits.
+fn Mode.takes_q(self) -> Bool { self is :accusing | :writing(_) }
+
 pub type App {
   game: Game,
   mode: Mode = :briefing,
@@ -41,7 +44,7 @@ pub fn show(edit app: App) {
   // A slip of the finger never ends the game while I'm naming a suspect or typing a clue.
   claim if old app.mode is :accusing | :writing(_) { ui.quit never called }
 
-  if app.mode is not :accusing | :writing(_) and ui.is_pressed(:char('q')) { ui.quit() }
+  if not app.mode.takes_q() and ui.is_pressed(:char('q')) { ui.quit() }
   ui.with_size((width, height) => {
     if width < desk.columns or height < desk.rows {
       // The game waits, since it mustn't cost the player anything that they can't see.
@@ -95,13 +98,70 @@ fn help(mode: Mode) -> Str {
   }
 }
 
-fn seat_for(key: Key) -> Seat? {
-  claim every seat in 0..8 {
-    (result == some(seat)) == (key is :char(typed) and Int(typed) == Int('1') + seat)
+// Gives an event to the screen that's showing, and returns whether it was taken. One that isn't
+// goes on to term_ui, which quits at Ctrl-C.
+fn App.handle(edit self, event: tui.Event, width: Size) -> Bool {
+  // On every screen, an event that isn't taken changes nothing.
+  claim result or identical(self, old self)
+
+  // Rule 14: until the case is over, no key or click loses a certain letter.
+  claim if old @mode is not :verdict(_) { @game.keeps_sure_letters_of(old @game) }
+
+  // The reader, rule 13: no click reads or costs anything, and no key but Space and Enter.
+  claim if old @mode is not :verdict(_) and event is not :key(:enter | :char(' '), :plain) {
+    @game.notes == old @game.notes
+      and @game.letters_read == old @game.letters_read
+      and @game.reward() == old @game.reward()
   }
 
-  :char(typed) = key else return none
-  Seat.of(Int(typed) - Int('1'))
+  // Only Space starts it. Nothing else moves it and leaves it running.
+  claim if @mode is :running and event is not :key(:char(' '), :plain) {
+    old @mode is :running
+      and @game.selected == old @game.selected
+      and @game.reader.at == old @game.reader.at
+  }
+
+  // Every move stops it, even one that goes nowhere.
+  claim if old @mode is :running and is_move(event, old @game, width) { @mode is :paused }
+
+  // The clue's line: while it's open, only Enter can change the game.
+  claim if old @mode is :writing(_) and event is not :key(:enter, :plain) { @game == old @game }
+
+  // The question, rule 6: nothing spends my guess but a number, when I'm asked who did it.
+  claim if old @game.accused is none and @game.accused is some(seat) {
+    old @mode is :accusing and event is :key(key, :plain) and seat_for(key) == some(seat)
+  }
+
+  // It's open for one key. A number answers it, and any other takes it back and does nothing else.
+  claim if old @mode is :accusing and event is :key(_, _) | :unknown(_) {
+    if event is :key(:char('1'..='8'), :plain) {
+      @mode is :verdict(_)
+    } else {
+      result and @mode is :paused and @game == old @game and @ruling == old @ruling
+    }
+  }
+
+  // The verdict, rule 5: the only key that wins is the culprit's number, when I'm asked who did it.
+  claim if old @mode is not :verdict(_) {
+    @game.is_won()
+      == (old @mode is :accusing
+        and event is :key(key, :plain)
+        and seat_for(key) == some(old @game.dealt.culprit))
+  }
+
+  // After it, n deals the next number of the series, and 0 follows the last.
+  claim if old @mode is :verdict(_) and event is :key(:char('n'), :plain) {
+    @game.dealt.number == (old @game.dealt.number + 1) % 4_294_967_296
+      and @game.dealt.series == old @game.dealt.series
+  }
+
+  match @mode {
+    :briefing | :second_page => @handle_in_briefing(event)
+    :paused | :running => @handle_at_desk(event, width)
+    :writing(line) => @handle_on_clue_line(line, event)
+    :accusing => @handle_at_question(event)
+    :verdict(_) => @handle_at_verdict(event)
+  }
 }
 
 spec fn is_move(event: tui.Event, game: Game, width: Size) -> Bool {
@@ -114,124 +174,44 @@ spec fn is_move(event: tui.Event, game: Game, width: Size) -> Bool {
   }
 }
 
-// Returns whether the event was taken.
-fn App.handle(edit self, event: tui.Event, width: Size) -> Bool {
-  // An event that isn't taken changes nothing.
-  claim result or identical(self, old self)
+fn App.handle_in_briefing(edit self, event: tui.Event) -> Bool {
+  proved require @mode is :briefing | :second_page
 
-  // The question is open for one key, so it can't take a later one that was meant for the desk.
-  claim if old @mode is :accusing and event is :key(_, _) | :unknown(_) { @mode is not :accusing }
-
-  // Rule 6: any key but a suspect's number takes the question back, and does nothing else.
-  claim if old @mode is :accusing and event is :key(_, _) | :unknown(_) {
-    event is :key(:char('1'..='8'), :plain)
-      or result and @mode is :paused and @game == old @game and @ruling == old @ruling
-  }
-
-  // Nothing spends my guess but a number, when I'm asked who did it.
-  claim if old @game.accused is none and @game.accused is some(seat) {
-    old @mode is :accusing and event is :key(key, :plain) and seat_for(key) == some(seat)
-  }
-
-  // While the line is open, only Enter can change the game.
-  claim if old @mode is :writing(_) and event is not :key(:enter, :plain) { @game == old @game }
-
-  // Rule 13: no click reads or costs anything, and no key but Space and Enter.
-  claim if old @mode is not :verdict(_) and event is not :key(:enter | :char(' '), :plain) {
-    @game.notes == old @game.notes
-      and @game.letters_read == old @game.letters_read
-      and @game.reward() == old @game.reward()
-  }
-
-  // Rule 14: until the case is over, no key or click loses a certain letter.
-  claim if old @mode is not :verdict(_) { @game.keeps_sure_letters_of(old @game) }
-
-  // Rule 13: only Space starts the reader. Nothing else moves it and leaves it running.
-  claim if @mode is :running and event is not :key(:char(' '), :plain) {
-    old @mode is :running
-      and @game.selected == old @game.selected
-      and @game.reader.at == old @game.reader.at
-  }
-
-  // Every move stops it, even one that goes nowhere.
-  claim if old @mode is :running and is_move(event, old @game, width) { @mode is :paused }
-
-  match event {
-    :key(key, :plain) => @press(key)
-    // Esc and a quick next key arrive as one event, which is usually that key with Alt.
-    :key(_, _) | :unknown(_) if @mode is :accusing => @press(:escape)
-    :key(_, mods) if mods.has_alt and @mode is :writing(_) => @press(:escape)
-    :unknown(bytes) if bytes.starts_with("\x1b") and @mode is :writing(_) => @press(:escape)
-    // Some terminals send this for Backspace.
-    :key(:char('h'), :ctrl) if @mode is :writing(_) => @press(:backspace)
-    :paste(text) if @mode is :writing(line) => {
-      @mode = :writing(line.with_more(text))
-      true
-    }
-    :key(:left, :shift) => @press(:page_up)
-    :key(:right, :shift) => @press(:page_down)
-    :mouse(click) if click.act is :press(:left) and @mode is :paused | :running => {
-      (index, bit) = desk.spot_at(@game, width, click.column, click.row) else return false
-      @game.drop_reader(index, bit)
-      (@mode, @ruling) = (:paused, none)
-      true
-    }
-    else => false
-  }
-}
-
-fn App.press(edit self, key: Key) -> Bool {
-  // Rule 5: the only key that wins is the culprit's number, when I'm asked who did it.
-  claim if old @mode is not :verdict(_) {
-    @game.is_won() == (old @mode is :accusing and seat_for(key) == some(old @game.dealt.culprit))
-  }
-
-  // After a verdict, n deals the next number of the series, and 0 follows the last.
-  claim if old @mode is :verdict(_) and key is :char('n') {
-    @game.dealt.number == (old @game.dealt.number + 1) % 4_294_967_296
-      and @game.dealt.series == old @game.dealt.series
-  }
-
-  match @mode {
-    :briefing => @mode = :second_page
-    :second_page => @mode = :paused
-    :paused | :running => return @press_at_desk(key)
-    :writing(line) => @press_on_line(line, key)
-    :accusing => if seat_for(key) is some(seat) {
-      @game.accuse(seat)
-      @mode = :verdict(seat)
-    } else {
-      @mode = :paused
-    }
-    :verdict(_) => if key is :char('n') {
-      next = CaseNumber.wrap(@game.dealt.number + 1)
-      self = App { game: Game.new(next, @game.dealt.series), mode: :paused }
-    }
-  }
-
+  if event is not :key(_, :plain) | :key(:left | :right, :shift) { return false }
+  @mode = if @mode is :briefing { :second_page } else { :paused }
   true
 }
 
-fn App.press_at_desk(edit self, key: Key) -> Bool {
+fn App.handle_at_desk(edit self, event: tui.Event, width: Size) -> Bool {
   proved require @mode is :paused | :running
 
-  match key {
-    :left => @move_reader(-1)
-    :right => @move_reader(1)
-    :page_up | :char('[') => @move_reader(-stride)
-    :page_down | :char(']') => @move_reader(stride)
-    :home => @move_reader(-@game.reader.at)
-    :up => @change_scrap(-1)
-    :down => @change_scrap(1)
-    :char(' ') => @mode = if @mode is :paused and @game.step() { :running } else { :paused }
-    :enter => {
+  match event {
+    :key(:left, :plain) => @move_reader(-1)
+    :key(:right, :plain) => @move_reader(1)
+    :key(:page_up | :char('['), :plain) | :key(:left, :shift) => @move_reader(-stride)
+    :key(:page_down | :char(']'), :plain) | :key(:right, :shift) => @move_reader(stride)
+    :key(:home, :plain) => @move_reader(-@game.reader.at)
+    :key(:up, :plain) => @change_scrap(-1)
+    :key(:down, :plain) => @change_scrap(1)
+    :mouse(click) if click.act is :press(:left) => {
+      (index, bit) = desk.spot_at(@game, width, click.column, click.row) else return false
+      @game.drop_reader(index, bit)
+      @mode = :paused
+    }
+    :key(:char(' '), :plain) => @mode = if @mode is :paused and @game.step() {
+      :running
+    } else {
+      :paused
+    }
+    :key(:enter, :plain) => {
       _ = @game.step()
       @mode = :paused
     }
-    :char('?') => @mode = :briefing
-    :char('w') => @mode = :writing(Line {})
-    :char('a') => @mode = :accusing
-    else => @game.cross_off(seat_for(key) else return false)
+    :key(:char('?'), :plain) => @mode = :briefing
+    :key(:char('w'), :plain) => @mode = :writing(Line {})
+    :key(:char('a'), :plain) => @mode = :accusing
+    :key(key, :plain) => @game.cross_off(seat_for(key) else return false)
+    else => return false
   }
 
   @ruling = none
@@ -252,20 +232,35 @@ fn App.change_scrap(edit self, scraps_down: Int) {
   @mode = :paused
 }
 
-fn App.press_on_line(edit self, line: Line, key: Key) {
+// Every character is text here, even q.
+fn App.handle_on_clue_line(edit self, line: Line, event: tui.Event) -> Bool {
   proved require @mode is :writing(_)
 
-  match key {
-    :char(typed) => @mode = :writing(line.with_more("{typed}"))
-    :backspace => @mode = :writing(line.without_last())
-    :escape => @mode = :paused
-    :enter => if clues.parse(line.typed) is some(clue) {
+  match event {
+    :key(:char(typed), :plain) => @mode = :writing(line.with_more("{typed}"))
+    :paste(text) => @mode = :writing(line.with_more(text))
+    // Some terminals send Ctrl-H for Backspace.
+    :key(:backspace, :plain) | :key(:char('h'), :ctrl) => @mode = :writing(line.without_last())
+    :key(:enter, :plain) => if clues.parse(line.typed) is some(clue) {
       @ruling = @game.write(clue)
       @mode = :paused
     } else {
       @mode = :writing(Line { ..line, is_no_clue: true })
     }
-    else => {}
+    _ if begins_with_escape(event) => @mode = :paused
+    else => return false
+  }
+
+  true
+}
+
+// Esc and a quick next key arrive as one event, which is usually that key with Alt.
+fn begins_with_escape(event: tui.Event) -> Bool {
+  match event {
+    :key(:escape, :plain) => true
+    :key(_, mods) => mods.has_alt
+    :unknown(bytes) => bytes.starts_with("\x1b")
+    else => false
   }
 }
 
@@ -284,4 +279,36 @@ fn Line.without_last(self) -> Line {
   var typed = @typed
   _ = typed.pop()
   Line { typed }
+}
+
+fn App.handle_at_question(edit self, event: tui.Event) -> Bool {
+  proved require @mode is :accusing
+
+  match event {
+    :key(key, :plain) if seat_for(key) is some(seat) => {
+      @game.accuse(seat)
+      @mode = :verdict(seat)
+    }
+    // This includes q and Ctrl-C, and Esc with a quick next key, which may arrive as unknown bytes.
+    :key(_, _) | :unknown(_) => @mode = :paused
+    else => return false
+  }
+
+  true
+}
+
+fn seat_for(key: Key) -> Seat? {
+  claim every seat in 0..8 {
+    (result == some(seat)) == (key is :char(typed) and Int(typed) == Int('1') + seat)
+  }
+
+  :char(typed) = key else return none
+  Seat.of(Int(typed) - Int('1'))
+}
+
+fn App.handle_at_verdict(edit self, event: tui.Event) -> Bool {
+  if event is not :key(:char('n'), :plain) { return false }
+  next = CaseNumber.wrap(@game.dealt.number + 1)
+  self = App { game: Game.new(next, @game.dealt.series), mode: :paused }
+  true
 }
