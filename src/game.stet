@@ -23,6 +23,7 @@ pub type Game {
   // The reader on the selected scrap, and what it has printed since it was dropped there.
   pub readonly reader: Reader = Reader.new(0),
   pub readonly run: List<Reading> = [],
+  // The bit that it was dropped on. If it carried on there, `reader.owes_from` is 0 and can't say.
   run_start: ProofOnly<Size> = proof_only(0),
   // The bit that a change of scrap aims for.
   pub readonly aim: Size = 0,
@@ -38,7 +39,8 @@ pub type Game {
   // Rule 10: I can ask for this case again.
   claim @dealt.number <= CaseNumber.max_value()
   claim @reader.is_on(@dealt.scraps[@selected])
-  // The reader is on that bit, or on the last of a scrap that's too short for it.
+  // The reader is at the aim, or on the last bit of a scrap that's too short for it. If it has read
+  // to the very end, then it and the aim are both just past the last bit.
   claim @reader.at == @aim or @reader.at == min(@aim, @dealt.scraps[@selected].tape.size - 1)
   // Rule 3, for all that the desk shows.
   claim every reading in @run { @dealt.scraps[@selected].is_truthful(reading) }
@@ -49,7 +51,7 @@ pub type Game {
   claim every clue in @written_in { mystery.is_provable(clue, @dealt.scraps) }
   // No sure letter that the reader has passed is missing from the notes.
   claim every symbol: Symbol {
-    if @dealt.scraps[@selected].owes(@reader.dropped_on, symbol)
+    if @dealt.scraps[@selected].owes(@reader.owes_from, symbol)
         and @run_start <= symbol.start < @reader.at {
       @notes[@selected].has(Reading { symbol, trust: :sure })
     }
@@ -82,13 +84,7 @@ pub fn Game.drop_reader(edit self, index: ScrapIndex, bit: Int) {
   claim @run.is_empty() and @notes == old @notes and @letters_read == old @letters_read
   claim @reward() == old @reward()
 
-  at = bit.clamp(0, @dealt.scraps[index].tape.size - 1)
-  is_after_letter = @notes[index].any(noted => noted.symbol.end == at)
-  @selected = index
-  @reader = if is_after_letter { Reader.resume(@dealt.scraps[index], at) } else { Reader.new(at) }
-  @run.clear()
-  @run_start = proof_only(at)
-  @aim = at
+  @aim_reader(index, bit.clamp(0, @dealt.scraps[index].tape.size - 1))
 }
 
 // Drops the reader on a scrap, as near to the aim as it can get, and keeps the aim for the next.
@@ -96,9 +92,18 @@ pub fn Game.change_scrap(edit self, index: ScrapIndex) {
   claim @selected == index and @aim == old @aim
   claim @reader.at == min(@aim, @dealt.scraps[index].tape.size - 1)
 
-  aim = @aim
-  @drop_reader(index, aim)
+  @aim_reader(index, @aim)
+}
+
+// Sets the aim, and begins a new run on the bit of this scrap that's nearest to it.
+fn Game.aim_reader(edit self, index: ScrapIndex, aim: Size) {
+  at = min(aim, @dealt.scraps[index].tape.size - 1)
+  is_after_letter = @notes[index].any(noted => noted.symbol.end == at)
+  @selected = index
   @aim = aim
+  @reader = if is_after_letter { Reader.resume(@dealt.scraps[index], at) } else { Reader.new(at) }
+  @run.clear()
+  @run_start = proof_only(at)
 }
 
 // Reads one symbol and charges for it. Returns false if there's none left, or the case is closed.
@@ -106,7 +111,7 @@ pub fn Game.step(edit self) -> Bool {
   claim @dealt == old @dealt
     and @accused == old @accused
     and @selected == old @selected
-    and @reader.dropped_on == old @reader.dropped_on
+    and @reader.owes_from == old @reader.owes_from
     and @run_start == old @run_start
 
   claim if result {
@@ -127,7 +132,7 @@ pub fn Game.step(edit self) -> Bool {
   // Reading stops only when there's no more to learn.
   claim if not result and @accused is none {
     every symbol: Symbol {
-      if @dealt.scraps[@selected].owes(@reader.dropped_on, symbol) and @run_start <= symbol.start {
+      if @dealt.scraps[@selected].owes(@reader.owes_from, symbol) and @run_start <= symbol.start {
         @notes[@selected].has(Reading { symbol, trust: :sure })
       }
     }

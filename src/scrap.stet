@@ -96,16 +96,17 @@ pub fn Reading.overlaps(self, other: Reading) -> Bool {
 pub type Reader {
   pub readonly at: Size,
   pub readonly is_in_step: Bool = false,
-  // One that has resumed in step counts as dropped on bit 0.
-  pub readonly dropped_on: ProofOnly<Size>,
+  // It owes each letter that follows a clean 011 from this bit on. That's where it was dropped, or
+  // bit 0 if it has resumed in step, since it then knows all that a reader from the start would.
+  pub readonly owes_from: ProofOnly<Size>,
 }
   claim if @is_in_step { @at >= 3 }
 
 // Drops a reader on a bit.
 pub fn Reader.new(at: Size) -> Reader {
-  claim result.at == at and result.dropped_on == at and not result.is_in_step
+  claim result.at == at and result.owes_from == at and not result.is_in_step
 
-  Reader { at, dropped_on: proof_only(at) }
+  Reader { at, owes_from: proof_only(at) }
 }
 
 // Puts a reader back on a bit. It's in step if one that ran there from the scrap's start would be,
@@ -115,7 +116,7 @@ pub fn Reader.resume(scrap: Scrap, at: Size) -> Reader {
   claim terminates
   claim result.at == at and result.is_on(scrap)
   claim result.is_in_step == scrap.is_clean_start(at)
-  claim result.dropped_on == if result.is_in_step { 0 } else { at }
+  claim result.owes_from == if result.is_in_step { 0 } else { at }
 
   var from_start = Reader.new(0)
   while from_start.at < at {
@@ -136,11 +137,11 @@ pub inline fn Reader.next(edit self, scrap: Scrap) -> Reading? {
 
   claim never panics
   claim terminates
-  claim @is_on(scrap) and @dropped_on == old @dropped_on
+  claim @is_on(scrap) and @owes_from == old @owes_from
 
   // It never passes a letter that it owes, or stops short of one.
   claim every owed: Symbol {
-    if scrap.owes(@dropped_on, owed) and old @at <= owed.start {
+    if scrap.owes(@owes_from, owed) and old @at <= owed.start {
       result is some(reading)
         and (@at <= owed.start or reading == Reading { symbol: owed, trust: :sure })
     }
@@ -149,13 +150,13 @@ pub inline fn Reader.next(edit self, scrap: Scrap) -> Reading? {
   claim if result is some(reading) {
     reading.symbol.start == old @at
       and reading.symbol.end == @at
-      and scrap.is_fair(@dropped_on, reading)
+      and scrap.is_fair(@owes_from, reading)
   } else {
     @at == old @at and every at in @at..scrap.tape.size { not code.has_pair(scrap.tape, at) }
   }
 
   prove every owed: Symbol {
-    if scrap.owes(@dropped_on, owed) and @at <= owed.start {
+    if scrap.owes(@owes_from, owed) and @at <= owed.start {
       code.is_symbol(scrap.tape, owed) and stops_by(scrap.tape, @at, owed.start)
     }
   } by {

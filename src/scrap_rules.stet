@@ -87,8 +87,8 @@ pub spec fn Scrap.is_clean_start(self, at: Int) -> Bool {
 // Whether the reader's state is true of this scrap. It is of any scrap, if it has just been
 // dropped.
 pub spec fn Reader.is_on(self, scrap: Scrap) -> Bool {
-  (@at == @dropped_on or @at > @dropped_on and code.has_pair(scrap.tape, @at - 2))
-    and @is_in_step == scrap.follows_clean_011(@dropped_on, @at, @at)
+  (@at == @owes_from or @at > @owes_from and code.has_pair(scrap.tape, @at - 2))
+    and @is_in_step == scrap.follows_clean_011(@owes_from, @at, @at)
     and if @is_in_step { scrap.ends_letter(@at) }
 }
 

@@ -80,7 +80,7 @@ fn read_every_scrap(edit game: Game) {
     game.drop_reader(index, 0)
     while game.step() {
       decreases game.dealt.scraps[index].tape.size - game.reader.at
-      invariant game.accused is none and game.selected == index and game.reader.dropped_on == 0
+      invariant game.accused is none and game.selected == index and game.reader.owes_from == 0
       invariant game.dealt == old game.dealt and game.run_start == 0
       invariant every done in 0..index { game.dealt.scraps[done].is_all_read(0, game.notes[done]) }
     }

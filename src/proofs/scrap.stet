@@ -51,7 +51,7 @@ proof fn next_symbol_was_written(scrap: Scrap, symbol: Symbol, index: Int) {
 proof fn reading_keeps_step(scrap: Scrap, reader: Reader, symbol: Symbol) {
   require reader.is_on(scrap), symbol.start == reader.at, code.is_symbol(scrap.tape, symbol)
 
-  spec drop = reader.dropped_on
+  spec drop = reader.owes_from
   spec start = symbol.start
   spec end = symbol.end
   spec stays = reader.is_in_step and scrap.is_undamaged(start - 1, end)
@@ -109,7 +109,7 @@ spec fn stops_by(tape: Bits, at: Int, start: Int) -> Bool {
 }
 
 proof fn owed_letter_is_reached(scrap: Scrap, reader: Reader, owed: Symbol) {
-  require reader.is_on(scrap), scrap.owes(reader.dropped_on, owed), reader.at <= owed.start
+  require reader.is_on(scrap), scrap.owes(reader.owes_from, owed), reader.at <= owed.start
 
   claim code.is_symbol(scrap.tape, owed) and stops_by(scrap.tape, reader.at, owed.start)
 
@@ -132,7 +132,7 @@ proof fn owed_letter_is_reached(scrap: Scrap, reader: Reader, owed: Symbol) {
       pair_comes_before_letter(scrap, reader.at, ended, owed.start, index)
     }
   } else if reader.at < owed.start {
-    prove every zero in reader.dropped_on..owed.start - 2 {
+    prove every zero in reader.owes_from..owed.start - 2 {
       if scrap.has_011(zero) and scrap.is_undamaged(zero, owed.end) {
         reader.at <= zero and code.has_pair(scrap.tape, zero + 1)
       }
@@ -141,7 +141,7 @@ proof fn owed_letter_is_reached(scrap: Scrap, reader: Reader, owed: Symbol) {
 }
 
 proof fn clean_start_is_reached(scrap: Scrap, reader: Reader, at: Int) {
-  require reader.is_on(scrap), reader.dropped_on == 0, reader.at < at
+  require reader.is_on(scrap), reader.owes_from == 0, reader.at < at
 
   claim if scrap.is_clean_start(at) { stops_by(scrap.tape, reader.at, at) }
 
