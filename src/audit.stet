@@ -25,18 +25,18 @@ Fault is Shown {
 data Promise { symbol: Symbol, zero: Size }
 
 // Works from the written text and the record of the damage, and never runs the reader.
-fn promises(piece: Scrap) -> List<Promise> {
-  written = written_symbols(piece)
+fn promises(scrap: Scrap) -> List<Promise> {
+  written = written_symbols(scrap)
   var promised = List<Promise>(), next = 0, lost = 0
 
   // Where the current run of undamaged bits began, and the last 011 that it holds.
   var clean_from = 0, last_zero: Size? = none
-  for at in 0..piece.tape.size {
-    for tear in piece.tears {
+  for at in 0..scrap.tape.size {
+    for tear in scrap.tears {
       if tear.at == at { (lost, clean_from, last_zero) = (lost + tear.lost, at, none) }
     }
 
-    if piece.is_smudged(at) { (clean_from, last_zero) = (at + 1, none) }
+    if scrap.is_smudged(at) { (clean_from, last_zero) = (at + 1, none) }
 
     while written[next].end <= at + lost { next += 1 }
     symbol = written[next]
@@ -45,7 +45,7 @@ fn promises(piece: Scrap) -> List<Promise> {
       promised.push(Promise { symbol: moved, zero })
     }
 
-    if at - 2 >= clean_from and is_zero_one_one(piece.tape, at - 2) { last_zero = at - 2 }
+    if at - 2 >= clean_from and is_zero_one_one(scrap.tape, at - 2) { last_zero = at - 2 }
   }
 
   promised
@@ -56,9 +56,9 @@ fn is_zero_one_one(tape: Bits, at: Size) -> Bool {
 }
 
 // Where each letter was before the damage.
-fn written_symbols(piece: Scrap) -> List<Symbol> {
+fn written_symbols(scrap: Scrap) -> List<Symbol> {
   var symbols = List<Symbol>(), start = 0
-  for letter in piece.written.bytes {
+  for letter in scrap.written.bytes {
     end = start + clean_tape([letter]).size
     symbols.push(Symbol { start, end, letter })
     start = end
@@ -72,10 +72,10 @@ fn clean_tape(written: [u8]) -> Bits {
 }
 
 // From each bit, the letters that the reader is sure of have to be exactly those that it owes.
-fn Tally.check_drops(edit self, piece: Scrap, promised: [Promise]) {
-  for drop in 0..piece.tape.size {
+fn Tally.check_drops(edit self, scrap: Scrap, promised: [Promise]) {
+  for drop in 0..scrap.tape.size {
     var reader = Reader.new(drop), next = promised.partition_point(promise => promise.zero < drop)
-    while reader.next(piece) is some(reading) {
+    while reader.next(scrap) is some(reading) {
       @symbols += 1
       if reading.trust is :sure {
         if next == promised.size or promised[next].symbol != reading.symbol {
@@ -91,12 +91,12 @@ fn Tally.check_drops(edit self, piece: Scrap, promised: [Promise]) {
   }
 }
 
-pub fn Tally.check_scrap(edit self, piece: Scrap) {
-  if code.decode(clean_tape(piece.written)) != piece.written.bytes {
+pub fn Tally.check_scrap(edit self, scrap: Scrap) {
+  if code.decode(clean_tape(scrap.written)) != scrap.written.bytes {
     fail Fault.misreads_clean_tape
   }
 
-  @check_drops(piece, promises(piece))
+  @check_drops(scrap, promises(scrap))
   @scraps += 1
 }
 
@@ -123,14 +123,14 @@ pub fn Tally.check_case(edit self, dealt: Mystery) {
   // No dealt case has a fault, so a test can't show that a check was left out.
   claim if succeeds {
     check_solution(dealt.suspects, dealt.culprit, dealt.scraps, dealt.series) returned _
-      and every piece in dealt.scraps { Tally.check_drops(_, piece, _) returned _ }
+      and every scrap in dealt.scraps { Tally.check_drops(_, scrap, _) returned _ }
   }
 
   claim if succeeds and dealt.series is :cold {
     check_coldness(dealt.suspects, dealt.scraps) returned _
   }
 
-  for piece in dealt.scraps { @check_scrap(piece) }
+  for scrap in dealt.scraps { @check_scrap(scrap) }
 
   check_solution(dealt.suspects, dealt.culprit, dealt.scraps, dealt.series)
   if dealt.series is :cold { check_coldness(dealt.suspects, dealt.scraps) }

@@ -9,35 +9,35 @@ test "from any bit, the reader is sure of just what it owes, whatever the damage
   rips: List<Rip>,
 ) {
   text = picks.first_items(40).map(pick => code.alphabet[pick % code.alphabet.size]).utf8_lossy()
-  var piece = Scrap.new("{text}   THIEF HAD A CAKE.")
+  var scrap = Scrap.new("{text}   THIEF HAD A CAKE.")
   for stain in stains.first_items(4) {
-    start = Int(stain.start) % piece.tape.size
-    count = min(Int(stain.count) % 64, piece.tape.size - start)
-    piece.smudge(start, count, stain.flips & ((u64(1) << count) - 1))
+    start = Int(stain.start) % scrap.tape.size
+    count = min(Int(stain.count) % 64, scrap.tape.size - start)
+    scrap.smudge(start, count, stain.flips & ((u64(1) << count) - 1))
   }
 
   var at = 0
   for rip in rips.first_items(4) {
-    at = min(at + rip.gap, piece.tape.size)
-    piece.tear(at, min(Int(rip.lost) + 1, piece.tape.size - at))
+    at = min(at + rip.gap, scrap.tape.size)
+    scrap.tear(at, min(Int(rip.lost) + 1, scrap.tape.size - at))
   }
 
   var tally = Tally {}
-  tally.check_scrap(piece)
-  expect tally.drops == piece.tape.size
+  tally.check_scrap(scrap)
+  expect tally.drops == scrap.tape.size
 }
 
 test "a promise runs from an undamaged 011 to the next damage" {
-  var piece = Scrap.new("THE CAT SAT")
-  piece.smudge(code.encode("THE CA").size, 1, 1)
-  expect promises(piece).map(promise => promise.symbol.letter) == "HE CA SAT".bytes
+  var scrap = Scrap.new("THE CAT SAT")
+  scrap.smudge(code.encode("THE CA").size, 1, 1)
+  expect promises(scrap).map(promise => promise.symbol.letter) == "HE CA SAT".bytes
 }
 
 test "the audit notices a wrong letter, a missing one and one too many" {
-  piece = Scrap.new("THE CAT")
+  scrap = Scrap.new("THE CAT")
   var tally = Tally {}
   for other in ["THE RAT", "THE CAT SAT", "THE CA"] {
-    expect tally.check_drops(piece, promises(Scrap.new(other))) fails :out_of_step(0)
+    expect tally.check_drops(scrap, promises(Scrap.new(other))) fails :out_of_step(0)
   }
 }
 
@@ -45,10 +45,10 @@ test "a case is checked from every bit of every scrap, to the end" (number: u16,
   dealt = mystery.deal(number, series)
   var tally = Tally {}, expected = Tally { scraps: 4 }
   tally.check_case(dealt)
-  for piece in dealt.scraps {
-    for drop in 0..piece.tape.size {
+  for scrap in dealt.scraps {
+    for drop in 0..scrap.tape.size {
       expected.drops += 1
-      expected.symbols += code.decode(piece.tape, drop).size
+      expected.symbols += code.decode(scrap.tape, drop).size
     }
   }
 

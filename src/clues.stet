@@ -2,7 +2,7 @@
 part proofs/clues
 
 import ./code { Symbol }
-import ./scrap { Reading, Scrap }
+import ./scrap { Reading, Scrap, ends_with_owed, is_in_order, shows_one_fewer, shows_one_more }
 
 // A trait's three words take the same number of bits, so a smudge can turn one into another.
 pub table Trait | verb: Str | article: Str | words: [Str; 3] {

@@ -1,8 +1,8 @@
 import ./code
 import ./scrap { Scrap }
 
-fn statements_on(piece: Scrap) -> List<Text> {
-  found_in(piece.read_from(0)).map(clue => clue.statement())
+fn statements_on(scrap: Scrap) -> List<Text> {
+  found_in(scrap.read_from(0)).map(clue => clue.statement())
 }
 
 test "a suspect fits a clue just when its words are true of them" {
@@ -31,20 +31,20 @@ test "every clue is found on clean tape, and as nothing else" {
 }
 
 test "a forged clue isn't found, though it reads well" {
-  var piece = Scrap.new("THIEF KEPT A CAT. THIEF DRANK RUM.")
-  piece.smudge(code.encode("THIEF KEPT A ").size + 1, 2, 0b11)
-  expect code.decode(piece.tape).starts_with("THIEF KEPT A RAT.")
-  expect statements_on(piece) == ["DRANK RUM."]
+  var scrap = Scrap.new("THIEF KEPT A CAT. THIEF DRANK RUM.")
+  scrap.smudge(code.encode("THIEF KEPT A ").size + 1, 2, 0b11)
+  expect code.decode(scrap.tape).starts_with("THIEF KEPT A RAT.")
+  expect statements_on(scrap) == ["DRANK RUM."]
 }
 
 test "a denial doesn't become its opposite when NO is torn out or skipped" {
-  var piece = Scrap.new("THIEF DRANK NO RUM.")
-  readings = piece.read_from(0)
+  var scrap = Scrap.new("THIEF DRANK NO RUM.")
+  readings = scrap.read_from(0)
   expect found_in(readings[..12] + readings[15..]) == []
 
-  piece.tear(code.encode("THIEF DRANK ").size, code.encode("NO ").size)
-  expect code.decode(piece.tape) == "THIEF DRANK RUM.".bytes
-  expect statements_on(piece) == []
+  scrap.tear(code.encode("THIEF DRANK ").size, code.encode("NO ").size)
+  expect code.decode(scrap.tape) == "THIEF DRANK RUM.".bytes
+  expect statements_on(scrap) == []
 }
 
 test "a clue can be typed in any case, with extra spaces, and without its full stop" {

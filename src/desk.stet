@@ -77,7 +77,7 @@ pub fn spot_at(game: Game, width: Size, column: Int, row: Int) -> (ScrapIndex, S
   if close_up_row <= row < status_row {
     return (
       game.selected,
-      try tape_view.bit_beside(game.piece(), game.reader.at, column - width / 2),
+      try tape_view.bit_beside(game.selected_scrap(), game.reader.at, column - width / 2),
     )
   }
 
@@ -113,14 +113,20 @@ fn cut_at(cell: Cell) -> Cell { Cell { ..cell, mark: '…', style: faint } }
 // What the reader has just printed goes over the older notes, even where those are better.
 fn draw_close_up(edit frame: Frame, game: Game) {
   older = game.notes[game.selected].filter(noted => not game.run.any(new => noted.overlaps(new)))
-  tape_view.draw_close_up(edit frame, close_up_row, game.piece(), game.reader.at, older + game.run)
+  tape_view.draw_close_up(
+    edit frame,
+    close_up_row,
+    game.selected_scrap(),
+    game.reader.at,
+    older + game.run,
+  )
 }
 
 fn draw_status(edit frame: Frame, game: Game) {
-  is_at_end = code.symbol_at(game.piece().tape, game.reader.at) is none
+  is_at_end = code.symbol_at(game.selected_scrap().tape, game.reader.at) is none
   ending = "The scrap ends here."
   if game.run.last() is some(reading) {
-    frame.put_row(1, status_row, working(game.piece(), reading))
+    frame.put_row(1, status_row, working(game.selected_scrap(), reading))
     verdict = remark(reading.trust, game.reader.is_in_step)
     frame.put(42, status_row, verdict, tape_view.trust_style(reading.trust))
     if is_at_end { frame.put(1, status_row + 1, ending, faint) }
@@ -134,7 +140,7 @@ fn draw_status(edit frame: Frame, game: Game) {
 }
 
 // Shows how a code adds up, as in "1011 = 1 + 3 = 4 → A".
-fn working(piece: Scrap, reading: Reading) -> List<Run> {
+fn working(scrap: Scrap, reading: Reading) -> List<Run> {
   (start, end) = (reading.symbol.start, reading.symbol.end)
   if end - start > code.max_code_size {
     return [Run { text: "{end - start} bits is too long for a letter" }]
@@ -142,14 +148,14 @@ fn working(piece: Scrap, reading: Reading) -> List<Run> {
 
   var terms = List<Int>()
   for bit in start..end - 1 {
-    if piece.tape.is_one(bit) { terms.push(code.weights[bit - start]) }
+    if scrap.tape.is_one(bit) { terms.push(code.weights[bit - start]) }
   }
 
   sum = if terms.size > 1 { "{terms.map(term => "{term}").join("+")} = " } else { "" }
   letter = if reading.symbol.letter == ' ' { "space" } else { "{tape_view.letter_of(reading)}" }
   underline = tape_view.letter_style(reading.trust).underline
   [
-    Run { text: "{piece.tape.digits(start, end)} = {sum}{terms.sum()} → " },
+    Run { text: "{scrap.tape.digits(start, end)} = {sum}{terms.sum()} → " },
     Run { text: letter, style: Style { underline } },
   ]
 }

@@ -1,15 +1,15 @@
 // Whether the bits from `start` up to `end` look undamaged to the player.
-fn looks_clean(piece: Scrap, start: Size, end: Size) -> Bool {
+fn looks_clean(scrap: Scrap, start: Size, end: Size) -> Bool {
   every at in start..end {
-    not piece.is_smudged(at) and (at == start or not piece.is_torn_before(at))
+    not scrap.is_smudged(at) and (at == start or not scrap.is_torn_before(at))
   }
 }
 
 // Rule 2, worked out from the tape: whether there's a 011 after `drop`, with no damage from there
 // up to `end`.
-fn has_clean_011(piece: Scrap, drop: Size, end: Size) -> Bool {
+fn has_clean_011(scrap: Scrap, drop: Size, end: Size) -> Bool {
   for zero in reverse drop..end - 2 {
-    if piece.tape.digits(zero, zero + 3) == "011" { return looks_clean(piece, zero, end) }
+    if scrap.tape.digits(zero, zero + 3) == "011" { return looks_clean(scrap, zero, end) }
   }
 
   false
@@ -30,13 +30,13 @@ test "every letter gets its working, and is In step only if it follows a clean 0
 ) {
   var game = Game.new(number)
   game.drop_reader(index, drop)
-  piece = game.dealt.scraps[index]
+  scrap = game.dealt.scraps[index]
   var start = game.reader.at, was_in_step = false
   while game.step() {
     end = game.reader.at
-    is_in_step = has_clean_011(piece, drop, end)
-    doubt = if looks_clean(piece, start, end) { "Doubtful" } else { "Damaged" }
-    expected = if was_in_step and looks_clean(piece, start - 1, end) {
+    is_in_step = has_clean_011(scrap, drop, end)
+    doubt = if looks_clean(scrap, start, end) { "Doubtful" } else { "Damaged" }
+    expected = if was_in_step and looks_clean(scrap, start - 1, end) {
       "In step."
     } else if is_in_step {
       "{doubt}, but 011 puts it in step."
@@ -48,12 +48,12 @@ test "every letter gets its working, and is In step only if it follows a clean 0
     opening = if end - start > 9 {
       "{end - start} bits"
     } else {
-      "{piece.tape.digits(start, end)} ="
+      "{scrap.tape.digits(start, end)} ="
     }
 
     expect status.starts_with(opening) and status.ends_with("  {expected}")
     expect below
-      == if piece.tape.digits(start: end).contains("11") { "" } else { "The scrap ends here." }
+      == if scrap.tape.digits(start: end).contains("11") { "" } else { "The scrap ends here." }
     (start, was_in_step) = (end, is_in_step)
   }
 }
@@ -81,9 +81,9 @@ test "the capitals on a scrap's line are its sure letters" (
 }
 
 test "the status line adds a code up, and prints a capital only if it's sure" {
-  var piece = Scrap.new("THE CAT 7")
-  piece.smudge(code.encode("THE ").size + 1, 2, 0b11)
-  workings = piece.read_from(0).map(reading => working(piece, reading))
+  var scrap = Scrap.new("THE CAT 7")
+  scrap.smudge(code.encode("THE ").size + 1, 2, 0b11)
+  workings = scrap.read_from(0).map(reading => working(scrap, reading))
   expect workings.map(runs => runs.map(run => copy run.text).join("")) == [
     "0011 = 3 → t",
     "000011 = 8 → H",
@@ -127,10 +127,10 @@ test "however a scrap was read, its line shows the reader, and a click hits what
 ) {
   var game = Game.new(number)
   game.peck_along(index, gap)
-  cells = tape_view.overview(game.piece(), game.notes[index])
+  cells = tape_view.overview(game.selected_scrap(), game.notes[index])
   row = scraps_row + index
-  for bit in 0..game.piece().tape.size by 37 {
-    game.drop_reader(index, game.piece().tape.size - 1 - bit)
+  for bit in 0..game.selected_scrap().tape.size by 37 {
+    game.drop_reader(index, game.selected_scrap().tape.size - 1 - bit)
     var frame = Frame.new((width, rows))
     draw(edit frame, game)
     marked = marked_columns(frame, row)

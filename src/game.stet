@@ -69,7 +69,7 @@ pub fn Game.new(number: CaseNumber, series: Series = :ordinary) -> Game {
   Game { dealt: mystery.deal(number, series) }
 }
 
-pub fn Game.piece(self) -> read Scrap { @dealt.scraps[@selected] }
+pub fn Game.selected_scrap(self) -> read Scrap { @dealt.scraps[@selected] }
 
 // Lifts the reader and drops it on a bit, or on the nearest end if that's off the scrap. Just after
 // a letter that's in the notes, it carries on from there.

@@ -67,7 +67,7 @@ test "the reader stays on the scrap" {
   game.drop_reader(2, -5)
   expect game.selected == 2 and game.reader.at == 0
   game.drop_reader(2, 9999)
-  expect game.reader.at == game.piece().tape.size - 1
+  expect game.reader.at == game.selected_scrap().tape.size - 1
   expect not game.step() and game.letters_read == 0
 }
 
@@ -113,11 +113,11 @@ test "ranks" {
 
 // Whether a clean 011 and then only clean spaces lead up to a bit, with no tear among them or just
 // after. This is a slow model that looks back along the tape, and never runs the reader.
-fn looks_like_a_start(piece: Scrap, at: Size) -> Bool {
+fn looks_like_a_start(scrap: Scrap, at: Size) -> Bool {
   var clean = ""
   for bit in 0..at {
-    clean.add(piece.tape.digits(bit, bit + 1))
-    if piece.is_smudged(bit) or piece.is_torn_before(bit + 1) { clean.clear() }
+    clean.add(scrap.tape.digits(bit, bit + 1))
+    if scrap.is_smudged(bit) or scrap.is_torn_before(bit + 1) { clean.clear() }
   }
 
   (_, some(ones)) = clean.cut_last('0') else return false
@@ -136,7 +136,8 @@ test "a drop is free, and is in step just after a noted letter where the tape sh
     for at in 0..game.dealt.scraps[index].tape.size {
       game.drop_reader(index, at)
       is_after_letter = notes[index].any(noted => noted.symbol.end == at)
-      expect game.reader.is_in_step == (is_after_letter and looks_like_a_start(game.piece(), at))
+      expect game.reader.is_in_step
+        == (is_after_letter and looks_like_a_start(game.selected_scrap(), at))
       expect game.reader.at == at and game.run.is_empty()
     }
   }
@@ -153,9 +154,9 @@ test "after any first letter, carrying on loses no sure letter and makes none up
   index: ScrapIndex,
 ) {
   unread = Game.new(number)
-  piece = unread.dealt.scraps[index]
-  true_letters = sure_ones(piece.read_from(0))
-  for at in 0..piece.tape.size {
+  scrap = unread.dealt.scraps[index]
+  true_letters = sure_ones(scrap.read_from(0))
+  for at in 0..scrap.tape.size {
     var game = copy unread
     game.drop_reader(index, at)
     if not game.step() { break }
@@ -163,7 +164,7 @@ test "after any first letter, carrying on loses no sure letter and makes none up
     for _ in 0..3 { _ = game.step() }
 
     expect sure_ones(game.run).all(reading => true_letters.has(reading))
-    expect sure_ones(piece.read_from(at).first_items(4)).all(reading => game.run.has(reading))
+    expect sure_ones(scrap.read_from(at).first_items(4)).all(reading => game.run.has(reading))
   }
 }
 

@@ -26,8 +26,8 @@ pub fn glyphs_on(frame: Frame, row: Int) -> List<Glyph> {
 
 // Puts what's underlined in square brackets, which aren't in the tape's alphabet.
 pub fn marked_up(glyphs: [Glyph]) -> Text {
-  pieces = glyphs.map(glyph => if glyph.is_underlined { "[{glyph.mark}]" } else { "{glyph.mark}" })
-  pieces.join("").replace("][", "")
+  marks = glyphs.map(glyph => if glyph.is_underlined { "[{glyph.mark}]" } else { "{glyph.mark}" })
+  marks.join("").replace("][", "")
 }
 
 pub fn marked_row(frame: Frame, row: Int) -> Text { marked_up(glyphs_on(frame, row)) }

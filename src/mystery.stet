@@ -73,17 +73,17 @@ pub type Mystery {
 pub fn Mystery.title(self) -> Text { "{@series.title} {@number}" }
 
 pub spec fn survives(clue: Clue, scraps: [Scrap]) -> Bool {
-  any piece in scraps { piece.is_legible(clue.statement()) }
+  any scrap in scraps { scrap.is_legible(clue.statement()) }
 }
 
 pub spec fn is_provable(clue: Clue, scraps: [Scrap]) -> Bool {
   opaque
-  any piece in scraps { piecing.is_provable_on(piece, clue) }
+  any scrap in scraps { piecing.is_provable_on(scrap, clue) }
 }
 
 pub spec fn was_written(clue: Clue, scraps: [Scrap]) -> Bool {
   opaque
-  any piece in scraps { piece.written.contains(clue.statement()) }
+  any scrap in scraps { scrap.written.contains(clue.statement()) }
 }
 
 spec fn is_evidence(clue: Clue, series: Series, scraps: [Scrap]) -> Bool {
@@ -101,10 +101,10 @@ pub spec fn fits_whole_clues(suspect: Suspect, scraps: [Scrap]) -> Bool {
 pub proof fn whole_clues_are_provable(scraps: [Scrap]) {
   claim every clue: Clue { not survives(clue, scraps) or is_provable(clue, scraps) }
 
-  prove every piece in scraps, clue: Clue {
-    if piece.is_legible(clue.statement()) { piecing.is_provable_on(piece, clue) }
+  prove every scrap in scraps, clue: Clue {
+    if scrap.is_legible(clue.statement()) { piecing.is_provable_on(scrap, clue) }
   } by {
-    piecing.whole_clue_is_provable(piece, clue)
+    piecing.whole_clue_is_provable(scrap, clue)
   }
 }
 
@@ -112,18 +112,18 @@ pub proof fn whole_clues_are_provable(scraps: [Scrap]) {
 pub fn surviving_clues(scraps: [Scrap]) -> List<Clue> {
   claim every clue: Clue { result.has(clue) == survives(clue, scraps) }
 
-  scraps.flat_map(piece => clues_on(piece))
+  scraps.flat_map(scrap => clues_on(scrap))
 }
 
-fn clues_on(piece: Scrap) -> List<Clue> {
-  claim every clue: Clue { result.has(clue) == piece.is_legible(clue.statement()) }
+fn clues_on(scrap: Scrap) -> List<Clue> {
+  claim every clue: Clue { result.has(clue) == scrap.is_legible(clue.statement()) }
 
-  readings = piece.read_from(0)
+  readings = scrap.read_from(0)
   prove every clue: Clue {
     clues.is_spelled_by(readings, readings.size, clue.statement())
-      == piece.is_legible(clue.statement())
+      == scrap.is_legible(clue.statement())
   } by {
-    clues.spelled_text_is_legible(piece, readings, clue.statement())
+    clues.spelled_text_is_legible(scrap, readings, clue.statement())
   }
 
   clues.found_in(readings)
@@ -133,17 +133,17 @@ fn clues_on(piece: Scrap) -> List<Clue> {
 pub fn provable_clues(scraps: [Scrap]) -> List<Clue> {
   claim every clue: Clue { result.has(clue) == is_provable(clue, scraps) }
 
-  scraps.flat_map(piece => provable_on(piece))
+  scraps.flat_map(scrap => provable_on(scrap))
 }
 
-fn provable_on(piece: Scrap) -> List<Clue> {
-  claim every clue: Clue { result.has(clue) == piecing.is_provable_on(piece, clue) }
+fn provable_on(scrap: Scrap) -> List<Clue> {
+  claim every clue: Clue { result.has(clue) == piecing.is_provable_on(scrap, clue) }
 
-  readings = piece.read_from(0)
+  readings = scrap.read_from(0)
   prove every clue: Clue {
-    piecing.is_proved_by(readings, clue) == piecing.is_provable_on(piece, clue)
+    piecing.is_proved_by(readings, clue) == piecing.is_provable_on(scrap, clue)
   } by {
-    piecing.proved_clue_is_provable(piece, readings, clue)
+    piecing.proved_clue_is_provable(scrap, readings, clue)
   }
 
   proof clues.every_clue_is_listed()
@@ -227,7 +227,7 @@ fn is_honest(scraps: [Scrap], culprit: Suspect) -> Bool {
   }
 
   provable_clues(scraps).all(clue => {
-    culprit.fits(clue) and scraps.any(piece => piece.written.contains(clue.statement()))
+    culprit.fits(clue) and scraps.any(scrap => scrap.written.contains(clue.statement()))
   })
 }
 
@@ -275,10 +275,10 @@ fn draft_scrap(edit rng: Rng, first: Clue, second: Clue, blurs_first: Bool) -> S
   rng.shuffle(edit items)
   items.push(quote(edit rng))
 
-  var piece = Scrap.new(items.join(" ")) catch _ { panic("clues and prices are in the alphabet") }
-  if blurs_first { blur_word(edit rng, edit piece, first) }
-  damage(edit rng, edit piece)
-  piece
+  var scrap = Scrap.new(items.join(" ")) catch _ { panic("clues and prices are in the alphabet") }
+  if blurs_first { blur_word(edit rng, edit scrap, first) }
+  damage(edit rng, edit scrap)
+  scrap
 }
 
 fn report(clue: Clue) -> Text { "THIEF {clue.statement()}" }
@@ -295,22 +295,22 @@ fn tape_of(text: Str) -> bits.Bits {
 }
 
 // Smudges a clue's key word so that it reads as any of its trait's words, perhaps the true one.
-fn blur_word(edit rng: Rng, edit piece: Scrap, clue: Clue) {
+fn blur_word(edit rng: Rng, edit scrap: Scrap, clue: Clue) {
   statement = clue.statement()
-  offset = piece.written.find_bytes(statement) else panic("the clue is on this scrap")
+  offset = scrap.written.find_bytes(statement) else panic("the clue is on this scrap")
   word = tape_of(clue.word())
-  word_end = tape_of(piece.written[..offset + statement.size - 1]).size
+  word_end = tape_of(scrap.written[..offset + statement.size - 1]).size
   forged = tape_of(clue.kind.words[rng.below(3)])
-  piece.smudge(word_end - word.size, word.size, word.window(0) ^ forged.window(0))
+  scrap.smudge(word_end - word.size, word.size, word.window(0) ^ forged.window(0))
 }
 
 // Adds a smudge and a tear anywhere, and leaves both ends ragged.
-fn damage(edit rng: Rng, edit piece: Scrap) {
+fn damage(edit rng: Rng, edit scrap: Scrap) {
   width = rng.between(5, 12)
-  piece.smudge(rng.below(piece.tape.size - width), width, u64(rng.between(1, (1 << width) - 1)))
+  scrap.smudge(rng.below(scrap.tape.size - width), width, u64(rng.between(1, (1 << width) - 1)))
 
-  piece.tear(0, rng.between(1, 8))
-  piece.tear(rng.between(20, piece.tape.size - 60), rng.between(4, 24))
+  scrap.tear(0, rng.between(1, 8))
+  scrap.tear(rng.between(20, scrap.tape.size - 60), rng.between(4, 24))
   lost = rng.between(1, 8)
-  piece.tear(piece.tape.size - lost, lost)
+  scrap.tear(scrap.tape.size - lost, lost)
 }

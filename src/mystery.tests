@@ -3,9 +3,9 @@ import ./helpers { proved_by_rule }
 
 // Works as a player would, from the words on the screen, and calls none of the dealer's logic.
 fn could_be_guilty(suspect: Suspect, scraps: [Scrap]) -> Bool {
-  for piece in scraps {
+  for scrap in scraps {
     letters =
-      piece.read_from(0).map(read => if read.trust is :sure { read.symbol.letter } else { '*' })
+      scrap.read_from(0).map(read => if read.trust is :sure { read.symbol.letter } else { '*' })
     for kind in clues.Trait.all {
       for word in kind.words {
         has_it = suspect.word(kind) == word
@@ -43,7 +43,7 @@ test "case 7 is the one that it has always been" {
   expect dealt.number == 7
   expect dealt.crime == "Somebody took a prize racing pigeon from the Cotton Exchange."
   expect dealt.suspects[dealt.culprit] == Suspect { name: "Count Kovacs", choices: [0, 1, 1, 1] }
-  expect dealt.scraps.map(piece => code.decode(piece.tape).utf8_lossy()) == [
+  expect dealt.scraps.map(scrap => code.decode(scrap.tape).utf8_lossy()) == [
     " HIEF WORE PINK.  LAD NO CAKE. RCA 4A #-6 Z 421-6 BO 393-",
     "EA 193-4 BO 19-#EF DRANK NO WINE. THIEF WORE NO SILK. NY 3#",
     "RA 4Z-6 THIEF WORE NO MINK. BO 65-6 THIEF DRANK NO RUM. X 403-",
@@ -59,13 +59,13 @@ fn described(dealt: Mystery) -> Text {
     for kind in clues.Trait.all { text.add(" {suspect.word(kind)}") }
   }
 
-  for piece in dealt.scraps {
-    text.add("\n{piece.written}\n{piece.tape.digits()}\n")
-    for at in 0..piece.tape.size {
-      text.push(if piece.is_smudged(at) { '*' } else { '.' })
+  for scrap in dealt.scraps {
+    text.add("\n{scrap.written}\n{scrap.tape.digits()}\n")
+    for at in 0..scrap.tape.size {
+      text.push(if scrap.is_smudged(at) { '*' } else { '.' })
     }
 
-    for tear in piece.tears { text.add(" {tear.at}") }
+    for tear in scrap.tears { text.add(" {tear.at}") }
   }
 
   text
@@ -90,7 +90,7 @@ test "a player who believes smudged words is often lied to" {
   cases = List.filled_by(20, number => deal(number))
   misleading = cases.count(dealt => {
     lies = clues.all_clues.filter(clue => not dealt.suspects[dealt.culprit].fits(clue))
-    dealt.scraps.any(piece => lies.any(lie => code.decode(piece.tape).contains(lie.statement())))
+    dealt.scraps.any(scrap => lies.any(lie => code.decode(scrap.tape).contains(lie.statement())))
   })
 
   expect misleading >= 5
@@ -100,14 +100,14 @@ test "a smudged key word reads as each of its trait's words equally often, whate
   clue = each(clues.all_clues)
   var rng = random.new(1), times_read = Map<Text, Int>()
   for _ in 0..150 {
-    var piece = Scrap.new("GE 7 {report(clue)} X 4")
-    blur_word(edit rng, edit piece, clue)
-    times_read.increment(code.decode(piece.tape).utf8_lossy())
+    var scrap = Scrap.new("GE 7 {report(clue)} X 4")
+    blur_word(edit rng, edit scrap, clue)
+    times_read.increment(code.decode(scrap.tape).utf8_lossy())
 
     // The stain covers the word and no more, so its shape doesn't show which bits flipped.
-    word_end = piece.tape.size - tape_of(". X 4").size
+    word_end = scrap.tape.size - tape_of(". X 4").size
     word_start = word_end - tape_of(clue.word()).size
-    expect is_smudged_only(piece, word_start, word_end)
+    expect is_smudged_only(scrap, word_start, word_end)
   }
 
   expect times_read.size == 3
@@ -116,8 +116,8 @@ test "a smudged key word reads as each of its trait's words equally often, whate
   }
 }
 
-fn is_smudged_only(piece: Scrap, start: Size, end: Size) -> Bool {
-  every at in 0..piece.tape.size { piece.is_smudged(at) == (start <= at < end) }
+fn is_smudged_only(scrap: Scrap, start: Size, end: Size) -> Bool {
+  every at in 0..scrap.tape.size { scrap.is_smudged(at) == (start <= at < end) }
 }
 
 test "every clue that was written is true, even those that didn't survive" (
@@ -125,7 +125,7 @@ test "every clue that was written is true, even those that didn't survive" (
   series: Series,
 ) {
   dealt = deal(number, series)
-  written = dealt.scraps.map(piece => piece.written).join(" ")
+  written = dealt.scraps.map(scrap => scrap.written).join(" ")
   told = clues.all_clues.filter(clue => written.contains(clue.statement()))
   expect told.size == 8 and written.count("THIEF") == 8
   expect dealt.suspects[dealt.culprit].fits_all(told)
@@ -143,8 +143,8 @@ test "104 of the first 150 cases have a clue that can only be pieced together" {
 test "nothing that the dealer writes around a clue proves another" {
   clue = each(clues.all_clues)
   prices = stocks.map(stock => "{stock} 10-1").join(" ")
-  piece = Scrap.new("X 10+1 {report(clue)} {report(clue)} {prices}")
-  expect provable_clues([piece]) == [clue]
+  scrap = Scrap.new("X 10+1 {report(clue)} {report(clue)} {prices}")
+  expect provable_clues([scrap]) == [clue]
 }
 
 test "no draft is thrown away for proving what wasn't written, which would change its case" (
@@ -167,7 +167,7 @@ test "a cold case is solved by the clues that can be proved, and not by whole on
   dealt = deal(number, :cold)
   expect dealt.suspects.count(suspect => could_be_guilty(suspect, dealt.scraps)) >= 3
 
-  proved = dealt.scraps.flat_map(piece => proved_by_rule(piece.read_from(0)))
+  proved = dealt.scraps.flat_map(scrap => proved_by_rule(scrap.read_from(0)))
   evidence = clues.all_clues.filter(clue => proved.has(clue.statement()))
   for seat, suspect in dealt.suspects {
     expect suspect.fits_all(evidence) == (seat == dealt.culprit)

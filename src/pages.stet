@@ -27,8 +27,8 @@ pub fn draw_briefing(edit frame: Frame, dealt: Mystery) {
   frame.put(1, 2, dealt.crime, Style { italic: true })
   for row, line in story.lines() { frame.put(1, 3 + row, line, Style {}) }
 
-  piece = example()
-  tape_view.draw_tape(edit frame, 1, 8, piece, piece.read_from(1))
+  scrap = example()
+  tape_view.draw_tape(edit frame, 1, 8, scrap, scrap.read_from(1))
 
   draw_legend(edit frame, 13)
   terms = """
@@ -48,9 +48,9 @@ pub fn draw_briefing(edit frame: Frame, dealt: Mystery) {
 
 // It said CAT, until a smudge flipped two bits.
 fn example() -> Scrap {
-  var piece = Scrap.new("SHE KEPT A CAT.") catch _ { panic("the example is in the alphabet") }
-  piece.smudge(piece.tape.size - 20, 2, 0b11)
-  piece
+  var scrap = Scrap.new("SHE KEPT A CAT.") catch _ { panic("the example is in the alphabet") }
+  scrap.smudge(scrap.tape.size - 20, 2, 0b11)
+  scrap
 }
 
 fn draw_legend(edit frame: Frame, top: Int) {
@@ -90,7 +90,7 @@ pub fn draw_second_page(edit frame: Frame) {
 
     A clue is one of 24 sentences, such as KEPT A HEN or DRANK NO RUM, and the
     command `ticker clues` lists them. It's proved when an unbroken run of
-    certain letters that you've read holds a piece of it that no other has.
+    certain letters that you've read holds a scrap of it that no other has.
     So "O H" proves KEPT NO HEN, but " HEN." proves nothing. The run may take
     several drops. Doubtful and unread letters never count.
 
@@ -103,7 +103,7 @@ pub fn draw_second_page(edit frame: Frame) {
   frame.put(1, 16, "Cold cases", strong)
   cold = """
     `ticker play --cold` deals from a second series, with its own numbers. There
-    the whole clues leave at least three suspects, and you have to piece others
+    the whole clues leave at least three suspects, and you have to scrap others
     together to find the culprit. Pay and ranks are the same.
     """
   for row, line in cold.lines() { frame.put(1, 17 + row, line, Style {}) }
@@ -142,9 +142,9 @@ pub fn draw_verdict(edit frame: Frame, game: Game, accused: Seat) {
   )
 
   frame.put(1, 7, "What each scrap said, and what was left of it", strong)
-  for index, piece in dealt.scraps {
-    frame.put(2, 8 + 3 * index, piece.written, Style {})
-    for column, cell in tape_view.overview(piece, piece.read_from(0)) {
+  for index, scrap in dealt.scraps {
+    frame.put(2, 8 + 3 * index, scrap.written, Style {})
+    for column, cell in tape_view.overview(scrap, scrap.read_from(0)) {
       frame.put(1 + column, 9 + 3 * index, "{cell.mark}", cell.style)
     }
   }

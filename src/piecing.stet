@@ -2,7 +2,7 @@
 part proofs/piecing
 
 import ./clues { Clue, all_clues }
-import ./scrap { Reading, Scrap }
+import ./scrap { Reading, Scrap, is_in_order }
 
 // Whether this stretch of a clue's sentence is in none of the other 23. Only claims use this, so
 // keep it apart from `is_unique`. It's code so that the build can try it on every stretch.
@@ -22,9 +22,9 @@ pub spec fn is_proved_by(readings: [Reading], clue: Clue) -> Bool {
 }
 
 // Whether a telling piece was written on the scrap, and has survived. This never runs the reader.
-pub spec fn is_provable_on(piece: Scrap, clue: Clue) -> Bool {
+pub spec fn is_provable_on(scrap: Scrap, clue: Clue) -> Bool {
   any start in 0..clue.statement().size, end in 1..=clue.statement().size {
-    is_telling(clue, start, end) and piece.is_legible(clue.statement().bytes[start..end])
+    is_telling(clue, start, end) and scrap.is_legible(clue.statement().bytes[start..end])
   }
 }
 

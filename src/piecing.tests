@@ -35,7 +35,7 @@ test "a doubtful or unread letter breaks the run" {
 }
 
 test "a tear breaks the run, though what's left reads as another clue" {
-  var piece = Scrap.new("THIEF DRANK NO RUM.")
-  piece.tear(code.encode("THIEF DRANK ").size, code.encode("NO ").size)
-  expect proved_by(piece.read_from(0)) == []
+  var scrap = Scrap.new("THIEF DRANK NO RUM.")
+  scrap.tear(code.encode("THIEF DRANK ").size, code.encode("NO ").size)
+  expect proved_by(scrap.read_from(0)) == []
 }

@@ -36,41 +36,41 @@ pub fn letter_of(reading: Reading) -> Char {
 }
 
 // In the close-up, each bit and each tear takes a column.
-fn column_of(piece: Scrap, bit: Size) -> Int { bit + piece.tears.count(tear => tear.at <= bit) }
+fn column_of(scrap: Scrap, bit: Size) -> Int { bit + scrap.tears.count(tear => tear.at <= bit) }
 
 // Takes five rows, with the tape moved along so that `head` is in the middle.
-pub fn draw_close_up(edit frame: Frame, top: Int, piece: Scrap, head: Size, readings: [Reading]) {
+pub fn draw_close_up(edit frame: Frame, top: Int, scrap: Scrap, head: Size, readings: [Reading]) {
   middle = frame.columns / 2
   frame.put(middle, top, "▼", Style { color: :cyan, bold: true })
   frame.put(middle + 2, top, "bit {head}", Style { dim: true })
-  draw_tape(edit frame, middle - column_of(piece, head), top + 1, piece, readings)
+  draw_tape(edit frame, middle - column_of(scrap, head), top + 1, scrap, readings)
 }
 
 // Returns the bit that's drawn this many columns to the right of `head` in the close-up.
-pub fn bit_beside(piece: Scrap, head: Size, columns: Int) -> Size? {
-  wanted = column_of(piece, head) + columns
-  for bit in 0..piece.tape.size {
-    if column_of(piece, bit) == wanted { return bit }
+pub fn bit_beside(scrap: Scrap, head: Size, columns: Int) -> Size? {
+  wanted = column_of(scrap, head) + columns
+  for bit in 0..scrap.tape.size {
+    if column_of(scrap, bit) == wanted { return bit }
   }
 
   none
 }
 
 // Takes three rows for the tape, and one for the letters under it.
-pub fn draw_tape(edit frame: Frame, left: Int, top: Int, piece: Scrap, readings: [Reading]) {
-  for bit in 0..piece.tape.size {
-    draw_bit(edit frame, left + column_of(piece, bit), top, piece, bit)
+pub fn draw_tape(edit frame: Frame, left: Int, top: Int, scrap: Scrap, readings: [Reading]) {
+  for bit in 0..scrap.tape.size {
+    draw_bit(edit frame, left + column_of(scrap, bit), top, scrap, bit)
   }
 
-  for tear in piece.tears {
+  for tear in scrap.tears {
     for row, edge in [">", "<", ">"] {
-      frame.put(left + column_of(piece, tear.at) - 1, top + row, edge, tear_style)
+      frame.put(left + column_of(scrap, tear.at) - 1, top + row, edge, tear_style)
     }
   }
 
   for reading in readings {
-    first = left + column_of(piece, reading.symbol.start)
-    last = left + column_of(piece, reading.symbol.end - 1)
+    first = left + column_of(scrap, reading.symbol.start)
+    last = left + column_of(scrap, reading.symbol.end - 1)
     style = letter_style(reading.trust)
     is_space = reading.symbol.letter == ' '
 
@@ -83,12 +83,12 @@ pub fn draw_tape(edit frame: Frame, left: Int, top: Int, piece: Scrap, readings:
   }
 }
 
-fn draw_bit(edit frame: Frame, column: Int, top: Int, piece: Scrap, bit: Size) {
-  is_smudged = piece.is_smudged(bit)
+fn draw_bit(edit frame: Frame, column: Int, top: Int, scrap: Scrap, bit: Size) {
+  is_smudged = scrap.is_smudged(bit)
   background = if is_smudged { stain } else { paper }
   frame.put(column, top, if is_smudged { "▒" } else { "▄" }, Style { color: background })
   frame.put(column, top + 2, if is_smudged { "▒" } else { "▀" }, Style { color: background })
-  if piece.tape.is_one(bit) {
+  if scrap.tape.is_one(bit) {
     frame.put(column, top + 1, "1", Style { color: :numbered(16), background, bold: true })
   } else {
     frame.put(column, top + 1, "0", Style { color: :numbered(239), background })
@@ -111,16 +111,16 @@ table bar(code_size: Int) -> Char {
 }
 
 // Shows the letters that have been read, and the texture of the rest.
-pub fn overview(piece: Scrap, notes: [Reading]) -> List<Cell> {
+pub fn overview(scrap: Scrap, notes: [Reading]) -> List<Cell> {
   var cells = List<Cell>(), at = 0, next_note = 0, next_tear = 0
-  texture = piece.read_from(0)
+  texture = scrap.read_from(0)
   loop {
-    while piece.tears.get(next_tear) is some(tear) and tear.at <= at {
+    while scrap.tears.get(next_tear) is some(tear) and tear.at <= at {
       cells.push(Cell { start: at, end: at, mark: '|', style: tear_style })
       next_tear += 1
     }
 
-    if at == piece.tape.size { return cells }
+    if at == scrap.tape.size { return cells }
 
     cell = if notes.get(next_note) is some(noted) and noted.symbol.start == at {
       next_note += 1
@@ -131,8 +131,8 @@ pub fn overview(piece: Scrap, notes: [Reading]) -> List<Cell> {
         style: letter_style(noted.trust),
       }
     } else {
-      unread_end = notes.get(next_note)?.symbol.start else piece.tape.size
-      unread_cell(piece, texture, at, min(at + bits_per_cell, unread_end))
+      unread_end = notes.get(next_note)?.symbol.start else scrap.tape.size
+      unread_cell(scrap, texture, at, min(at + bits_per_cell, unread_end))
     }
 
     cells.push(cell)
@@ -140,9 +140,9 @@ pub fn overview(piece: Scrap, notes: [Reading]) -> List<Cell> {
   }
 }
 
-fn unread_cell(piece: Scrap, texture: [Reading], start: Size, end: Size) -> Cell {
+fn unread_cell(scrap: Scrap, texture: [Reading], start: Size, end: Size) -> Cell {
   for bit in start..end {
-    if piece.is_smudged(bit) { return Cell { start, end, mark: '▒', style: smudge_style } }
+    if scrap.is_smudged(bit) { return Cell { start, end, mark: '▒', style: smudge_style } }
   }
 
   covering = texture.first_where(reading => reading.symbol.end > (start + end) / 2)

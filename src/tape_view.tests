@@ -2,10 +2,10 @@ import ./mystery
 
 // A smudge has turned the C into an R, and the S has been torn through.
 fn sample() -> Scrap {
-  var piece = Scrap.new("A CAT SAT 1929")
-  piece.smudge(7, 2, 0b11)
-  piece.tear(23, 1)
-  piece
+  var scrap = Scrap.new("A CAT SAT 1929")
+  scrap.smudge(7, 2, 0b11)
+  scrap.tear(23, 1)
+  scrap
 }
 
 fn marks(cells: [Cell]) -> Text { cells.map(cell => "{cell.mark}").join("") }
@@ -28,21 +28,21 @@ test "an overview shows texture until the letters are read" {
 }
 
 test "a dealt scrap's overview covers every bit, and fits on the screen" (number: u16, drop: u8) {
-  for piece in mystery.deal(number).scraps {
-    cells = overview(piece, piece.read_from(drop))
-    expect cells[0].start == 0 and cells.last()?.end == piece.tape.size
+  for scrap in mystery.deal(number).scraps {
+    cells = overview(scrap, scrap.read_from(drop))
+    expect cells[0].start == 0 and cells.last()?.end == scrap.tape.size
     for i in 1..cells.size { expect cells[i].start == cells[i - 1].end }
     expect cells.size <= 77
   }
 }
 
 // Each column of the close-up, as its edge and its middle.
-fn plain_columns(piece: Scrap) -> List<Text> {
+fn plain_columns(scrap: Scrap) -> List<Text> {
   var columns = List<Text>()
-  for at in 0..=piece.tape.size {
-    if piece.is_torn_before(at) { columns.push("><") }
-    if at < piece.tape.size {
-      columns.push("{if piece.is_smudged(at) { "▒" } else { "▄" }}{piece.tape.digits(at, at + 1)}")
+  for at in 0..=scrap.tape.size {
+    if scrap.is_torn_before(at) { columns.push("><") }
+    if at < scrap.tape.size {
+      columns.push("{if scrap.is_smudged(at) { "▒" } else { "▄" }}{scrap.tape.digits(at, at + 1)}")
     }
   }
 
@@ -50,10 +50,10 @@ fn plain_columns(piece: Scrap) -> List<Text> {
 }
 
 test "every bit, smudge and tear of a dealt scrap is drawn where it is" (number: u16) {
-  for piece in mystery.deal(number).scraps {
-    expected = plain_columns(piece)
+  for scrap in mystery.deal(number).scraps {
+    expected = plain_columns(scrap)
     var frame = Frame.new((expected.size, 4))
-    draw_tape(edit frame, 0, 0, piece, [])
+    draw_tape(edit frame, 0, 0, scrap, [])
     rows = frame.text().lines().map(line => line.char_list())
     expect List.filled_by(expected.size, at => "{rows[0][at]}{rows[1][at]}") == expected
   }

@@ -49,46 +49,44 @@ proof fn last_run_has_text(readings: [Reading], count: Int, run: [u8], text: [u8
 }
 
 // Truthful readings only spell what survived, and once all is read they spell all that did.
-pub proof fn spelled_text_is_legible(piece: Scrap, readings: [Reading], text: [u8]) {
-  require text.size > 0, every reading in readings { piece.is_truthful(reading) }
+pub proof fn spelled_text_is_legible(scrap: Scrap, readings: [Reading], text: [u8]) {
+  require text.size > 0, every reading in readings { scrap.is_truthful(reading) }
 
-  claim if is_spelled_by(readings, readings.size, text) { piece.is_legible(text) }
-  claim if piece.is_legible(text)
-      and scrap.is_in_order(readings)
-      and piece.is_all_read(0, readings) {
+  claim if is_spelled_by(readings, readings.size, text) { scrap.is_legible(text) }
+  claim if scrap.is_legible(text) and is_in_order(readings) and scrap.is_all_read(0, readings) {
     is_spelled_by(readings, readings.size, text)
   }
 
   prove every end in 1..=readings.size {
     if spells(readings, end - text.size, text) {
-      piece.shows(text, readings[end - text.size].symbol.start, readings[end - 1].symbol.end)
+      scrap.shows(text, readings[end - text.size].symbol.start, readings[end - 1].symbol.end)
     }
   } by {
-    spelled_text_is_shown(piece, readings, end - text.size, text)
+    spelled_text_is_shown(scrap, readings, end - text.size, text)
   }
 
-  if scrap.is_in_order(readings) and piece.is_all_read(0, readings) {
-    prove every start in 0..piece.tape.size, end in 1..=piece.tape.size {
-      if piece.shows(text, start, end) { is_spelled_up_to(readings, text, end) }
+  if is_in_order(readings) and scrap.is_all_read(0, readings) {
+    prove every start in 0..scrap.tape.size, end in 1..=scrap.tape.size {
+      if scrap.shows(text, start, end) { is_spelled_up_to(readings, text, end) }
     } by {
-      shown_text_is_spelled(piece, readings, text, start, end)
+      shown_text_is_spelled(scrap, readings, text, start, end)
     }
   }
 }
 
-proof fn spelled_text_is_shown(piece: Scrap, readings: [Reading], first: Int, text: [u8]) {
+proof fn spelled_text_is_shown(scrap: Scrap, readings: [Reading], first: Int, text: [u8]) {
   require text.size > 0,
     spells(readings, first, text),
-    every reading in readings { piece.is_truthful(reading) }
+    every reading in readings { scrap.is_truthful(reading) }
 
-  claim piece.shows(text, readings[first].symbol.start, readings[first + text.size - 1].symbol.end)
+  claim scrap.shows(text, readings[first].symbol.start, readings[first + text.size - 1].symbol.end)
 
   spec last = readings[first + text.size - 1].symbol
   spec before = text[..text.size - 1]
-  prove piece.owes(0, last) and text == before + [last.letter]
+  prove scrap.owes(0, last) and text == before + [last.letter]
   if text.size > 1 {
-    spelled_text_is_shown(piece, readings, first, before)
-    scrap.shows_one_more(piece, before, readings[first].symbol.start, last)
+    spelled_text_is_shown(scrap, readings, first, before)
+    shows_one_more(scrap, before, readings[first].symbol.start, last)
   }
 }
 
@@ -99,26 +97,26 @@ spec fn is_spelled_up_to(readings: [Reading], text: [u8], bit: Int) -> Bool {
 }
 
 proof fn shown_text_is_spelled(
-  piece: Scrap,
+  scrap: Scrap,
   readings: [Reading],
   text: [u8],
   start: Int,
   end: Int,
 ) {
   require text.size > 0,
-    piece.shows(text, start, end),
-    scrap.is_in_order(readings),
-    piece.is_all_read(0, readings)
+    scrap.shows(text, start, end),
+    is_in_order(readings),
+    scrap.is_all_read(0, readings)
   decreases text.size
 
   claim is_spelled_up_to(readings, text, end)
 
-  scrap.shows_one_fewer(piece, text, start, end)
+  shows_one_fewer(scrap, text, start, end)
   prove every last: Symbol {
-    if scrap.ends_with_owed(piece, text, start, end, last) { is_spelled_up_to(readings, text, end) }
+    if ends_with_owed(scrap, text, start, end, last) { is_spelled_up_to(readings, text, end) }
   } by {
     if text.size > 1 {
-      shown_text_is_spelled(piece, readings, text[..text.size - 1], start, last.start)
+      shown_text_is_spelled(scrap, readings, text[..text.size - 1], start, last.start)
     }
   }
 }

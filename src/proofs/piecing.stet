@@ -62,33 +62,33 @@ proof fn tells_are_enough(readings: [Reading], clue: Clue) {
 }
 
 // Truthful readings only prove what survived, and once all is read they prove all that did.
-pub proof fn proved_clue_is_provable(piece: Scrap, readings: [Reading], clue: Clue) {
-  require every reading in readings { piece.is_truthful(reading) }
+pub proof fn proved_clue_is_provable(scrap: Scrap, readings: [Reading], clue: Clue) {
+  require every reading in readings { scrap.is_truthful(reading) }
 
-  claim if is_proved_by(readings, clue) { is_provable_on(piece, clue) }
-  claim if is_provable_on(piece, clue)
-      and scrap.is_in_order(readings)
-      and piece.is_all_read(0, readings) {
+  claim if is_proved_by(readings, clue) { is_provable_on(scrap, clue) }
+  claim if is_provable_on(scrap, clue)
+      and is_in_order(readings)
+      and scrap.is_all_read(0, readings) {
     is_proved_by(readings, clue)
   }
 
   spec sentence = clue.statement().bytes
-  spec is_all_read = scrap.is_in_order(readings) and piece.is_all_read(0, readings)
+  spec is_all_read = is_in_order(readings) and scrap.is_all_read(0, readings)
   prove every start in 0..sentence.size, end in start + 1..=sentence.size {
     if clues.is_spelled_by(readings, readings.size, sentence[start..end]) {
-      piece.is_legible(sentence[start..end])
+      scrap.is_legible(sentence[start..end])
     } else {
-      not (is_all_read and piece.is_legible(sentence[start..end]))
+      not (is_all_read and scrap.is_legible(sentence[start..end]))
     }
   } by {
-    clues.spelled_text_is_legible(piece, readings, sentence[start..end])
+    clues.spelled_text_is_legible(scrap, readings, sentence[start..end])
   }
 }
 
-pub proof fn whole_clue_is_provable(piece: Scrap, clue: Clue) {
-  require piece.is_legible(clue.statement())
+pub proof fn whole_clue_is_provable(scrap: Scrap, clue: Clue) {
+  require scrap.is_legible(clue.statement())
 
-  claim is_provable_on(piece, clue)
+  claim is_provable_on(scrap, clue)
 
   tells_are_complete(clue)
 }
@@ -99,7 +99,7 @@ pub spec fn has_sure_letters_of(readings: [Reading], others: [Reading]) -> Bool 
 
 // A clue stays proved whatever becomes of the doubtful letters, and whatever else is read.
 pub proof fn sure_letters_are_enough(fewer: [Reading], more: [Reading], clue: Clue) {
-  require scrap.is_in_order(more), has_sure_letters_of(more, fewer), is_proved_by(fewer, clue)
+  require is_in_order(more), has_sure_letters_of(more, fewer), is_proved_by(fewer, clue)
 
   claim is_proved_by(more, clue)
 
@@ -114,7 +114,7 @@ pub proof fn sure_letters_are_enough(fewer: [Reading], more: [Reading], clue: Cl
 }
 
 proof fn run_is_kept(fewer: [Reading], more: [Reading], last: Int, text: [u8]) {
-  require scrap.is_in_order(more), has_sure_letters_of(more, fewer)
+  require is_in_order(more), has_sure_letters_of(more, fewer)
   require text.size > 0, clues.spells(fewer, last - text.size, text)
 
   claim any end in 1..=more.size {

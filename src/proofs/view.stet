@@ -4,7 +4,7 @@ part of view
 // If I leave a scrap from any of its bits, and come back by ↑ and ↓ alone, I'm on that bit.
 pub fn glancing_keeps_my_place(take app: App, keys: [Key], width: Size) -> Bool {
   proved require app.mode is :paused | :running
-  proved require app.game.reader.at < app.game.piece().tape.size
+  proved require app.game.reader.at < app.game.selected_scrap().tape.size
   proved require every key in keys { key is :up | :down }
 
   claim result

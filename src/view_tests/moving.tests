@@ -26,7 +26,7 @@ table Errand     | keys: Text                    | bits_along: Int? {
 fn Player.glance(edit self, is_down: Bool, aim: Int) {
   index = (@game().selected + if is_down { 1 } else { 3 }) % 4
   bit = bit_on(@press(if is_down { down } else { up }))
-  expect @game().selected == index and bit == min(aim, @game().piece().tape.size - 1)
+  expect @game().selected == index and bit == min(aim, @game().selected_scrap().tape.size - 1)
 }
 
 test "the keys carry the reader to any bit of any scrap" {
@@ -97,7 +97,7 @@ test "↑ and ↓ aim for where my last move or letter left me, whatever else I'
   is_down: Bool,
 ) {
   var player = Player.new(number)
-  sizes = player.game().dealt.scraps.map(piece => piece.tape.size)
+  sizes = player.game().dealt.scraps.map(scrap => scrap.tape.size)
   longest = sizes.find_max_by(size => size) else panic("a case has scraps")
   for errand in Errand.all {
     var aim = sizes[longest] - 1 - bits_left % 40

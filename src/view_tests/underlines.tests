@@ -95,8 +95,8 @@ test "a character is underlined if it's doubtful, and only then, on the desk and
 
   _ = player.press("a1")
   verdict = player.frame()
-  for at, piece in player.game().dealt.scraps {
-    expect_doubt_on_line(verdict, remains_row(at), piece.read_from(0))
+  for at, scrap in player.game().dealt.scraps {
+    expect_doubt_on_line(verdict, remains_row(at), scrap.read_from(0))
   }
 
   for row in List.filled_by(scrap_count, written_row) + evidence_rows {
