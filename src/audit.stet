@@ -108,7 +108,7 @@ fn check_solution(suspects: [Suspect], culprit: Seat, scraps: [Scrap], series: S
 }
 
 fn check_coldness(suspects: [Suspect], scraps: [Scrap]) {
-  whole = mystery.surviving_clues(scraps)
+  whole = mystery.whole_clues(scraps)
   if suspects.count(suspect => suspect.fits_all(whole)) < 3 { fail Fault.too_easy }
 
   provable = mystery.provable_clues(scraps)

@@ -7,7 +7,7 @@ import ./mystery { Mystery, Seat, Series, scrap_count, suspect_count }
 import ./piecing
 import ./scrap { Reader, Reading, Scrap }
 
-const full_score = 1000
+const starting_reward = 1000
 pub const letter_cost = 3
 pub const refusal_cost = 30
 pub const lowest_win = 100
@@ -182,11 +182,11 @@ pub fn Game.whole_clues(self) -> List<Clue> {
 
   // However I play, these never lie, or clear the culprit.
   claim every clue in result {
-    mystery.survives(clue, @dealt.scraps) and @dealt.suspects[@dealt.culprit].fits(clue)
+    mystery.is_whole(clue, @dealt.scraps) and @dealt.suspects[@dealt.culprit].fits(clue)
   }
 
   claim if every index in 0..scrap_count { @dealt.scraps[index].is_all_read(0, @notes[index]) } {
-    every clue: Clue { result.has(clue) == mystery.survives(clue, @dealt.scraps) }
+    every clue: Clue { result.has(clue) == mystery.is_whole(clue, @dealt.scraps) }
   }
 
   prove every index in 0..scrap_count, clue: Clue {
@@ -274,7 +274,7 @@ pub fn Game.is_won(self) -> Bool { @accused == some(@dealt.culprit) }
 
 // What's left of the reward, after the cost of reading and of refused clues.
 pub fn Game.reward(self) -> Int {
-  max(full_score - letter_cost * @letters_read - refusal_cost * @refusals, lowest_win)
+  max(starting_reward - letter_cost * @letters_read - refusal_cost * @refusals, lowest_win)
 }
 
 spec fn Game.fits_culprit_alone(self, evidence: [Clue]) -> Bool {

@@ -71,7 +71,7 @@ test "the reader stays on the scrap" {
   expect not game.step() and game.letters_read == 0
 }
 
-test "each letter costs three points, down to a hundred" {
+test "each letter costs three dollars, down to a hundred" {
   var game = Game.new(1)
   for _ in 0..10 { _ = game.step() }
   expect game.reward() == 970

@@ -72,7 +72,7 @@ pub type Mystery {
 
 pub fn Mystery.title(self) -> Text { "{@series.title} {@number}" }
 
-pub spec fn survives(clue: Clue, scraps: [Scrap]) -> Bool {
+pub spec fn is_whole(clue: Clue, scraps: [Scrap]) -> Bool {
   any scrap in scraps { scrap.is_legible(clue.statement()) }
 }
 
@@ -87,7 +87,7 @@ pub spec fn was_written(clue: Clue, scraps: [Scrap]) -> Bool {
 }
 
 spec fn is_evidence(clue: Clue, series: Series, scraps: [Scrap]) -> Bool {
-  if series is :cold { is_provable(clue, scraps) } else { survives(clue, scraps) }
+  if series is :cold { is_provable(clue, scraps) } else { is_whole(clue, scraps) }
 }
 
 spec fn is_cleared(suspect: Suspect, series: Series, scraps: [Scrap]) -> Bool {
@@ -95,11 +95,11 @@ spec fn is_cleared(suspect: Suspect, series: Series, scraps: [Scrap]) -> Bool {
 }
 
 pub spec fn fits_whole_clues(suspect: Suspect, scraps: [Scrap]) -> Bool {
-  every clue: Clue { not survives(clue, scraps) or suspect.fits(clue) }
+  every clue: Clue { not is_whole(clue, scraps) or suspect.fits(clue) }
 }
 
 pub proof fn whole_clues_are_provable(scraps: [Scrap]) {
-  claim every clue: Clue { not survives(clue, scraps) or is_provable(clue, scraps) }
+  claim every clue: Clue { not is_whole(clue, scraps) or is_provable(clue, scraps) }
 
   prove every scrap in scraps, clue: Clue {
     if scrap.is_legible(clue.statement()) { piecing.is_provable_on(scrap, clue) }
@@ -109,13 +109,13 @@ pub proof fn whole_clues_are_provable(scraps: [Scrap]) {
 }
 
 // The clues that a player finds by reading every scrap from its first bit.
-pub fn surviving_clues(scraps: [Scrap]) -> List<Clue> {
-  claim every clue: Clue { result.has(clue) == survives(clue, scraps) }
+pub fn whole_clues(scraps: [Scrap]) -> List<Clue> {
+  claim every clue: Clue { result.has(clue) == is_whole(clue, scraps) }
 
-  scraps.flat_map(scrap => clues_on(scrap))
+  scraps.flat_map(scrap => whole_on(scrap))
 }
 
-fn clues_on(scrap: Scrap) -> List<Clue> {
+fn whole_on(scrap: Scrap) -> List<Clue> {
   claim every clue: Clue { result.has(clue) == scrap.is_legible(clue.statement()) }
 
   readings = scrap.read_from(0)
@@ -159,7 +159,7 @@ pub fn Mystery.alibi(self, seat: Seat) -> Clue? {
 
   proof whole_clues_are_provable(@scraps)
   suspect = @suspects[seat]
-  surviving_clues(@scraps).first_where(clue => not suspect.fits(clue))
+  whole_clues(@scraps).first_where(clue => not suspect.fits(clue))
     else evidence_for(@series, @scraps).first_where(clue => not suspect.fits(clue))
 }
 
@@ -208,7 +208,7 @@ pub fn evidence_for(series: Series, scraps: [Scrap]) -> List<Clue> {
   claim every clue: Clue { result.has(clue) == is_evidence(clue, series, scraps) }
 
   match series {
-    :ordinary => surviving_clues(scraps)
+    :ordinary => whole_clues(scraps)
     :cold => provable_clues(scraps)
   }
 }
@@ -216,7 +216,7 @@ pub fn evidence_for(series: Series, scraps: [Scrap]) -> List<Clue> {
 fn needs_piecing(scraps: [Scrap], suspects: LineUp) -> Bool {
   claim result == (suspects.count(suspect => fits_whole_clues(suspect, scraps)) >= 3)
 
-  whole = surviving_clues(scraps)
+  whole = whole_clues(scraps)
   suspects.count(suspect => suspect.fits_all(whole)) >= 3
 }
 

@@ -18,13 +18,13 @@ fn could_be_guilty(suspect: Suspect, scraps: [Scrap]) -> Bool {
   true
 }
 
-test "the clues that survive leave only the culprit, and it takes three of them" (number: Size) {
+test "the whole clues leave only the culprit, and it takes three of them" (number: Size) {
   dealt = deal(number)
   for seat, suspect in dealt.suspects {
     expect could_be_guilty(suspect, dealt.scraps) == (seat == dealt.culprit)
   }
 
-  evidence = surviving_clues(dealt.scraps)
+  evidence = whole_clues(dealt.scraps)
   for a in evidence {
     for b in evidence {
       expect dealt.suspects.count(suspect => suspect.fits_all([a, b])) > 1
@@ -133,9 +133,8 @@ test "every clue that was written is true, even those that didn't survive" (
 
 test "104 of the first 150 cases have a clue that can only be pieced together" {
   cases = List.filled_by(150, index => deal(index + 1))
-  expect cases.count(
-    dealt => provable_clues(dealt.scraps).size > surviving_clues(dealt.scraps).size
-  ) == 104
+  expect cases.count(dealt => provable_clues(dealt.scraps).size > whole_clues(dealt.scraps).size)
+    == 104
 }
 
 // A scrap is clues and prices, with spaces between. Since a clue ends in its only full stop and a

@@ -153,7 +153,7 @@ pub fn draw_verdict(edit frame: Frame, game: Game, accused: Seat) {
 }
 
 fn draw_evidence(edit frame: Frame, top: Int, scraps: [Scrap]) {
-  whole = mystery.surviving_clues(scraps)
+  whole = mystery.whole_clues(scraps)
   pieced = mystery.provable_clues(scraps).filter(clue => not whole.has(clue))
   frame.put(1, top, "Survived:", Style {})
   for index, entry in clues.entries(whole, pieced) {

@@ -54,7 +54,7 @@ test "the reader stops at the end of a scrap, and its clues are in the notebook"
   }
 
   notebook = notebook_on(player.screen())
-  for clue in mystery.surviving_clues(player.game().dealt.scraps) {
+  for clue in mystery.whole_clues(player.game().dealt.scraps) {
     expect notebook.has(clue.statement())
   }
 }
