@@ -54,16 +54,20 @@ pub fn draw_payout(edit frame: Frame, game: Game) {
 }
 
 // The line on which the player is typing a clue.
-pub fn draw_line(edit frame: Frame, typed: Str) {
+pub fn draw_clue_line(edit frame: Frame, typed: Str) {
   frame.put(1, prompt_row, "Clue: the thief ", prompt)
   frame.append(typed, Style {})
   frame.cursor = frame.write_position()
 }
 
-// The key that opens that line, and the answer to the clue that was just written, if any.
-pub fn draw_closed_line(edit frame: Frame, ruling: Ruling?) {
+// This names the key that opens the clue's line, so it shows only while that key works.
+pub fn draw_writing_hint(edit frame: Frame) {
   frame.put(notebook_column + 10, suspects_row, "w write clue", Style { color: :cyan })
-  if ruling is some(given) { frame.put(1, prompt_row, answer(given), prompt) }
+}
+
+// The answer to the clue that was just written.
+pub fn draw_ruling(edit frame: Frame, ruling: Ruling) {
+  frame.put(1, prompt_row, answer(ruling), prompt)
 }
 
 table answer(ruling: Ruling) -> Str {
@@ -82,14 +86,14 @@ pub fn spot_at(game: Game, width: Size, column: Int, row: Int) -> (ScrapIndex, S
   }
 
   index = try ScrapIndex.of(row - scraps_row)
-  cells = scrap_line(game, index, width)
+  cells = shown_overview(game, index, width)
   cell = try cells.get(column - scraps_column)
   (index, cell.start)
 }
 
 // A scrap's overview as the desk shows it, with the reader marked. Many short drops can make it too
 // long for the screen, and then it's cut to the part around the reader, or else to its start.
-fn scrap_line(game: Game, index: ScrapIndex, width: Size) -> List<Cell> {
+fn shown_overview(game: Game, index: ScrapIndex, width: Size) -> List<Cell> {
   var cells = tape_view.overview(game.dealt.scraps[index], game.notes[index]), middle = 0
   if index == game.selected {
     middle = cells.find_last_where(cell => cell.start <= game.reader.at)
@@ -127,8 +131,8 @@ fn draw_status(edit frame: Frame, game: Game) {
   ending = "The scrap ends here."
   if game.run.last() is some(reading) {
     frame.put_row(1, status_row, working(game.selected_scrap(), reading))
-    verdict = remark(reading.trust, game.reader.is_in_step)
-    frame.put(42, status_row, verdict, tape_view.trust_style(reading.trust))
+    remark = remark_on(reading.trust, game.reader.is_in_step)
+    frame.put(42, status_row, remark, tape_view.trust_style(reading.trust))
     if is_at_end { frame.put(1, status_row + 1, ending, faint) }
   } else if is_at_end {
     frame.put(1, status_row, ending, faint)
@@ -160,7 +164,7 @@ fn working(scrap: Scrap, reading: Reading) -> List<Run> {
   ]
 }
 
-table remark(trust: Trust, is_in_step: Bool) -> Str {
+table remark_on(trust: Trust, is_in_step: Bool) -> Str {
   :sure    | _     => "In step."
   :adrift  | true  => "Doubtful, but 011 puts it in step."
   :adrift  | false => "Doubtful. Looking for 011."
@@ -171,7 +175,7 @@ table remark(trust: Trust, is_in_step: Bool) -> Str {
 fn draw_scraps(edit frame: Frame, game: Game) {
   frame.put(1, scraps_row + game.selected, "»", Style { color: :cyan, bold: true })
   for index in 0..game.dealt.scraps.size {
-    for column, cell in scrap_line(game, index, frame.columns) {
+    for column, cell in shown_overview(game, index, frame.columns) {
       frame.put(scraps_column + column, scraps_row + index, "{cell.mark}", cell.style)
     }
   }

@@ -60,7 +60,7 @@ test "every letter gets its working, and is In step only if it follows a clean 0
 
 fn capitals(text: [u8]) -> List<u8> { text.filter(byte => byte is 'A'..='Z') }
 
-test "the capitals on a scrap's line are its sure letters" (
+test "the capitals on a scrap's row are its sure letters" (
   number: u16,
   index: ScrapIndex,
   drops: List<u8>,
@@ -97,7 +97,7 @@ test "the status line adds a code up, and prints a capital only if it's sure" {
   ]
 }
 
-// Reads a little at a time, which leaves the most gaps, and so makes the longest lines.
+// Reads a little at a time, which leaves the most gaps, and so makes the longest rows.
 fn Game.peck_along(edit self, index: ScrapIndex, gap: Int) {
   @drop_reader(index, 0)
   while @step() { @drop_reader(index, @reader.at + gap) }
@@ -119,7 +119,7 @@ fn marked_columns(frame: Frame, row: Int) -> List<Int> {
 type Gap = Int where 1 <= it <= 24
 type Width = Int where columns <= it <= 130
 
-test "however a scrap was read, its line shows the reader, and a click hits what's drawn" (
+test "however a scrap was read, its row shows the reader, and a click hits what's drawn" (
   number: u16,
   index: ScrapIndex,
   gap: Gap,
@@ -136,15 +136,15 @@ test "however a scrap was read, its line shows the reader, and a click hits what
     marked = marked_columns(frame, row)
     expect marked.size == 1
 
-    // The line is a stretch of the overview, with an ellipsis at just the ends that are cut.
+    // The row is a stretch of the overview, with an ellipsis at just the ends that are cut.
     at_reader = cells.find_where(cell => cell.start <= game.reader.at < cell.end) else panic("gap")
-    line = frame.text().lines()[row].pad_end(width).char_list()
+    drawn = frame.text().lines()[row].pad_end(width).char_list()
     for column in scraps_column..width {
       position = at_reader + column - marked[0]
       cell = cells.get(position) else continue
       is_cut = column == scraps_column and position > 0
         or column == width - 1 and position < cells.size - 1
-      expect line[column] == if is_cut { '…' } else { cell.mark }
+      expect drawn[column] == if is_cut { '…' } else { cell.mark }
       expect spot_at(game, width, column, row) == some((index, cell.start))
     }
   }

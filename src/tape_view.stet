@@ -1,4 +1,4 @@
-// Draws tape: a close-up of the bits under the reader, and a one-line overview of a whole scrap.
+// Draws tape: a close-up of the bits under the reader, and a one-row overview of a whole scrap.
 // Damage and doubt each have a shape as well as a color, so the game can be played without color.
 import extra/tui { Frame, Style }
 import ./code

@@ -16,12 +16,12 @@ const symbol_time = 250ms
 const stride = 20
 
 // In characters, which may take several bytes each.
-const longest_line = 30
+const longest_clue_line = 30
 
 // What the player has typed of a clue, and whether they've just been told that it isn't one.
-data Line { typed: Text = "", is_no_clue: Bool = false }
+data ClueLine { typed: Text = "", is_no_clue: Bool = false }
 
-type Mode = briefing | second_page | paused | running | writing(Line) | accusing | verdict(Seat)
+type Mode = briefing | second_page | paused | running | writing(ClueLine) | accusing | verdict(Seat)
 
 // Whether q is a key like any other here. Everywhere else it quits.
 fn Mode.takes_q(self) -> Bool { self is :accusing | :writing(_) }
@@ -69,11 +69,12 @@ fn draw(edit frame: Frame, app: App) {
     :second_page => pages.draw_second_page(edit frame)
     :paused | :running => {
       desk.draw(edit frame, app.game)
-      desk.draw_closed_line(edit frame, app.ruling)
+      desk.draw_writing_hint(edit frame)
+      if app.ruling is some(ruling) { desk.draw_ruling(edit frame, ruling) }
     }
     :writing(line) => {
       desk.draw(edit frame, app.game)
-      desk.draw_line(edit frame, line.typed)
+      desk.draw_clue_line(edit frame, line.typed)
     }
     :accusing => {
       desk.draw(edit frame, app.game)
@@ -208,7 +209,7 @@ fn App.handle_at_desk(edit self, event: tui.Event, width: Size) -> Bool {
       @mode = :paused
     }
     :key(:char('?'), :plain) => @mode = :briefing
-    :key(:char('w'), :plain) => @mode = :writing(Line {})
+    :key(:char('w'), :plain) => @mode = :writing(ClueLine {})
     :key(:char('a'), :plain) => @mode = :accusing
     :key(key, :plain) => @game.cross_off(seat_for(key) else return false)
     else => return false
@@ -233,7 +234,7 @@ fn App.change_scrap(edit self, scraps_down: Int) {
 }
 
 // Every character is text here, even q.
-fn App.handle_on_clue_line(edit self, line: Line, event: tui.Event) -> Bool {
+fn App.handle_on_clue_line(edit self, line: ClueLine, event: tui.Event) -> Bool {
   proved require @mode is :writing(_)
 
   match event {
@@ -245,7 +246,7 @@ fn App.handle_on_clue_line(edit self, line: Line, event: tui.Event) -> Bool {
       @ruling = @game.write(clue)
       @mode = :paused
     } else {
-      @mode = :writing(Line { ..line, is_no_clue: true })
+      @mode = :writing(ClueLine { ..line, is_no_clue: true })
     }
     _ if begins_with_escape(event) => @mode = :paused
     else => return false
@@ -265,20 +266,20 @@ fn begins_with_escape(event: tui.Event) -> Bool {
 }
 
 // A paste may have line breaks or tabs, which count as spaces.
-fn Line.with_more(self, text: Str) -> Line {
+fn ClueLine.with_more(self, text: Str) -> ClueLine {
   var typed = @typed
   for char in text.chars {
-    if typed.char_count() >= longest_line { break }
+    if typed.char_count() >= longest_clue_line { break }
     typed.push_char(if char is '\t'..='\r' { ' ' } else { char })
   }
 
-  Line { typed }
+  ClueLine { typed }
 }
 
-fn Line.without_last(self) -> Line {
+fn ClueLine.without_last(self) -> ClueLine {
   var typed = @typed
   _ = typed.pop()
-  Line { typed }
+  ClueLine { typed }
 }
 
 fn App.handle_at_question(edit self, event: tui.Event) -> Bool {

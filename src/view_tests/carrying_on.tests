@@ -34,10 +34,10 @@ test "going back to the end of an earlier letter reads the next again, in step" 
   expect screen.contains("26 letters read   Reward $922")
 }
 
-test "a click carries on, from a scrap's line or from the close-up" {
+test "a click carries on, from a scrap's row or from the close-up" {
   var player = Player.new(7)
-  line = player.press(read_letters(12) + home).lines()[scrap_row(0)]
-  (before, some(_)) = line.cut_text("WORE P") else panic("it wasn't read")
+  row = player.press(read_letters(12) + home).lines()[scrap_row(0)]
+  (before, some(_)) = row.cut_text("WORE P") else panic("it wasn't read")
   var screen = player.click(before.char_count() + 6, scrap_row(0))
   expect screen.contains("▼ bit 56") and status_on(screen) == carry_on
   if each(false, true) {
@@ -92,7 +92,7 @@ test "a space that was read out of step doesn't make the false letter after it c
   expect marked_row(player.frame(), scrap_row(3)).contains("[ l]E")
 }
 
-test "a letter that's no longer on the line is nothing to carry on from" {
+test "a letter that's no longer on its row is nothing to carry on from" {
   var player = Player.new(7)
   player.game().drop_reader(3, 134)
   expect status_on(player.press(enter + right + left)) == carry_on

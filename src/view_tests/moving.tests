@@ -55,7 +55,7 @@ test "a click drops the reader on a scrap's overview, or on a bit in the close-u
   }
 }
 
-test "after many short drops, the end of a scrap is still on its line and can be clicked" {
+test "after many short drops, the end of a scrap is still on its row and can be clicked" {
   var player = Player.new(7)
   screen = player.press((enter + right).repeat(50) + "]")
   expect screen.lines()[scrap_row(0)].ends_with("|")

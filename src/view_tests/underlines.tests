@@ -34,7 +34,7 @@ fn bold_on(frame: Frame, row: Int) -> List<Text> {
   frame.runs()[row].filter(run => run.style.bold).map(run => copy run.text)
 }
 
-fn expect_doubt_on_line(frame: Frame, row: Int, readings: [Reading]) {
+fn expect_doubt_in_overview(frame: Frame, row: Int, readings: [Reading]) {
   glyphs = glyphs_on(frame, row)
   start = glyphs.find_where(glyph => glyph.mark == '|') else panic("a scrap begins with a tear")
   printed = glyphs[start..].filter(glyph => not "|▒▆▅▃▁".contains("{glyph.mark}"))
@@ -68,7 +68,7 @@ fn expect_doubt_in_status(frame: Frame, last: Reading?) {
   expect underlined(glyphs_on(frame, status_row)) == expected
 }
 
-// The window is so wide that the close-up and the lines show all of a scrap.
+// The window is so wide that the close-up and the overviews show all of a scrap.
 test "a character is underlined if it's doubtful, and only then, on the desk and the verdict" (
   number: u32,
   index: ScrapIndex,
@@ -89,14 +89,14 @@ test "a character is underlined if it's doubtful, and only then, on the desk and
       (older + run).sorted_by(reading => reading.symbol.start),
     )
     expect_doubt_in_status(frame, run.last())
-    expect_doubt_on_line(frame, scrap_row(index), notes)
+    expect_doubt_in_overview(frame, scrap_row(index), notes)
     for row in line_up_rows { expect underlined(glyphs_on(frame, row)) == "" }
   }
 
   _ = player.press("a1")
   verdict = player.frame()
   for at, scrap in player.game().dealt.scraps {
-    expect_doubt_on_line(verdict, remains_row(at), scrap.read_from(0))
+    expect_doubt_in_overview(verdict, remains_row(at), scrap.read_from(0))
   }
 
   for row in List.filled_by(scrap_count, written_row) + evidence_rows {
