@@ -2,6 +2,7 @@
 import ./bits { Bits }
 import ./clues { Suspect }
 import ./code { Symbol }
+import ./evidence
 import ./mystery { Mystery, Seat, Series }
 import ./scrap { Reader, Scrap }
 
@@ -108,10 +109,10 @@ fn check_solution(suspects: [Suspect], culprit: Seat, scraps: [Scrap], series: S
 }
 
 fn check_coldness(suspects: [Suspect], scraps: [Scrap]) {
-  whole = mystery.whole_clues(scraps)
+  whole = evidence.whole_clues(scraps)
   if suspects.count(suspect => suspect.fits_all(whole)) < 3 { fail Fault.too_easy }
 
-  provable = mystery.provable_clues(scraps)
+  provable = evidence.provable_clues(scraps)
   for a in provable {
     for b in provable {
       if suspects.count(suspect => suspect.fits_all([a, b])) < 2 { fail Fault.too_easy }

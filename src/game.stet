@@ -3,6 +3,7 @@ part proofs/game
 
 import ./clues { Clue }
 import ./code { Symbol }
+import ./evidence
 import ./mystery { Mystery, Seat, Series, scrap_count, suspect_count }
 import ./piecing
 import ./scrap { Reader, Reading, Scrap }
@@ -48,7 +49,7 @@ pub type Game {
     @dealt.scraps[index].is_truthful(reading)
   }
   claim every index in 0..scrap_count { scrap.is_in_order(@notes[index]) }
-  claim every clue in @written_in { mystery.is_provable(clue, @dealt.scraps) }
+  claim every clue in @written_in { evidence.is_provable(clue, @dealt.scraps) }
   // No sure letter that the reader has passed is missing from the notes.
   claim every symbol: Symbol {
     if @dealt.scraps[@selected].owes(@reader.owes_from, symbol)
@@ -182,11 +183,11 @@ pub fn Game.whole_clues(self) -> List<Clue> {
 
   // However I play, these never lie, or clear the culprit.
   claim every clue in result {
-    mystery.is_whole(clue, @dealt.scraps) and @dealt.suspects[@dealt.culprit].fits(clue)
+    evidence.is_whole(clue, @dealt.scraps) and @dealt.suspects[@dealt.culprit].fits(clue)
   }
 
   claim if every index in 0..scrap_count { @dealt.scraps[index].is_all_read(0, @notes[index]) } {
-    every clue: Clue { result.has(clue) == mystery.is_whole(clue, @dealt.scraps) }
+    every clue: Clue { result.has(clue) == evidence.is_whole(clue, @dealt.scraps) }
   }
 
   prove every index in 0..scrap_count, clue: Clue {
@@ -201,7 +202,7 @@ pub fn Game.whole_clues(self) -> List<Clue> {
     clues.spelled_text_is_legible(@dealt.scraps[index], @notes[index], clue.statement())
   }
 
-  proof mystery.whole_clues_are_provable(@dealt.scraps)
+  proof evidence.whole_clues_are_provable(@dealt.scraps)
   @notes.flat_map(readings => clues.found_in(readings))
 }
 
@@ -218,11 +219,11 @@ pub fn Game.notebook(self) -> List<Clue> {
 
   // Rule 11: however I play, the notebook never lies, or clears the culprit.
   claim every clue in result {
-    mystery.was_written(clue, @dealt.scraps) and @dealt.suspects[@dealt.culprit].fits(clue)
+    evidence.was_written(clue, @dealt.scraps) and @dealt.suspects[@dealt.culprit].fits(clue)
   }
 
   // A whole clue is provable too, so the dealer's checks cover both kinds.
-  proof mystery.whole_clues_are_provable(@dealt.scraps)
+  proof evidence.whole_clues_are_provable(@dealt.scraps)
   @whole_clues() + @pieced_clues()
 }
 
@@ -295,7 +296,7 @@ pub fn Game.fitting_count(self) -> Size {
   notebook = @notebook()
   prove if @written_in.is_empty() {
     every suspect in @dealt.suspects {
-      not mystery.fits_whole_clues(suspect, @dealt.scraps) or suspect.fits_all(notebook)
+      not evidence.fits_whole_clues(suspect, @dealt.scraps) or suspect.fits_all(notebook)
     }
   }
 

@@ -3,7 +3,10 @@ import random { Rng }
 import ./bits
 import ./clues { Clue, Suspect }
 import ./code
-import ./piecing
+import ./evidence {
+  fits_whole_clues, is_provable, is_whole, provable_clues, was_written, whole_clues,
+  whole_clues_are_provable,
+}
 import ./scrap { Scrap }
 
 pub const suspect_count = 8
@@ -72,82 +75,12 @@ pub type Mystery {
 
 pub fn Mystery.title(self) -> Text { "{@series.title} {@number}" }
 
-pub spec fn is_whole(clue: Clue, scraps: [Scrap]) -> Bool {
-  any scrap in scraps { scrap.is_legible(clue.statement()) }
-}
-
-pub spec fn is_provable(clue: Clue, scraps: [Scrap]) -> Bool {
-  opaque
-  any scrap in scraps { piecing.is_provable_on(scrap, clue) }
-}
-
-pub spec fn was_written(clue: Clue, scraps: [Scrap]) -> Bool {
-  opaque
-  any scrap in scraps { scrap.written.contains(clue.statement()) }
-}
-
 spec fn is_evidence(clue: Clue, series: Series, scraps: [Scrap]) -> Bool {
   if series is :cold { is_provable(clue, scraps) } else { is_whole(clue, scraps) }
 }
 
 spec fn is_cleared(suspect: Suspect, series: Series, scraps: [Scrap]) -> Bool {
   any clue: Clue { is_evidence(clue, series, scraps) and not suspect.fits(clue) }
-}
-
-pub spec fn fits_whole_clues(suspect: Suspect, scraps: [Scrap]) -> Bool {
-  every clue: Clue { not is_whole(clue, scraps) or suspect.fits(clue) }
-}
-
-pub proof fn whole_clues_are_provable(scraps: [Scrap]) {
-  claim every clue: Clue { not is_whole(clue, scraps) or is_provable(clue, scraps) }
-
-  prove every scrap in scraps, clue: Clue {
-    if scrap.is_legible(clue.statement()) { piecing.is_provable_on(scrap, clue) }
-  } by {
-    piecing.whole_clue_is_provable(scrap, clue)
-  }
-}
-
-// The clues that a player finds by reading every scrap from its first bit.
-pub fn whole_clues(scraps: [Scrap]) -> List<Clue> {
-  claim every clue: Clue { result.has(clue) == is_whole(clue, scraps) }
-
-  scraps.flat_map(scrap => whole_on(scrap))
-}
-
-fn whole_on(scrap: Scrap) -> List<Clue> {
-  claim every clue: Clue { result.has(clue) == scrap.is_legible(clue.statement()) }
-
-  readings = scrap.read_from(0)
-  prove every clue: Clue {
-    clues.is_spelled_by(readings, readings.size, clue.statement())
-      == scrap.is_legible(clue.statement())
-  } by {
-    clues.spelled_text_is_legible(scrap, readings, clue.statement())
-  }
-
-  clues.found_in(readings)
-}
-
-// The clues that a player can prove after reading every scrap. The whole ones are among them.
-pub fn provable_clues(scraps: [Scrap]) -> List<Clue> {
-  claim every clue: Clue { result.has(clue) == is_provable(clue, scraps) }
-
-  scraps.flat_map(scrap => provable_on(scrap))
-}
-
-fn provable_on(scrap: Scrap) -> List<Clue> {
-  claim every clue: Clue { result.has(clue) == piecing.is_provable_on(scrap, clue) }
-
-  readings = scrap.read_from(0)
-  prove every clue: Clue {
-    piecing.is_proved_by(readings, clue) == piecing.is_provable_on(scrap, clue)
-  } by {
-    piecing.proved_clue_is_provable(scrap, readings, clue)
-  }
-
-  proof clues.every_clue_is_listed()
-  clues.all_clues.filter(clue => piecing.proves(readings, clue))
 }
 
 // A clue that the suspect doesn't fit, and a whole one if possible. Only the culprit has none.

@@ -1,6 +1,7 @@
 // The screens that come before and after the desk: the briefing and the verdict.
 import extra/tui { Frame, Style }
 import ./clues
+import ./evidence
 import ./game { Game, rank }
 import ./mystery { Mystery, Seat }
 import ./scrap { Scrap }
@@ -153,8 +154,8 @@ pub fn draw_verdict(edit frame: Frame, game: Game, accused: Seat) {
 }
 
 fn draw_evidence(edit frame: Frame, top: Int, scraps: [Scrap]) {
-  whole = mystery.whole_clues(scraps)
-  pieced = mystery.provable_clues(scraps).filter(clue => not whole.has(clue))
+  whole = evidence.whole_clues(scraps)
+  pieced = evidence.provable_clues(scraps).filter(clue => not whole.has(clue))
   frame.put(1, top, "Survived:", Style {})
   for index, entry in clues.entries(whole, pieced) {
     frame.put(12 + 17 * (index % 4), top + index / 4, entry, tape_view.trust_style(:sure))

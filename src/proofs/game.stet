@@ -35,7 +35,7 @@ pub fn reading_and_piecing_solves_it(take game: Game) -> Bool {
 
   read_every_scrap(edit game)
   reward = game.reward()
-  provable = mystery.provable_clues(game.dealt.scraps)
+  provable = evidence.provable_clues(game.dealt.scraps)
   spec dealt = game.dealt
   for done, clue in provable {
     invariant game.reward() == reward
@@ -49,10 +49,10 @@ pub fn reading_and_piecing_solves_it(take game: Game) -> Bool {
     _ = game.write(clue)
   }
 
-  proof mystery.whole_clues_are_provable(game.dealt.scraps)
+  proof evidence.whole_clues_are_provable(game.dealt.scraps)
   notebook = game.notebook()
   prove every clue: Clue {
-    not mystery.is_provable(clue, dealt.scraps) or notebook.has(clue)
+    not evidence.is_provable(clue, dealt.scraps) or notebook.has(clue)
   }
 
   prove every seat in 0..suspect_count {
@@ -88,8 +88,8 @@ fn read_every_scrap(edit game: Game) {
 }
 
 proof fn proved_clue_is_provable(game: Game, clue: Clue) {
-  claim if game.has_proved(clue) { mystery.is_provable(clue, game.dealt.scraps) }
-  claim if game.is_all_read() and mystery.is_provable(clue, game.dealt.scraps) {
+  claim if game.has_proved(clue) { evidence.is_provable(clue, game.dealt.scraps) }
+  claim if game.is_all_read() and evidence.is_provable(clue, game.dealt.scraps) {
     game.has_proved(clue)
   }
 

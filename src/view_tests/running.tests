@@ -1,5 +1,6 @@
 // Starting the reader, and what stops it.
 import extra/tui
+import ../evidence
 import ../mystery { scrap_count }
 import ../view { Player }
 import ./keys { down, enter, home, keystrokes, moves, read_second_scrap_of_101, space }
@@ -54,7 +55,7 @@ test "the reader stops at the end of a scrap, and its clues are in the notebook"
   }
 
   notebook = notebook_on(player.screen())
-  for clue in mystery.whole_clues(player.game().dealt.scraps) {
+  for clue in evidence.whole_clues(player.game().dealt.scraps) {
     expect notebook.has(clue.statement())
   }
 }
