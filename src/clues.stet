@@ -12,11 +12,14 @@ pub table Trait | verb: Str | article: Str | words: [Str; 3] {
   outfit        | "WORE"    | ""           | ["MINK", "PINK", "SILK"]
 }
 
+pub const trait_count = 4
+pub const choice_count = 3
+
 // One of a trait's words.
-pub type Choice = Int where 0 <= it < 3
+pub type Choice = Int where 0 <= it < choice_count
 
 // `choices` has an entry for each trait.
-pub data Suspect { name: Text, choices: [Choice; 4] }
+pub data Suspect { name: Text, choices: [Choice; trait_count] }
 
 pub fn Suspect.word(self, kind: Trait) -> Str { kind.words[@choices[Int(kind)]] }
 
@@ -56,7 +59,7 @@ const statements: List<Text> = all_clues.map(clue => clue.statement())
 fn list_clues() -> List<Clue> {
   var listed = List<Clue>()
   for kind in Trait.all {
-    for choice in 0..3 {
+    for choice in 0..choice_count {
       for is_denial in [false, true] { listed.push(Clue { kind, choice, is_denial }) }
     }
   }

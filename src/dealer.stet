@@ -105,13 +105,27 @@ fn is_too_easy(evidence: [Clue], suspects: LineUp, culprit: Seat) -> Bool {
 
 fn pick(edit rng: Rng, texts: [Text]) -> Text { texts[rng.below(texts.size)] }
 
-// No two suspects have the same name, or all the same traits.
+// A profile is a choice of word for every trait, written as one number with a digit for each.
+const profile_count = choice_count.pow(trait_count)
+
+// The first trait has the lowest digit.
+fn choices_in(profile: Size) -> [Choice; trait_count] {
+  var choices: [Choice; trait_count] = [0; trait_count], digits = profile
+  for edit choice in choices {
+    choice = digits % choice_count
+    digits /= choice_count
+  }
+
+  choices
+}
+
+// No two suspects have the same name, or the same profile.
 fn draft_suspects(edit rng: Rng) -> LineUp {
   chosen = rng.sample(names, suspect_count).sorted_by(name => name.cut(' ').1 else name[..])
-  profiles = rng.sample(List.filled_by(81, i => i), suspect_count)
-  List.filled_by(suspect_count, seat => {
-    n = profiles[seat]
-    Suspect { name: chosen[seat], choices: [n % 3, n / 3 % 3, n / 9 % 3, n / 27] }
+  profiles = rng.sample(List.filled_by(profile_count, profile => profile), suspect_count)
+  List.filled_by(suspect_count, seat => Suspect {
+    name: chosen[seat],
+    choices: choices_in(profiles[seat]),
   })
 }
 
@@ -156,7 +170,7 @@ fn blur_word(edit rng: Rng, edit scrap: Scrap, clue: Clue) {
   offset = scrap.written.find_bytes(statement) else panic("the clue is on this scrap")
   word = tape_of(clue.word())
   word_end = tape_of(scrap.written[..offset + statement.size - 1]).size
-  forged = tape_of(clue.kind.words[rng.below(3)])
+  forged = tape_of(clue.kind.words[rng.below(choice_count)])
   scrap.smudge(word_end - word.size, word.size, word.window(0) ^ forged.window(0))
 }
 

@@ -3,7 +3,7 @@ part dealer
 
 import random { Rng }
 import ./bits
-import ./clues { Clue, Suspect }
+import ./clues { Choice, Clue, Suspect, choice_count, trait_count }
 import ./code
 import ./evidence {
   fits_whole_clues, is_provable, is_whole, provable_clues, was_written, whole_clues,
