@@ -3,6 +3,7 @@ import extra/tui { Frame, Run, Style }
 import ./clues { Trait }
 import ./code
 import ./game { Game, Ruling, ScrapIndex }
+import ./house_style { draw_masthead, faint, strong, subtitle_column }
 import ./scrap { Reading, Scrap, Trust }
 import ./tape_view { Cell }
 
@@ -10,7 +11,6 @@ import ./tape_view { Cell }
 pub const columns = 80
 pub const rows = 24
 
-const title_column = 28
 const close_up_row = 2
 const status_row = 7
 const scraps_row = 9
@@ -19,8 +19,6 @@ const prompt_row = 13
 const suspects_row = 14
 const notebook_column = 56
 
-const faint = Style { dim: true }
-const heading = Style { bold: true }
 const prompt = Style { color: :cyan, bold: true }
 
 pub fn draw(edit frame: Frame, game: Game) {
@@ -39,12 +37,12 @@ fn draw_header(edit frame: Frame, game: Game) {
   tally = "{game.letters_read.with_noun("letter", "letters")} read   Reward ${game.reward()}"
   tally_column = columns - 1 - tally.size
   title = game.dealt.title()
-  has_room = title_column + title.size < tally_column
-  if has_room {
-    frame.put(1, 0, "TORN TICKER TAPE MYSTERY", Style { bold: true })
+  if subtitle_column + title.size < tally_column {
+    draw_masthead(edit frame, title)
+  } else {
+    frame.put(1, 0, title, faint)
   }
 
-  frame.put(if has_room { title_column } else { 1 }, 0, title, faint)
   frame.put(tally_column, 0, tally, Style {})
 }
 
@@ -175,16 +173,15 @@ table remark_on(trust: Trust, is_in_step: Bool) -> Str {
 fn draw_scraps(edit frame: Frame, game: Game) {
   frame.put(1, scraps_row + game.selected, "»", Style { color: :cyan, bold: true })
   for index in 0..game.dealt.scraps.size {
-    for column, cell in shown_overview(game, index, frame.columns) {
-      frame.put(scraps_column + column, scraps_row + index, "{cell.mark}", cell.style)
-    }
+    cells = shown_overview(game, index, frame.columns)
+    tape_view.draw_overview(edit frame, scraps_column, scraps_row + index, cells)
   }
 }
 
 fn draw_suspects(edit frame: Frame, game: Game) {
-  frame.put(3, suspects_row, "Suspect", heading)
+  frame.put(3, suspects_row, "Suspect", strong)
   for kind in Trait.all {
-    frame.put(trait_column(kind), suspects_row, kind.verb, heading)
+    frame.put(trait_column(kind), suspects_row, kind.verb, strong)
   }
 
   for seat, suspect in game.dealt.suspects {
@@ -203,7 +200,7 @@ fn draw_suspects(edit frame: Frame, game: Game) {
 fn trait_column(kind: Trait) -> Int { 21 + 8 * Int(kind) }
 
 fn draw_notebook(edit frame: Frame, game: Game) {
-  frame.put(notebook_column, suspects_row, "Notebook", heading)
+  frame.put(notebook_column, suspects_row, "Notebook", strong)
   for row, entry in clues.entries(game.whole_clues(), game.pieced_clues()) {
     frame.put(notebook_column, suspects_row + 1 + row, entry, tape_view.trust_style(:sure))
   }

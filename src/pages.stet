@@ -3,12 +3,12 @@ import extra/tui { Frame, Style }
 import ./clues
 import ./evidence
 import ./game { Game, rank }
+import ./house_style { draw_masthead, faint, strong }
 import ./mystery { Mystery, Seat }
 import ./scrap { Scrap }
 import ./tape_view
 
-const faint = Style { dim: true }
-const strong = Style { bold: true }
+const dateline = "New York, October 1929"
 
 const story = """
   An informer wired what he saw over the stock ticker, in among the prices.
@@ -18,13 +18,8 @@ const story = """
   a smudge or a tear. Here it was dropped inside the first letter:
   """
 
-fn draw_masthead(edit frame: Frame) {
-  frame.put(1, 0, "TORN TICKER TAPE MYSTERY", strong)
-  frame.put(28, 0, "New York, October 1929", faint)
-}
-
 pub fn draw_briefing(edit frame: Frame, dealt: Mystery) {
-  draw_masthead(edit frame)
+  draw_masthead(edit frame, dateline)
   frame.put(1, 2, dealt.crime, Style { italic: true })
   for row, line in story.lines() { frame.put(1, 3 + row, line, Style {}) }
 
@@ -83,7 +78,7 @@ fn draw_legend(edit frame: Frame, top: Int) {
 }
 
 pub fn draw_second_page(edit frame: Frame) {
-  draw_masthead(edit frame)
+  draw_masthead(edit frame, dateline)
   frame.put(1, 2, "Piecing a clue together", strong)
   piecing = """
     Only whole clues go in your notebook by themselves. If you can tell what a
@@ -145,9 +140,8 @@ pub fn draw_verdict(edit frame: Frame, game: Game, accused: Seat) {
   frame.put(1, 7, "What each scrap said, and what was left of it", strong)
   for index, scrap in dealt.scraps {
     frame.put(2, 8 + 3 * index, scrap.written, Style {})
-    for column, cell in tape_view.overview(scrap, scrap.read_from(0)) {
-      frame.put(1 + column, 9 + 3 * index, "{cell.mark}", cell.style)
-    }
+    cells = tape_view.overview(scrap, scrap.read_from(0))
+    tape_view.draw_overview(edit frame, 1, 9 + 3 * index, cells)
   }
 
   draw_evidence(edit frame, 20, dealt.scraps)

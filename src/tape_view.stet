@@ -2,6 +2,7 @@
 // Damage and doubt each have a shape as well as a color, so the game can be played without color.
 import extra/tui { Frame, Style }
 import ./code
+import ./house_style { faint }
 import ./scrap { Reading, Scrap, Trust }
 
 const paper: tui.Color = :numbered(230)
@@ -42,7 +43,7 @@ fn column_of(scrap: Scrap, bit: Size) -> Int { bit + scrap.tears.count(tear => t
 pub fn draw_close_up(edit frame: Frame, top: Int, scrap: Scrap, head: Size, readings: [Reading]) {
   middle = frame.columns / 2
   frame.put(middle, top, "▼", Style { color: :cyan, bold: true })
-  frame.put(middle + 2, top, "bit {head}", Style { dim: true })
+  frame.put(middle + 2, top, "bit {head}", faint)
   draw_tape(edit frame, middle - column_of(scrap, head), top + 1, scrap, readings)
 }
 
@@ -152,5 +153,9 @@ fn unread_cell(scrap: Scrap, texture: [Reading], start: Size, end: Size) -> Cell
     code.max_code_size
   }
 
-  Cell { start, end, mark: bar(size), style: Style { dim: true } }
+  Cell { start, end, mark: bar(size), style: faint }
+}
+
+pub fn draw_overview(edit frame: Frame, left: Int, row: Int, cells: [Cell]) {
+  for column, cell in cells { frame.put(left + column, row, "{cell.mark}", cell.style) }
 }
