@@ -18,10 +18,15 @@ const story = """
   a smudge or a tear. Here it was dropped inside the first letter:
   """
 
-pub fn draw_briefing(edit frame: Frame, dealt: Mystery) {
+fn draw_text(edit frame: Frame, top: Int, text: Str, style: Style = Style {}) {
+  for row, line in text.lines() { frame.put(1, top + row, line, style) }
+}
+
+// The briefing's first page.
+pub fn draw_story_page(edit frame: Frame, dealt: Mystery) {
   draw_masthead(edit frame, dateline)
   frame.put(1, 2, dealt.crime, Style { italic: true })
-  for row, line in story.lines() { frame.put(1, 3 + row, line, Style {}) }
+  draw_text(edit frame, 3, story)
 
   scrap = example()
   tape_view.draw_tape(edit frame, 1, 8, scrap, scrap.read_from(1))
@@ -32,7 +37,7 @@ pub fn draw_briefing(edit frame: Frame, dealt: Mystery) {
     The right name earns the reward divided by the number of suspects who fit
     every clue in your notebook, and never less than ${game.lowest_win}.
     """
-  for row, line in terms.lines() { frame.put(1, 19 + row, line, strong) }
+  draw_text(edit frame, 19, terms, strong)
 
   frame.put(
     1,
@@ -77,7 +82,8 @@ fn draw_legend(edit frame: Frame, top: Int) {
   }
 }
 
-pub fn draw_second_page(edit frame: Frame) {
+// The briefing's second page, which also tells of cold cases and of carrying on.
+pub fn draw_piecing_page(edit frame: Frame) {
   draw_masthead(edit frame, dateline)
   frame.put(1, 2, "Piecing a clue together", strong)
   piecing = """
@@ -94,7 +100,7 @@ pub fn draw_second_page(edit frame: Frame) {
     Any other is refused, true or not, and takes ${game.refusal_cost} off the reward.
     A clue that you have already, or text that's no clue, costs nothing.
     """
-  for row, line in piecing.lines() { frame.put(1, 3 + row, line, Style {}) }
+  draw_text(edit frame, 3, piecing)
 
   frame.put(1, 16, "Cold cases", strong)
   cold = """
@@ -102,60 +108,89 @@ pub fn draw_second_page(edit frame: Frame) {
     the whole clues leave at least three suspects, and you have to scrap others
     together to find the culprit. Pay and ranks are the same.
     """
-  for row, line in cold.lines() { frame.put(1, 17 + row, line, Style {}) }
+  draw_text(edit frame, 17, cold)
 
   frame.put(1, 21, "To carry on,", strong)
   frame.append(" put the reader just after a letter that you've read, and it's", Style {})
   frame.put(1, 22, "in step at once, if clean tape shows that the next one begins there.", Style {})
 }
 
+// The verdict's rows, from the top down.
+const headline_row = 0
+const outcome_row = 2
+const pay_row = 5
+const scraps_row = 7
+const evidence_row = 20
+
+// What it said, what was left of it, and a gap.
+const rows_per_scrap = 3
+
 pub fn draw_verdict(edit frame: Frame, game: Game, accused: Seat) {
-  dealt = game.dealt
-  culprit = dealt.suspects[dealt.culprit]
-  suspect = dealt.suspects[accused]
-  title = dealt.title().upper_ascii()
   if game.is_won() {
-    frame.put(1, 0, "{title} CLOSED", Style { color: :green, bold: true })
-    frame.put(1, 2, "{culprit.name} goes quietly. \"I tore that tape up myself!\"", Style {})
-    fitting = game.fitting_count()
-    if fitting > 1 {
-      why = "Your notebook still fitted {fitting} suspects, so the reward was divided by {fitting}."
-      frame.put(1, 3, why, Style {})
-    }
+    draw_win(edit frame, game)
   } else {
-    alibi = dealt.alibi(accused) else panic("only the culprit has no alibi")
-    frame.put(1, 0, "{title} BUNGLED", Style { color: :red, bold: true })
-    frame.put(1, 2, "{suspect.name} walks free, because the thief {alibi.statement()}", Style {})
-    frame.put(1, 3, "It was {culprit.name}, who is halfway to Havana.", Style {})
+    draw_loss(edit frame, game.dealt, accused)
   }
 
-  letters = game.letters_read.with_noun("letter", "letters")
-  frame.put(
-    1,
-    5,
-    "You read {letters} and earned ${game.score()}. Rank: {rank(game.score())}.",
-    strong,
-  )
-
-  frame.put(1, 7, "What each scrap said, and what was left of it", strong)
-  for index, scrap in dealt.scraps {
-    frame.put(2, 8 + 3 * index, scrap.written, Style {})
-    cells = tape_view.overview(scrap, scrap.read_from(0))
-    tape_view.draw_overview(edit frame, 1, 9 + 3 * index, cells)
-  }
-
-  draw_evidence(edit frame, 20, dealt.scraps)
+  draw_pay(edit frame, game)
+  draw_scraps(edit frame, game.dealt.scraps)
+  draw_evidence(edit frame, game.dealt.scraps)
 }
 
-fn draw_evidence(edit frame: Frame, top: Int, scraps: [Scrap]) {
+fn draw_headline(edit frame: Frame, dealt: Mystery, ending: Str, color: tui.Color) {
+  frame.put(1, headline_row, "{dealt.title().upper_ascii()} {ending}", Style { ..strong, color })
+}
+
+fn draw_win(edit frame: Frame, game: Game) {
+  culprit = game.dealt.suspects[game.dealt.culprit]
+  draw_headline(edit frame, game.dealt, "CLOSED", :green)
+  draw_text(edit frame, outcome_row, "{culprit.name} goes quietly. \"I tore that tape up myself!\"")
+  fitting = game.fitting_count()
+  if fitting > 1 {
+    why = "Your notebook still fitted {fitting} suspects, so the reward was divided by {fitting}."
+    draw_text(edit frame, outcome_row + 1, why)
+  }
+}
+
+fn draw_loss(edit frame: Frame, dealt: Mystery, accused: Seat) {
+  alibi = dealt.alibi(accused) else panic("only the culprit has no alibi")
+  outcome = """
+    {dealt.suspects[accused].name} walks free, because the thief {alibi.statement()}
+    It was {dealt.suspects[dealt.culprit].name}, who is halfway to Havana.
+    """
+  draw_headline(edit frame, dealt, "BUNGLED", :red)
+  draw_text(edit frame, outcome_row, outcome)
+}
+
+fn draw_pay(edit frame: Frame, game: Game) {
+  letters = game.letters_read.with_noun("letter", "letters")
+  earned = game.score()
+  frame.put(1, pay_row, "You read {letters} and earned ${earned}. Rank: {rank(earned)}.", strong)
+}
+
+fn draw_scraps(edit frame: Frame, scraps: [Scrap]) {
+  frame.put(1, scraps_row, "What each scrap said, and what was left of it", strong)
+  for index, scrap in scraps {
+    row = scraps_row + 1 + rows_per_scrap * index
+    frame.put(2, row, scrap.written, Style {})
+    tape_view.draw_overview(edit frame, 1, row + 1, tape_view.overview(scrap, scrap.read_from(0)))
+  }
+}
+
+fn draw_evidence(edit frame: Frame, scraps: [Scrap]) {
   whole = evidence.whole_clues(scraps)
   pieced = evidence.provable_clues(scraps).filter(clue => not whole.has(clue))
-  frame.put(1, top, "Survived:", Style {})
+  frame.put(1, evidence_row, "Survived:", Style {})
   for index, entry in clues.entries(whole, pieced) {
-    frame.put(12 + 17 * (index % 4), top + index / 4, entry, tape_view.trust_style(:sure))
+    frame.put(12 + 17 * (index % 4), evidence_row + index / 4, entry, tape_view.trust_style(:sure))
   }
 
   if not pieced.is_empty() {
-    frame.put(12, top + 2, "A starred clue was damaged, but enough was left to prove it.", faint)
+    frame.put(
+      12,
+      evidence_row + 2,
+      "A starred clue was damaged, but enough was left to prove it.",
+      faint,
+    )
   }
 }

@@ -21,14 +21,21 @@ const longest_clue_line = 30
 // What the player has typed of a clue, and whether they've just been told that it isn't one.
 data ClueLine { typed: Text = "", is_no_clue: Bool = false }
 
-type Mode = briefing | second_page | paused | running | writing(ClueLine) | accusing | verdict(Seat)
+type Mode =
+  | story_page
+  | piecing_page
+  | paused
+  | running
+  | writing(ClueLine)
+  | accusing
+  | verdict(Seat)
 
 // Whether q is a key like any other here. Everywhere else it quits.
 fn Mode.takes_q(self) -> Bool { self is :accusing | :writing(_) }
 
 pub type App {
   game: Game,
-  mode: Mode = :briefing,
+  mode: Mode = :story_page,
   // The answer to a written clue, which shows until the player goes on.
   ruling: Ruling? = none,
 }
@@ -65,8 +72,8 @@ fn show_game(edit app: App, width: Size) {
 
 fn draw(edit frame: Frame, app: App) {
   match app.mode {
-    :briefing => pages.draw_briefing(edit frame, app.game.dealt)
-    :second_page => pages.draw_second_page(edit frame)
+    :story_page => pages.draw_story_page(edit frame, app.game.dealt)
+    :piecing_page => pages.draw_piecing_page(edit frame)
     :paused | :running => {
       desk.draw(edit frame, app.game)
       desk.draw_writing_hint(edit frame)
@@ -88,8 +95,8 @@ fn draw(edit frame: Frame, app: App) {
 
 fn help(mode: Mode) -> Str {
   match mode {
-    :briefing => "Enter next page  q quit"
-    :second_page => "Enter go to the desk  q quit"
+    :story_page => "Enter next page  q quit"
+    :piecing_page => "Enter go to the desk  q quit"
     :paused => "←→[]↑↓ move  Space read  Enter step  1-8 cross off  a accuse  ? help  q quit"
     :running => "←→[]↑↓ move  Space stop  Enter step  1-8 cross off  a accuse  ? help  q quit"
     :writing(line) if line.is_no_clue => "That's no clue. Correct it, or press Esc."
@@ -157,7 +164,7 @@ fn App.handle(edit self, event: tui.Event, width: Size) -> Bool {
   }
 
   match @mode {
-    :briefing | :second_page => @handle_in_briefing(event)
+    :story_page | :piecing_page => @handle_in_briefing(event)
     :paused | :running => @handle_at_desk(event, width)
     :writing(line) => @handle_on_clue_line(line, event)
     :accusing => @handle_at_question(event)
@@ -176,10 +183,10 @@ spec fn is_move(event: tui.Event, game: Game, width: Size) -> Bool {
 }
 
 fn App.handle_in_briefing(edit self, event: tui.Event) -> Bool {
-  proved require @mode is :briefing | :second_page
+  proved require @mode is :story_page | :piecing_page
 
   if event is not :key(_, :plain) | :key(:left | :right, :shift) { return false }
-  @mode = if @mode is :briefing { :second_page } else { :paused }
+  @mode = if @mode is :story_page { :piecing_page } else { :paused }
   true
 }
 
@@ -208,7 +215,7 @@ fn App.handle_at_desk(edit self, event: tui.Event, width: Size) -> Bool {
       _ = @game.step()
       @mode = :paused
     }
-    :key(:char('?'), :plain) => @mode = :briefing
+    :key(:char('?'), :plain) => @mode = :story_page
     :key(:char('w'), :plain) => @mode = :writing(ClueLine {})
     :key(:char('a'), :plain) => @mode = :accusing
     :key(key, :plain) => @game.cross_off(seat_for(key) else return false)
