@@ -16,6 +16,28 @@ test "punch writes the codes, and read gives the text back" with scenarios {
   })
 }
 
+test "punch takes a text that begins with a dash after --" with scenarios {
+  with_tool(() => {
+    expect run_command("punch -- -5%") == CommandResult { stdout: "001010011000100011010001011\n" }
+  })
+}
+
+test "read prints # for a code that's too long, and nothing for an unfinished one" with scenarios {
+  with_tool(() => {
+    expect run_command("read", input: "010101011 000000011 0000000011 011 0101\n")
+      == CommandResult { stdout: "\"0#E\n" }
+
+    steps = [
+      "    1  0000000011  '#'",
+      "   11  100011     'O'",
+      "   17  0001011    'K'",
+      "   24  010 (unfinished)",
+    ]
+    expect run_command("read --steps --from 1", input: "000000000111000110001011010\n")
+      == CommandResult { stdout: "{steps.join("\n")}\n" }
+  })
+}
+
 test "read can start on any bit, and show its steps" with scenarios {
   with_tool(() => {
     expect run_command("read --from 3", input: "10111100001110110011").stdout == " LAT\n"
@@ -46,8 +68,13 @@ test "bad input is refused" with scenarios {
   with_tool(() => {
     expect run_command("punch Hat").stderr.starts_with("ticker: byte 1 isn't a space or one of")
     expect run_command("punch Hat").exit_code == 1
+    punched = run_command("punch 'THE hat'")
+    expect punched.exit_code == 1 and punched.stdout == "" and punched.stderr.contains("byte 4")
+
     expect run_command("read", input: "01x") == refusal("byte 2 isn't 0 or 1")
+    expect run_command("read", input: "10\u{a0}11\n") == refusal("byte 2 isn't 0 or 1")
     expect run_command("read --from 5", input: "1011") == refusal("the tape has only 4 bits")
+    expect run_command("read --from 5", input: "10 11\n") == refusal("the tape has only 4 bits")
     expect run_command("read --from -1", input: "1011").exit_code == 2
   })
 }
@@ -99,6 +126,19 @@ test "check deals whole cases" with scenarios {
       After every undamaged 011, the reader stayed in step until the next damage.
       """
     expect run_command("check --scraps 5") == CommandResult { stdout: "{report}\n" }
+  })
+}
+
+test "check deals a whole case for one scrap" with scenarios {
+  with_tool(() => {
+    report = """
+      Cases dealt and solved: 1
+      Scraps checked:         4
+      Bits dropped on:        1,347
+      Symbols read:           40,074
+      After every undamaged 011, the reader stayed in step until the next damage.
+      """
+    expect run_command("check --scraps 1") == CommandResult { stdout: "{report}\n" }
   })
 }
 
