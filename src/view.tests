@@ -1,3 +1,4 @@
+// The Player that the tests in view_tests/ use, and the tests that try any key on a screen.
 import ./helpers { proved_by_rule }
 import ./view_tests/keys {
   backspace, down, enter, esc, keystrokes, left, read_letters, right, right_by, space, up,
@@ -97,6 +98,16 @@ pub fn Player.provable(self) -> List<Text> {
   @game().notes.flat_map(readings => proved_by_rule(readings)).sorted()
 }
 
+// Ctrl-C counts, since it quits.
+fn has_use_at_desk(event: tui.Event) -> Bool {
+  match event {
+    :key(:char(typed), :plain) => "[] 12345678aw?q".contains("{typed}")
+    :key(key, :plain) =>
+      key is :left | :right | :up | :down | :home | :page_up | :page_down | :enter
+    else => event is :key(:left | :right, :shift) | :key(:char('c'), :ctrl)
+  }
+}
+
 test "q quits from the briefing, the desk and the verdict" {
   var player = Player.new()
   _ = player.press(each("", space, "?", "?" + enter, "aq", "a1") + "q")
@@ -112,16 +123,6 @@ test "no keys or clicks break the screen" (inputs: List<Input>) {
       :accusing => "Who did it?"
       else => "q quit"
     })
-  }
-}
-
-// Ctrl-C counts, since it quits.
-fn has_use_at_desk(event: tui.Event) -> Bool {
-  match event {
-    :key(:char(typed), :plain) => "[] 12345678aw?q".contains("{typed}")
-    :key(key, :plain) =>
-      key is :left | :right | :up | :down | :home | :page_up | :page_down | :enter
-    else => event is :key(:left | :right, :shift) | :key(:char('c'), :ctrl)
   }
 }
 
