@@ -24,13 +24,12 @@ None.
 These are the rules that neither SPEC.md nor README.md gives.
 
 ### The tape and the reader
-- Damage is visible. A smudge is a stain over some bits, any of which may have flipped, and a tear is a seam where an unknown number of bits are gone.
 - A code of more than nine bits is no letter, and reads as `#`. Bits at the end that don't finish a code read as nothing.
 - The first letter of a drop that doesn't carry on is doubtful, even if it's right. So is the one after a smudge or a tear that touches a code's last three bits.
 - `#` counts as a letter to carry on from. A letter that another reading has replaced on the scrap's row doesn't.
 - "In step. Carry on from here." may show just before a damaged letter, which is still doubtful.
 - ↑ and ↓ aim for the bit where the last other move, click that dropped the reader, or letter read left it, even if it didn't budge. Nothing else changes the aim, which is bit 0 in a new case. On a scrap that's too short, the reader sits on the last bit, and any other move starts from there.
-- Reading is never refused, and reading a letter again costs again. The reward never falls below $100.
+- Reading is never refused, and reading a letter again costs again.
 
 ### Clues
 - A whole clue runs from its verb to its full stop. It may be read in several drops, and the word THIEF needn't be read.
