@@ -72,14 +72,18 @@ pub fn Game.new(number: CaseNumber, series: Series = :ordinary) -> Game {
 
 pub fn Game.selected_scrap(self) -> read Scrap { @dealt.scraps[@selected] }
 
+// Whether the reader is just after a letter in the notes, where the tape shows that a code begins.
+spec fn Game.can_carry_on(self) -> Bool {
+  @dealt.scraps[@selected].is_clean_start(@reader.at)
+    and any noted in @notes[@selected] { noted.symbol.end == @reader.at }
+}
+
 // Lifts the reader and drops it on a bit, or on the nearest end if that's off the scrap. Just after
 // a letter that's in the notes, it carries on from there.
 pub fn Game.drop_reader(edit self, index: ScrapIndex, bit: Int) {
   claim @selected == index and @reader.at == bit.clamp(0, @dealt.scraps[index].tape.size - 1)
   claim @aim == @reader.at
-  claim @reader.is_in_step
-    == (@dealt.scraps[index].is_clean_start(@reader.at)
-      and any noted in @notes[index] { noted.symbol.end == @reader.at })
+  claim @reader.is_in_step == @can_carry_on()
 
   // Rule 13: this reads nothing and costs nothing.
   claim @run.is_empty() and @notes == old @notes and @letters_read == old @letters_read
@@ -92,6 +96,11 @@ pub fn Game.drop_reader(edit self, index: ScrapIndex, bit: Int) {
 pub fn Game.change_scrap(edit self, index: ScrapIndex) {
   claim @selected == index and @aim == old @aim
   claim @reader.at == min(@aim, @dealt.scraps[index].tape.size - 1)
+  claim @reader.is_in_step == @can_carry_on()
+
+  // Rule 13 holds here too.
+  claim @run.is_empty() and @notes == old @notes and @letters_read == old @letters_read
+  claim @reward() == old @reward()
 
   @aim_reader(index, @aim)
 }
