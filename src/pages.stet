@@ -92,7 +92,7 @@ pub fn draw_piecing_page(edit frame: Frame) {
 
     A clue is one of 24 sentences, such as KEPT A HEN or DRANK NO RUM, and the
     command `ticker clues` lists them. It's proved when an unbroken run of
-    certain letters that you've read holds a scrap of it that no other has.
+    certain letters that you've read holds a piece of it that no other has.
     So "O H" proves KEPT NO HEN, but " HEN." proves nothing. The run may take
     several drops. Doubtful and unread letters never count.
 
@@ -105,7 +105,7 @@ pub fn draw_piecing_page(edit frame: Frame) {
   frame.put(1, 16, "Cold cases", strong)
   cold = """
     `ticker play --cold` deals from a second series, with its own numbers. There
-    the whole clues leave at least three suspects, and you have to scrap others
+    the whole clues leave at least three suspects, and you have to piece others
     together to find the culprit. Pay and ranks are the same.
     """
   draw_text(edit frame, 17, cold)
